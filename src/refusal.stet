@@ -1,0 +1,11 @@
+// Why a request was refused. A refused request changes nothing.
+pub table Refusal      | explanation: Str {
+  bad_build            | "a build's name is 1 to 128 printable ASCII characters"
+  bad_checkpoint       | "a checkpoint's name is 1 to 256 bytes of printable text"
+  duplicate_checkpoint | "the list has a name twice"
+  too_many_checkpoints | "a build may have 100000 checkpoints"
+  too_many_builds      | "the server may have 1000 builds"
+  busy                 | "try again later"
+}
+
+pub fn Refusal.reply(self) -> Text { "ERR {@name} {@explanation}\n" }

@@ -1,0 +1,79 @@
+// Handles one connection. A write gets its reply only once it's on disk.
+import error
+import net
+import tasks
+import server/listener
+import server/rules
+import server/slots
+import ./protocol { ListSize }
+import ./refusal { Refusal }
+import ./state { database }
+import ./terms { max_name_size }
+
+const max_line_size = 1 << 20
+
+// A list can take tens of megabytes, so only a few are read at once, and each has a time limit.
+const max_uploads = 4
+const transfer_timeout = 2m
+
+pub const options: listener.Options = listener.Options {
+  idle_timeout: 1h,  // A worker is silent for as long as its test runs.
+  request_read_timeout: transfer_timeout,
+  shutdown_timeout: 4s,
+  files_per_connection: 0,
+  memory_per_connection: max_line_size,
+}
+
+// The client's next line may not be the start of a request, so the connection has to end.
+type OutOfStep { reply: Text }
+
+pub fn handle_connection(edit connection: listener.Connection) {
+  loop {
+    connection.mark_idle()  // A shutdown doesn't wait for a connection that is between requests.
+    line = connection.read_line(max_line_size)
+    respond(edit connection, line) catch e {
+      match e {
+        Refusal(refusal) => connection.send(refusal.reply())
+        OutOfStep(ending) => return connection.send(ending.reply)
+        listener.EndReason(reason) => fail reason
+        error.Error(failure) => {
+          Log.line("the store failed: {failure}")
+          return connection.send("ERR down the request may or may not have taken effect\n")
+        }
+      }
+    }
+  }
+}
+
+pub fn send_goodbye(socket: net.Conn, reason: listener.EndReason) {
+  match reason {
+    :full => _ = Net.write(socket, Refusal.busy.reply())
+    :too_long => _ = Net.write(socket, "ERR too_long the line is over its limit\n")
+    :draining | :idle | :stopped(_) | :closed | :aborted => {}
+  }
+}
+
+fn respond(edit connection: listener.Connection, line: [u8]) {
+  request = protocol.parse(line) else fail OutOfStep { reply: "ERR unknown not a command\n" }
+  match request {
+    :list(build, size) => {
+      reply = slots.run_when_free("uploads", () => max_uploads, transfer_timeout, () => {
+        add_list(edit connection, build, size)
+      })
+
+      connection.send(reply else fail OutOfStep { reply: Refusal.busy.reply() })
+    }
+  }
+}
+
+fn add_list(edit connection: listener.Connection, build_word: Str, size: ListSize) -> Text {
+  var lines = List<List<u8>>()
+  tasks.limit_waits(transfer_timeout, () => {
+    for _ in 0..size { lines.push(connection.read_line(max_name_size)) }
+  })
+
+  build = protocol.parse_build(build_word)
+  list = protocol.parse_list(lines)
+  listed = database.change(rules.no_caller(), (state, _) => state.add_list(build, list))
+  "OK listed={listed}\n"
+}
