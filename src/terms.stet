@@ -11,6 +11,8 @@ pub type CheckpointName = Text where is_checkpoint_name(it)
 // checkpoint, unlike a position in a list.
 pub type Checkpoint = u32 where it < max_checkpoints
 
+pub type Digest = [u8; 32]  // A SHA-256 hash.
+
 // A name may have spaces inside it, as a function's signature does.
 fn is_checkpoint_name(text: Str) -> Bool {
   if not 1 <= text.size <= max_name_size or text.trim() != text { return false }
