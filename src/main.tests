@@ -1,4 +1,6 @@
 // These tests run the real main on a simulated network, disk and clock.
+import codec
+import sha256
 import server/scenarios { power_loss, start, write_bytes }
 
 with scenarios
@@ -17,15 +19,19 @@ fn is_refused(reply: Str, code: Str) -> Bool {
   reply.starts_with("ERR {code} ") and reply.lines().size == 1
 }
 
+// Works out a list's id as README.md tells a worker to.
+fn list_id(lines: Str) -> Text { codec.hex(sha256.sha256("{lines}\n")) }
+
 // ## Checkpoint lists
 
-test "a build's lists are matched by name, and survive a power failure" {
+test "a list's id depends only on its names and their order" {
   with_server(() => {
-    expect send("a", "LIST nightly 2\nopen\nint f(int, char)") == "OK listed=2"
+    names = "open\nint f(int, char)"
+    expect send("a", "LIST nightly 2\n{names}") == "OK {list_id(names)}"
     power_loss()
     start([])
-    expect send("b", "LIST nightly 2\r\nclose\r\nopen\r") == "OK listed=3"
-    expect send("b", "LIST other 1\nopen") == "OK listed=1"
+    expect send("b", "LIST nightly 2\r\nopen\r\nint f(int, char)\r") == "OK {list_id(names)}"
+    expect send("b", "LIST other 2\n{names}") == "OK {list_id(names)}"
   })
 }
 
@@ -37,7 +43,7 @@ test "a bad list is read to its end and refused, and the connection goes on" {
       expect is_refused(send("a", "LIST nightly 2\n{name}\ny"), "bad_checkpoint")
     }
 
-    expect send("a", "LIST nightly 1\nz") == "OK listed=1"
+    expect send("a", "LIST nightly 1\nz") == "OK {list_id("z")}"
   })
 }
 
@@ -48,14 +54,15 @@ test "a line that isn't a command closes the connection, and the lines after it 
       expect reply.bytes() == "ERR unknown not a command\n" and reply.is_closed()
     }
 
-    expect send("a", "LIST nightly 1\ny") == "OK listed=1"
+    expect send("a", "LIST nightly 1\ny") == "OK {list_id("y")}"
   })
 }
 
 test "a name may have 256 bytes, and a longer one closes the connection" {
   with_server(() => {
-    expect send("a", "LIST nightly 1\n{"x".repeat(256)}\r") == "OK listed=1"
-    reply = write_bytes("a", "LIST nightly 1\n{"x".repeat(257)}\n", 1s)
+    longest = "x".repeat(256)
+    expect send("a", "LIST nightly 1\n{longest}\r") == "OK {list_id(longest)}"
+    reply = write_bytes("a", "LIST nightly 1\n{longest}x\n", 1s)
     expect is_refused(reply.bytes().utf8_lossy(), "too_long") and reply.is_closed()
   })
 }

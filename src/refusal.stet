@@ -3,7 +3,9 @@ pub table Refusal      | explanation: Str {
   bad_build            | "a build's name is 1 to 128 printable ASCII characters"
   bad_checkpoint       | "a checkpoint's name is 1 to 256 bytes of printable text"
   duplicate_checkpoint | "the list has a name twice"
+  bad_position         | "a position is a whole number from 0, and less than the list's size"
   too_many_checkpoints | "a build may have 100000 checkpoints"
+  too_many_lists       | "a build may have 1000 lists"
   too_many_builds      | "the server may have 1000 builds"
   busy                 | "try again later"
 }

@@ -1,4 +1,5 @@
 // Handles one connection. A write gets its reply only once it's on disk.
+import codec
 import error
 import net
 import tasks
@@ -74,6 +75,6 @@ fn add_list(edit connection: listener.Connection, build_word: Str, size: ListSiz
 
   build = protocol.parse_build(build_word)
   list = protocol.parse_list(lines)
-  listed = database.change(rules.no_caller(), (state, _) => state.add_list(build, list))
-  "OK listed={listed}\n"
+  id = database.change(rules.no_caller(), (state, _) => state.add_list(build, list))
+  "OK {codec.hex(id)}\n"
 }

@@ -11,6 +11,9 @@ pub type CheckpointName = Text where is_checkpoint_name(it)
 // checkpoint, unlike a position in a list.
 pub type Checkpoint = u32 where it < max_checkpoints
 
+// Rows are kept under a build's id, which is shorter than its name and is never used again.
+pub type BuildId = distinct Int
+
 pub type Digest = [u8; 32]  // A SHA-256 hash.
 
 // A name may have spaces inside it, as a function's signature does.
