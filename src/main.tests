@@ -1,7 +1,8 @@
 // These tests run the real main on a simulated network, disk and clock.
 import codec
 import sha256
-import server/scenarios { power_loss, start, write_bytes }
+import tasks
+import server/scenarios { close, power_loss, start, write_bytes }
 
 with scenarios
 
@@ -21,6 +22,14 @@ fn is_refused(reply: Str, code: Str) -> Bool {
 
 // Works out a list's id as README.md tells a worker to.
 fn list_id(lines: Str) -> Text { codec.hex(sha256.sha256("{lines}\n")) }
+
+// Sends a list for the build "nightly", and returns the start of a RUN request that uses it.
+fn run_on(names: [Str]) -> Text {
+  lines = names.join("\n")
+  expect send("setup", "LIST nightly {names.size}\n{lines}") == "OK {list_id(lines)}"
+  close("setup")
+  "RUN nightly {list_id(lines)}"
+}
 
 // ## Checkpoint lists
 
@@ -64,5 +73,66 @@ test "a name may have 256 bytes, and a longer one closes the connection" {
     expect send("a", "LIST nightly 1\n{longest}\r") == "OK {list_id(longest)}"
     reply = write_bytes("a", "LIST nightly 1\n{longest}x\n", 1s)
     expect is_refused(reply.bytes().utf8_lossy(), "too_long") and reply.is_closed()
+  })
+}
+
+// ## Runs
+
+test "a seed is fresh once for each choice of settings, however it's spelled" {
+  with_server(() => {
+    run = run_on(["a", "b"])
+    expect send("w", "{run} 7 10 size=9,depth=3 0") == "OK fresh"
+    expect send("w", "{run} 007 99 depth=3,size=9 1") == "OK repeat"
+    expect send("w", "{run_on(["b", "a"])} 7 10 depth=3,size=9 1") == "OK repeat"
+    expect send("w", "{run} 7 10 depth=4,size=9 0") == "OK fresh"
+    expect send("w", "{run} 18446744073709551615 0 -") == "OK fresh"
+
+    power_loss()
+    start([])
+    expect send("after", "{run} 7 10 depth=3,size=9 0") == "OK repeat"
+
+    _ = send("after", "LIST other 1\na")
+    expect send("after", "RUN other {list_id("a")} 7 10 depth=3,size=9 0") == "OK fresh"
+  })
+}
+
+test "a refused report doesn't use up its seed" {
+  with_server(() => {
+    run = run_on(["a", "b"])
+    _ = send("w", "LIST other 1\na")
+    for (request, code) in [
+      ("RUN missing {list_id("a\nb")} 1 1 - 0", "no_build"),
+      ("RUN nightly {list_id("a")} 1 1 - 0", "no_list"),
+      ("RUN nightly abcd 1 1 - 0", "bad_list"),
+      ("{run} -1 1 - 0", "bad_seed"),
+      ("{run} 18446744073709551616 1 - 0", "bad_seed"),
+      ("{run} 1 1.5 - 0", "bad_cost"),
+      ("{run} 1 1000000000000001 - 0", "bad_cost"),
+      ("{run} 1 1 0 1", "bad_settings"),
+      ("{run} 1 1 - 0 2", "bad_position"),
+      ("{run} 1 1 - -1", "bad_position"),
+      ("{run} 1 1 - 99999999999999999999", "bad_position"),
+    ] {
+      expect is_refused(send("w", request), code)
+    }
+
+    expect send("w", "{run} 1 1 - 0") == "OK fresh"
+  })
+}
+
+test "a report that's cut off isn't counted" {
+  with_server(() => {
+    run = run_on(["a", "b"])
+    _ = write_bytes("dying", "{run} 1 1 - 0", 1s)
+    close("dying")
+    expect send("w", "{run} 1 1 - 0 1") == "OK fresh"
+  })
+}
+
+test "when workers report the same run at once, it's fresh for just one" {
+  with_server(() => {
+    run = run_on(["a"])
+    replies = simulate(only: [], () => tasks.map_index(3, i => send("w{i}", "{run} 1 1 - 0")))
+    expect replies.sorted() == ["OK fresh", "OK repeat", "OK repeat"]
   })
 }

@@ -1,6 +1,10 @@
 // Parses requests. README.md lists the commands.
+import arrays
+import codec
+import ./generator { Settings }
 import ./refusal { Refusal }
-import ./terms { BuildName, CheckpointName, max_checkpoints }
+import ./state { Report }
+import ./terms { BuildName, CheckpointName, Cost, Digest, max_checkpoints }
 
 pub type ListSize = Int where 1 <= it <= max_checkpoints
 
@@ -8,11 +12,20 @@ pub type Request =
   // The list's lines follow. They have to be read even if the build's name is bad, so that's
   // checked afterward.
   | list(build: Text, size: ListSize)
+  | run(BuildName, Report)
 
 // Returns none if the line isn't a command, in which case the next line may not be one either.
 pub fn parse(line: [u8]) -> Request? {
-  match (try line.utf8()).words().list() {
+  words = (try line.utf8()).words().list()
+  match words {
     ["LIST", build, size] => :list(build, try ListSize.of(try size.parse_digits(10)))
+    ["RUN", build, list, seed, cost, settings, ..] => :run(parse_build(build), Report {
+      list: parse_digest(list) else fail Refusal.bad_list,
+      seed: seed.to_u64() else fail Refusal.bad_seed,
+      cost: parse_cost(cost) else fail Refusal.bad_cost,
+      settings: Settings.parse(settings) else fail Refusal.bad_settings,
+      positions: words[6..].map(word => parse_position(word) else fail Refusal.bad_position),
+    })
     else => none
   }
 }
@@ -28,3 +41,9 @@ pub fn parse_list(lines: [List<u8>]) -> List<CheckpointName> {
 }
 
 fn parse_checkpoint(line: [u8]) -> CheckpointName? { CheckpointName.of(try line.utf8()) }
+
+fn parse_digest(word: Str) -> Digest? { arrays.from_list(try codec.from_hex(word)) }
+
+fn parse_cost(word: Str) -> Cost? { Cost.of(try word.parse_digits(10)) }
+
+fn parse_position(word: Str) -> Size? { Size.of(try word.parse_digits(10)) }

@@ -3,9 +3,11 @@
 import server/saved_state
 import server/store
 import ./catalog { Catalog }
+import ./generator { Settings }
 import ./layout { Layout }
 import ./refusal { Refusal }
-import ./terms { BuildId, BuildName, CheckpointName, Digest }
+import ./run { Run, RunId }
+import ./terms { BuildId, BuildName, CheckpointName, Cost, Digest, Seed }
 
 const max_builds = 1_000
 const max_lists = 1_000  // For one build.
@@ -15,6 +17,7 @@ pub type State {
   pub readonly builds: store.Table<BuildName, BuildId> = store.Table(),
   pub readonly catalogs: store.Table<BuildId, Catalog, store.OnDisk> = store.Table(),
   layouts: store.Table<(BuildId, Digest), Layout> = store.Table(),
+  pub readonly runs: store.Table<(BuildId, RunId), Run, store.OnDisk> = store.Table(),
 }
 
 pub State is store.Tables
@@ -24,6 +27,12 @@ pub State is saved_state.Stored {
 }
 
 pub const database = saved_state.Database<State>.new()
+
+pub fn State.build(self, name: BuildName) -> BuildId {
+  @builds.get(name) else fail Refusal.no_build
+}
+
+// ## Checkpoint lists
 
 // Adds a checkpoint list to a build, which may be new, and returns the list's id.
 pub fn State.add_list(edit self, name: BuildName, list: [CheckpointName]) -> Digest {
@@ -44,4 +53,29 @@ fn State.add_build(edit self, name: BuildName) -> BuildId {
   @builds_ever += 1
   @builds.insert(name, build)
   build
+}
+
+// ## Runs
+
+// What a worker says about a run. The positions are in the list with that id.
+pub data Report { list: Digest, seed: Seed, cost: Cost, settings: Settings, positions: List<Size> }
+
+pub type Novelty = fresh | repeat
+
+pub fn State.add_report(edit self, name: BuildName, report: Report) -> Novelty {
+  build = @build(name)
+  reached = @layouts.read((build, report.list), layout => layout.checkpoints_at(report.positions))
+    else fail Refusal.no_list
+
+  // The list isn't part of a run's id, so a repeat on another list is still a repeat.
+  id = RunId { settings: report.settings.id(), seed: report.seed }
+  if @runs.get((build, id)) is some(earlier) {
+    var run = earlier
+    run.add_repeat(reached)
+    if run != earlier { @runs.put((build, id), run) }
+    return :repeat
+  }
+
+  @runs.insert((build, id), Run(report.cost, reached))
+  :fresh
 }

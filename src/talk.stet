@@ -64,6 +64,10 @@ fn respond(edit connection: listener.Connection, line: [u8]) {
 
       connection.send(reply else fail OutOfStep { reply: Refusal.busy.reply() })
     }
+    :run(build, report) => {
+      novelty = database.change(rules.no_caller(), (state, _) => state.add_report(build, report))
+      connection.send("OK {novelty.name}\n")
+    }
   }
 }
 

@@ -14,7 +14,9 @@ pub type Checkpoint = u32 where it < max_checkpoints
 // Rows are kept under a build's id, which is shorter than its name and is never used again.
 pub type BuildId = distinct Int
 
-pub type Digest = [u8; 32]  // A SHA-256 hash.
+pub type Seed = u64
+pub type Cost = Int where 0 <= it <= 1_000_000_000_000_000  // In any unit that the team chooses.
+pub type Digest = [u8; 32]                                  // A SHA-256 hash.
 
 // A name may have spaces inside it, as a function's signature does.
 fn is_checkpoint_name(text: Str) -> Bool {
