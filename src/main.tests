@@ -136,3 +136,45 @@ test "when workers report the same run at once, it's fresh for just one" {
     expect replies.sorted() == ["OK fresh", "OK repeat", "OK repeat"]
   })
 }
+
+// ## Rare checkpoints
+
+test "a checkpoint is rare until six runs have reached it, and repeats don't count" {
+  with_server(() => {
+    run = run_on(["entry", "retry loop", "overflow", "never"])
+    expect send("team", "RARE nightly") == "OK 0"
+    for seed in 1..=5 { _ = send("w", "{run} {seed} 1 - 0") }
+
+    _ = send("w", "{run} 9 1 size=big 2 2 2")
+    _ = send("w", "{run} 9 1 size=big 0 1 2")
+    expect send("team", "RARE nightly") == """
+      OK 2
+      runs=1 seed=9 settings=size=big checkpoint=overflow
+      runs=5 seed=1 settings=- checkpoint=entry
+      """
+
+    _ = send("w", "{run} 6 1 - 1 0")
+    expect send("team", "RARE nightly") == """
+      OK 2
+      runs=1 seed=6 settings=- checkpoint=retry loop
+      runs=1 seed=9 settings=size=big checkpoint=overflow
+      """
+    expect is_refused(send("team", "RARE missing"), "no_build")
+  })
+}
+
+test "reports on different lists are merged by name, and never by position" {
+  with_server(() => {
+    first = run_on(["a", "b"])
+    second = run_on(["c", "a"])
+    for request in ["{first} 1 1 - 0", "{second} 2 1 - 0", "{second} 3 1 - 1"] {
+      expect send("w", request) == "OK fresh"
+    }
+
+    expect send("team", "RARE nightly") == """
+      OK 2
+      runs=1 seed=2 settings=- checkpoint=c
+      runs=2 seed=1 settings=- checkpoint=a
+      """
+  })
+}

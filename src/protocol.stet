@@ -2,6 +2,7 @@
 import arrays
 import codec
 import ./generator { Settings }
+import ./queries { Query }
 import ./refusal { Refusal }
 import ./state { Report }
 import ./terms { BuildName, CheckpointName, Cost, Digest, max_checkpoints }
@@ -13,6 +14,7 @@ pub type Request =
   // checked afterward.
   | list(build: Text, size: ListSize)
   | run(BuildName, Report)
+  | query(Query)
 
 // Returns none if the line isn't a command, in which case the next line may not be one either.
 pub fn parse(line: [u8]) -> Request? {
@@ -26,6 +28,7 @@ pub fn parse(line: [u8]) -> Request? {
       settings: Settings.parse(settings) else fail Refusal.bad_settings,
       positions: words[6..].map(word => parse_position(word) else fail Refusal.bad_position),
     })
+    ["RARE", build] => :query(:rare(parse_build(build)))
     else => none
   }
 }

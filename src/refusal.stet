@@ -12,6 +12,7 @@ pub table Refusal      | explanation: Str {
   no_list              | "that list hasn't been sent for that build"
   too_many_checkpoints | "a build may have 100000 checkpoints"
   too_many_lists       | "a build may have 1000 lists"
+  too_many_settings    | "a build may have 100000 choices of settings"
   too_many_builds      | "the server may have 1000 builds"
   busy                 | "try again later"
 }

@@ -3,6 +3,7 @@
 import server/saved_state
 import server/store
 import ./catalog { Catalog }
+import ./evidence { Evidence }
 import ./generator { Settings }
 import ./layout { Layout }
 import ./refusal { Refusal }
@@ -18,6 +19,7 @@ pub type State {
   pub readonly catalogs: store.Table<BuildId, Catalog, store.OnDisk> = store.Table(),
   layouts: store.Table<(BuildId, Digest), Layout> = store.Table(),
   pub readonly runs: store.Table<(BuildId, RunId), Run, store.OnDisk> = store.Table(),
+  pub readonly evidence: Evidence = Evidence(),
 }
 
 pub State is store.Tables
@@ -63,6 +65,22 @@ pub data Report { list: Digest, seed: Seed, cost: Cost, settings: Settings, posi
 pub type Novelty = fresh | repeat
 
 pub fn State.add_report(edit self, name: BuildName, report: Report) -> Novelty {
+  // A report is fresh only if its seed and settings are new to the build, and then they never are
+  // again.
+  spec reported = RunId { settings: report.settings.id(), seed: report.seed }
+  claim if succeeds {
+    (old @builds).row(name) is some(build)
+      and (result is :fresh) == ((old @runs).row((build, reported)) is none)
+      and @runs.row((build, reported)) is not none
+  }
+
+  claim every key: (BuildId, RunId) {
+    if (old @runs).row(key) is not none { @runs.row(key) is not none }
+  }
+
+  // A repeat is never evidence.
+  claim if succeeds and result is :repeat { identical(@evidence, old @evidence) }
+
   build = @build(name)
   reached = @layouts.read((build, report.list), layout => layout.checkpoints_at(report.positions))
     else fail Refusal.no_list
@@ -77,5 +95,7 @@ pub fn State.add_report(edit self, name: BuildName, report: Report) -> Novelty {
   }
 
   @runs.insert((build, id), Run(report.cost, reached))
+  @evidence.count_run(build, id, report.settings, report.cost)
+  @evidence.count_sightings(build, id, reached)
   :fresh
 }

@@ -6,7 +6,9 @@ import tasks
 import server/listener
 import server/rules
 import server/slots
+import server/store
 import ./protocol { ListSize }
+import ./queries
 import ./refusal { Refusal }
 import ./state { database }
 import ./terms { max_name_size }
@@ -16,6 +18,10 @@ const max_line_size = 1 << 20
 // A list can take tens of megabytes, so only a few are read at once, and each has a time limit.
 const max_uploads = 4
 const transfer_timeout = 2m
+
+// A query goes through a whole build, so only a few run at once.
+const max_queries = 2
+const query_wait = 2m
 
 pub const options: listener.Options = listener.Options {
   idle_timeout: 1h,  // A worker is silent for as long as its test runs.
@@ -67,6 +73,13 @@ fn respond(edit connection: listener.Connection, line: [u8]) {
     :run(build, report) => {
       novelty = database.change(rules.no_caller(), (state, _) => state.add_report(build, report))
       connection.send("OK {novelty.name}\n")
+    }
+    :query(query) => {
+      reply = slots.run_when_free("queries", () => max_queries, query_wait, () => {
+        store.read_state(database.state(), state => queries.answer(state, query))
+      })
+
+      connection.send(reply else fail Refusal.busy)
     }
   }
 }

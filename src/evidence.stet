@@ -1,0 +1,79 @@
+// The counts that estimates are made from. Only a run's first report belongs here.
+import bitset { BitSet }
+import server/store
+import ./generator { Settings }
+import ./refusal { Refusal }
+import ./run { RunId }
+import ./terms { BuildId, Checkpoint, Cost, Digest }
+
+const max_settings = 100_000  // For one build.
+
+// A checkpoint is rare until this many runs have reached it. Its count stops there, so that a run
+// doesn't rewrite a row for each of the thousands of common checkpoints that it reaches.
+const common = 6
+
+type RunCount = Int where 1 <= it <= common
+
+// How many runs have reached a checkpoint, and which was the first.
+pub data Sighting { runs: RunCount, first: RunId }
+
+pub fn Sighting.is_rare(self) -> Bool { @runs < common }
+
+// The runs that were made with one choice of settings.
+pub data Tally { settings: Settings, runs: Size = 0, cost: i128 = 0 }
+
+pub type Evidence {
+  pub readonly sightings: store.Table<(BuildId, Checkpoint), Sighting> = store.Table(),
+  pub readonly tallies: store.Table<(BuildId, Digest), Tally> = store.Table(),
+}
+
+pub Evidence is store.Tables
+
+pub fn Evidence.new() -> Evidence { Evidence {} }
+
+pub spec fn Evidence.runs_reaching(self, build: BuildId, checkpoint: Checkpoint) -> Int {
+  @sightings.row((build, checkpoint))?.runs else 0
+}
+
+pub fn Evidence.count_run(edit self, build: BuildId, id: RunId, settings: Settings, cost: Cost) {
+  key = (build, id.settings)
+  if not @tallies.has(key) and @tallies.count_under(build) >= max_settings {
+    fail Refusal.too_many_settings
+  }
+
+  var tally = @tallies.get(key) else Tally { settings }
+  tally.runs += 1
+  tally.cost += cost
+  @tallies.put(key, tally)
+}
+
+pub fn Evidence.count_sightings(edit self, build: BuildId, id: RunId, reached: BitSet) {
+  // A run counts once for each checkpoint that it reached, and not at all for any other.
+  claim every checkpoint: Checkpoint {
+    @runs_reaching(build, checkpoint)
+      == min((old self).runs_reaching(build, checkpoint) + Int(reached.has(checkpoint)), common)
+  }
+
+  numbers = reached.list()
+  for done, number in numbers {
+    invariant every checkpoint: Checkpoint {
+      @runs_reaching(build, checkpoint) == min(
+        (old self).runs_reaching(build, checkpoint) + Int(numbers[..done].has(checkpoint)),
+        common,
+      )
+    }
+
+    key = (build, Checkpoint(u32(number)))
+    match @sightings.get(key) {
+      none => @sightings.insert(key, Sighting { runs: 1, first: id })
+      some(sighting) => if sighting.is_rare() {
+        @sightings.put(key, Sighting { ..sighting, runs: sighting.runs + 1 })
+      }
+    }
+  }
+}
+
+// Returns the settings that a recorded run was made with.
+pub fn Evidence.settings_of(self, build: BuildId, id: RunId) -> Settings {
+  @tallies.get((build, id.settings))?.settings else panic("every run's settings have a tally")
+}
