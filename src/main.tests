@@ -178,3 +178,42 @@ test "reports on different lists are merged by name, and never by position" {
       """
   })
 }
+
+// ## Estimates
+
+test "the estimate comes from the checkpoints that one run reached, and repeats don't move it" {
+  with_server(() => {
+    run = run_on(["a", "b", "c", "d", "e", "f", "g", "h", "i", "j"])
+    for report in ["1 10 - 0 1 2", "2 10 - 0 1", "3 20 x=1 0 3", "4 20 x=1 0"] {
+      _ = send("w", "{run} {report}")
+    }
+
+    so_far = "OK listed=10 reached=4 runs=4 cost=60 once=2 new_per_run=0.5 cost_per_new=30 twice=1"
+    expect send("team", "ESTIMATE nightly")
+      == "{so_far} undiscovered=2 more_runs=4 expected_new=1.264"
+
+    for report in ["1 10 - 0 1 2", "3 500 x=1 0 2 9"] { _ = send("w", "{run} {report}") }
+
+    expect send("team", "ESTIMATE nightly 1000")
+      == "{so_far} undiscovered=2 more_runs=1000 expected_new=2"
+    expect send("team", "ESTIMATE nightly 0")
+      == "{so_far} undiscovered=2 more_runs=0 expected_new=0"
+    expect is_refused(send("team", "ESTIMATE nightly -1"), "bad_runs")
+  })
+}
+
+test "with no runs nothing is known, and with everything reached nothing is left" {
+  with_server(() => {
+    run = run_on(["a", "b"])
+    expect send("team", "ESTIMATE nightly 5")
+      == "OK listed=2 reached=0 runs=0 cost=0 once=0 new_per_run=unknown cost_per_new=unknown "
+        + "twice=0 undiscovered=unknown more_runs=5 expected_new=unknown"
+
+    _ = send("w", "{run} 1 0 - 0")
+    expect send("team", "ESTIMATE nightly")
+      .ends_with("undiscovered=1 more_runs=1 expected_new=0.6321")
+
+    _ = send("w", "{run} 2 0 - 1")
+    expect send("team", "ESTIMATE nightly").ends_with("undiscovered=0 more_runs=2 expected_new=0")
+  })
+}

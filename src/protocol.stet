@@ -26,8 +26,11 @@ pub fn parse(line: [u8]) -> Request? {
       seed: seed.to_u64() else fail Refusal.bad_seed,
       cost: parse_cost(cost) else fail Refusal.bad_cost,
       settings: Settings.parse(settings) else fail Refusal.bad_settings,
-      positions: words[6..].map(word => parse_position(word) else fail Refusal.bad_position),
+      positions: words[6..].map(word => parse_size(word) else fail Refusal.bad_position),
     })
+    ["ESTIMATE", build] => :query(:estimate(parse_build(build), none))
+    ["ESTIMATE", build, runs] =>
+      :query(:estimate(parse_build(build), parse_size(runs) else fail Refusal.bad_runs))
     ["RARE", build] => :query(:rare(parse_build(build)))
     else => none
   }
@@ -49,4 +52,4 @@ fn parse_digest(word: Str) -> Digest? { arrays.from_list(try codec.from_hex(word
 
 fn parse_cost(word: Str) -> Cost? { Cost.of(try word.parse_digits(10)) }
 
-fn parse_position(word: Str) -> Size? { Size.of(try word.parse_digits(10)) }
+fn parse_size(word: Str) -> Size? { Size.of(try word.parse_digits(10)) }

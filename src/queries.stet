@@ -1,12 +1,15 @@
 // The requests that only read. Each reply is made from the state at one moment.
+import ./estimate { Yield }
+import ./evidence { Tally }
 import ./run { RunId }
 import ./state { State }
 import ./terms { BuildId, BuildName, CheckpointName }
 
-pub type Query = rare(BuildName)
+pub type Query = estimate(BuildName, more_runs: Size?) | rare(BuildName)
 
 pub fn answer(state: State, query: Query) -> Text {
   match query {
+    :estimate(name, more_runs) => estimate_build(state, state.build(name), more_runs)
     :rare(name) => listing(rare_checkpoints(state, state.build(name)))
   }
 }
@@ -16,6 +19,52 @@ fn listing(lines: [Text]) -> Text {
   for line in lines { reply.add("{line}\n") }
 
   reply
+}
+
+// The forecast is for as many runs again, unless another number is asked for.
+fn estimate_build(state: State, build: BuildId, asked_runs: Size?) -> Text {
+  tallies = state.evidence.tallies.all().under(build).values()
+  sightings = state.evidence.sightings.all().under(build).values()
+  listed = checkpoint_names(state, build).size
+  twice = sightings.count(sighting => sighting.runs == 2)
+  yield = Yield {
+    runs: tallies.sum(tally => tally.runs),
+    cost: total_cost(tallies),
+    once: sightings.count(sighting => sighting.runs == 1),
+  }
+
+  remaining = estimate.undiscovered(yield.once, twice, listed - sightings.size)
+  more_runs = asked_runs else yield.runs
+  pace = yield.new_per_run()
+  undiscovered = if pace is none { "unknown" } else { "{remaining}" }
+  fields = [
+    "listed={listed} reached={sightings.size} {describe(yield)} twice={twice}",
+    "undiscovered={undiscovered} more_runs={more_runs}",
+    "expected_new={figure(pace.map(it => estimate.expected_new(it, remaining, more_runs)))}",
+  ]
+  "OK {fields.join(" ")}\n"
+}
+
+fn total_cost(tallies: [Tally]) -> i128 {
+  var total: i128 = 0
+  for tally in tallies { total += tally.cost }
+
+  total
+}
+
+fn describe(yield: Yield) -> Text {
+  rates = "new_per_run={figure(yield.new_per_run())} cost_per_new={figure(yield.cost_per_new())}"
+  "runs={yield.runs} cost={yield.cost} once={yield.once} {rates}"
+}
+
+// Rounds to four significant digits or a whole number, so that a tiny rate isn't shown as 0.
+fn figure(estimated: F64?) -> Text {
+  value = estimated else return "unknown"
+  if value == 0.0 { return "0" }
+  magnitude = value.log10().floor().to_int() else panic("an estimate is positive and finite")
+  if magnitude >= 3 { return value.to_fixed(0) }
+  rounded = value.to_fixed(3 - magnitude).to_float() else panic("it was just written as a number")
+  rounded.without_exponent()
 }
 
 // Rarest first. A checkpoint's name ends its line, since it may have spaces.

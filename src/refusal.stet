@@ -8,6 +8,7 @@ pub table Refusal      | explanation: Str {
   bad_cost             | "a cost is a whole number from 0 to 1000000000000000"
   bad_settings         | "settings are - or key=value,key=value in 512 ASCII bytes, with no key twice"
   bad_position         | "a position is a whole number from 0, and less than the list's size"
+  bad_runs             | "a number of runs is a whole number from 0 to 72057594037927936"
   no_build             | "no list has been sent for that build"
   no_list              | "that list hasn't been sent for that build"
   too_many_checkpoints | "a build may have 100000 checkpoints"
