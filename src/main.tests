@@ -217,3 +217,39 @@ test "with no runs nothing is known, and with everything reached nothing is left
     expect send("team", "ESTIMATE nightly").ends_with("undiscovered=0 more_runs=2 expected_new=0")
   })
 }
+
+test "settings are ranked by what a discovery costs, and lose credit when another run catches up" {
+  with_server(() => {
+    run = run_on(["a", "b", "c", "d", "e"])
+    expect send("team", "SETTINGS nightly") == "OK 0"
+    for report in ["1 5 - 0", "1 90 mode=deep 0 1 2 3", "1 4 mode=wide 0 4", "2 6 mode=wide 0"] {
+      _ = send("w", "{run} {report}")
+    }
+
+    expect send("team", "SETTINGS nightly") == """
+      OK 3
+      settings=mode=wide runs=2 cost=10 once=1 new_per_run=0.5 cost_per_new=10
+      settings=mode=deep runs=1 cost=90 once=3 new_per_run=3 cost_per_new=30
+      settings=- runs=1 cost=5 once=0 new_per_run=0 cost_per_new=unknown
+      """
+
+    for report in ["2 5 - 4", "1 90 mode=deep 0 1 2 3"] { _ = send("w", "{run} {report}") }
+
+    expect send("team", "SETTINGS nightly") == """
+      OK 3
+      settings=mode=deep runs=1 cost=90 once=3 new_per_run=3 cost_per_new=30
+      settings=- runs=2 cost=10 once=0 new_per_run=0 cost_per_new=unknown
+      settings=mode=wide runs=2 cost=10 once=0 new_per_run=0 cost_per_new=unknown
+      """
+  })
+}
+
+test "when runs cost nothing, the settings that find most in a run come first" {
+  with_server(() => {
+    run = run_on(["a", "b", "c"])
+    for report in ["1 0 n=1", "1 0 n=2 0", "1 0 n=3 1 2"] { _ = send("w", "{run} {report}") }
+
+    ranking = send("team", "SETTINGS nightly").lines()[1..].map(line => copy line.cut(' ').0)
+    expect ranking == ["settings=n=3", "settings=n=2", "settings=n=1"]
+  })
+}

@@ -31,6 +31,7 @@ pub fn parse(line: [u8]) -> Request? {
     ["ESTIMATE", build] => :query(:estimate(parse_build(build), none))
     ["ESTIMATE", build, runs] =>
       :query(:estimate(parse_build(build), parse_size(runs) else fail Refusal.bad_runs))
+    ["SETTINGS", build] => :query(:settings(parse_build(build)))
     ["RARE", build] => :query(:rare(parse_build(build)))
     else => none
   }

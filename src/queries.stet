@@ -3,13 +3,14 @@ import ./estimate { Yield }
 import ./evidence { Tally }
 import ./run { RunId }
 import ./state { State }
-import ./terms { BuildId, BuildName, CheckpointName }
+import ./terms { BuildId, BuildName, CheckpointName, Digest }
 
-pub type Query = estimate(BuildName, more_runs: Size?) | rare(BuildName)
+pub type Query = estimate(BuildName, more_runs: Size?) | settings(BuildName) | rare(BuildName)
 
 pub fn answer(state: State, query: Query) -> Text {
   match query {
     :estimate(name, more_runs) => estimate_build(state, state.build(name), more_runs)
+    :settings(name) => listing(ranked_settings(state, state.build(name)))
     :rare(name) => listing(rare_checkpoints(state, state.build(name)))
   }
 }
@@ -50,6 +51,29 @@ fn total_cost(tallies: [Tally]) -> i128 {
   for tally in tallies { total += tally.cost }
 
   total
+}
+
+// A choice of settings is credited with the checkpoints that one of its runs reached and no other
+// run did, under any settings. What it found before other runs caught up no longer counts.
+fn ranked_settings(state: State, build: BuildId) -> List<Text> {
+  var credits = Map<Digest, Int>()
+  for sighting in state.evidence.sightings.all().under(build).values() {
+    if sighting.runs == 1 { credits.increment(sighting.first.settings) }
+  }
+
+  var rows = List<(Text, Yield)>()
+  for ((_, id), tally) in state.evidence.tallies.all().under(build).to_list() {
+    yield = Yield { runs: tally.runs, cost: tally.cost, once: credits.get(id) else 0 }
+    rows.push((tally.settings.text, yield))
+  }
+
+  // The cheapest discoveries come first. Ties go to the faster, and then to the less tried.
+  rows.sort_by(((text, yield)) => {
+    pace = yield.new_per_run() else panic("a tally has a run")
+    (yield.cost_per_new() else F64.infinity(), -pace, yield.runs, text[..])
+  })
+
+  rows.map(((text, yield)) => "settings={text} {describe(yield)}")
 }
 
 fn describe(yield: Yield) -> Text {
