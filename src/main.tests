@@ -253,3 +253,58 @@ test "when runs cost nothing, the settings that find most in a run come first" {
     expect ranking == ["settings=n=3", "settings=n=2", "settings=n=1"]
   })
 }
+
+// ## Seeds to rerun
+
+test "kept runs give way to a wider run, and to a cheaper one that's as wide" {
+  with_server(() => {
+    run = run_on(["a", "b", "c", "d"])
+    _ = send("w", "{run} 0 1 -")
+    expect send("team", "SEEDS nightly") == "OK 0"
+
+    for report in ["1 5 - 0", "2 5 - 1", "3 5 x=1 3"] { _ = send("w", "{run} {report}") }
+
+    expect send("team", "SEEDS nightly").starts_with("OK 3\n")
+
+    for report in ["4 50 - 0 1 2", "5 40 - 0 1 2", "6 40 - 0 1 2"] {
+      _ = send("w", "{run} {report}")
+    }
+
+    expect send("team", "SEEDS nightly") == """
+      OK 2
+      seed=5 settings=- cost=40 varies=false only=a
+      seed=3 settings=x=1 cost=5 varies=false only=d
+      """
+  })
+}
+
+test "a checkpoint that only a repeat reached is kept, and that run is marked" {
+  with_server(() => {
+    run = run_on(["a", "b", "c"])
+    for report in ["1 5 - 0", "2 5 - 0 1", "1 9 - 2"] { _ = send("w", "{run} {report}") }
+
+    expect send("team", "SEEDS nightly") == """
+      OK 2
+      seed=1 settings=- cost=5 varies=true only=c
+      seed=2 settings=- cost=5 varies=false only=b
+      """
+  })
+}
+
+// This runs many times, with a crash, a power loss or a bad disk at each write and sync in turn.
+test "whatever fails, a report counts whole or not at all, and a retry counts it once" {
+  with_server(() => {
+    report = "{run_on(["a", "b"])} 1 5 - 1"
+    reply = simulate(() => send("w", report))
+
+    was_saved = send("team", "SEEDS nightly") != "OK 0"
+    expect was_saved or not reply.starts_with("OK")
+    expect send("team", "RARE nightly").starts_with(if was_saved { "OK 1" } else { "OK 0" })
+    expect send("retry", report) == if was_saved { "OK repeat" } else { "OK fresh" }
+
+    power_loss()
+    start([])
+    expect send("after", "SEEDS nightly") == "OK 1\nseed=1 settings=- cost=5 varies=false only=b"
+    expect send("after", "ESTIMATE nightly").contains(" reached=1 runs=1 cost=5 once=1 ")
+  })
+}

@@ -32,6 +32,7 @@ pub fn parse(line: [u8]) -> Request? {
     ["ESTIMATE", build, runs] =>
       :query(:estimate(parse_build(build), parse_size(runs) else fail Refusal.bad_runs))
     ["SETTINGS", build] => :query(:settings(parse_build(build)))
+    ["SEEDS", build] => :query(:seeds(parse_build(build)))
     ["RARE", build] => :query(:rare(parse_build(build)))
     else => none
   }

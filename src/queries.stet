@@ -3,14 +3,20 @@ import ./estimate { Yield }
 import ./evidence { Tally }
 import ./run { RunId }
 import ./state { State }
+import ./suite
 import ./terms { BuildId, BuildName, CheckpointName, Digest }
 
-pub type Query = estimate(BuildName, more_runs: Size?) | settings(BuildName) | rare(BuildName)
+pub type Query =
+  | estimate(BuildName, more_runs: Size?)
+  | settings(BuildName)
+  | seeds(BuildName)
+  | rare(BuildName)
 
 pub fn answer(state: State, query: Query) -> Text {
   match query {
     :estimate(name, more_runs) => estimate_build(state, state.build(name), more_runs)
     :settings(name) => listing(ranked_settings(state, state.build(name)))
+    :seeds(name) => listing(seeds_to_rerun(state, state.build(name)))
     :rare(name) => listing(rare_checkpoints(state, state.build(name)))
   }
 }
@@ -91,7 +97,15 @@ fn figure(estimated: F64?) -> Text {
   rounded.without_exponent()
 }
 
-// Rarest first. A checkpoint's name ends its line, since it may have spaces.
+// Here and in the rare checkpoints, a checkpoint's name ends its line, since it may have spaces.
+fn seeds_to_rerun(state: State, build: BuildId) -> List<Text> {
+  names = checkpoint_names(state, build)
+  suite.kept_runs(state, build).map(run => {
+    "{how_to_rerun(state, build, run.id)} cost={run.cost} varies={run.varies} only={names[run.only]}"
+  })
+}
+
+// Rarest first.
 fn rare_checkpoints(state: State, build: BuildId) -> List<Text> {
   names = checkpoint_names(state, build)
   var rows = state.evidence.sightings.all().under(build).to_list()

@@ -8,6 +8,7 @@ import ./generator { Settings }
 import ./layout { Layout }
 import ./refusal { Refusal }
 import ./run { Run, RunId }
+import ./shortlist { Shortlist }
 import ./terms { BuildId, BuildName, CheckpointName, Cost, Digest, Seed }
 
 const max_builds = 1_000
@@ -20,6 +21,7 @@ pub type State {
   layouts: store.Table<(BuildId, Digest), Layout> = store.Table(),
   pub readonly runs: store.Table<(BuildId, RunId), Run, store.OnDisk> = store.Table(),
   pub readonly evidence: Evidence = Evidence(),
+  pub readonly shortlist: Shortlist = Shortlist(),
 }
 
 pub State is store.Tables
@@ -90,11 +92,17 @@ pub fn State.add_report(edit self, name: BuildName, report: Report) -> Novelty {
   if @runs.get((build, id)) is some(earlier) {
     var run = earlier
     run.add_repeat(reached)
-    if run != earlier { @runs.put((build, id), run) }
+    if run != earlier {
+      // What it reached is no evidence, but it has been seen, so the kept runs have to reach it.
+      @shortlist.offer(build, id, run.cost, run.reached())
+      @runs.put((build, id), run)
+    }
+
     return :repeat
   }
 
   @runs.insert((build, id), Run(report.cost, reached))
+  @shortlist.offer(build, id, report.cost, reached)
   @evidence.count_run(build, id, report.settings, report.cost)
   @evidence.count_sightings(build, id, reached)
   :fresh
