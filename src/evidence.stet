@@ -77,3 +77,9 @@ pub fn Evidence.count_sightings(edit self, build: BuildId, id: RunId, reached: B
 pub fn Evidence.settings_of(self, build: BuildId, id: RunId) -> Settings {
   @tallies.get((build, id.settings))?.settings else panic("every run's settings have a tally")
 }
+
+// Removes up to `limit` of a build's rows from each table, and returns how many went.
+pub fn Evidence.remove_some(edit self, build: BuildId, limit: Size) -> Int {
+  @sightings.remove_range(:under(build), limit).size
+    + @tallies.remove_range(:under(build), limit).size
+}

@@ -7,6 +7,7 @@ import server/listener
 import server/saved_state
 import server/saved_state_disk
 import ./state { database }
+import ./sweeper
 import ./talk
 
 // Collects coverage reports from random tests, and estimates how much remains undiscovered.
@@ -23,6 +24,7 @@ fn serve(address: net.Address) {
     port => Console.line("listening on {address.line_with_port(port)}"),
     connection => talk.handle_connection(edit connection),
     talk.send_goodbye,
+    background: sweeper.run,
   )
   if not has_listened { tasks.quit(1) }
 }

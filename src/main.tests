@@ -2,7 +2,7 @@
 import codec
 import sha256
 import tasks
-import server/scenarios { close, power_loss, start, write_bytes }
+import server/scenarios { close, power_loss, start, wait, write_bytes }
 
 with scenarios
 
@@ -306,5 +306,28 @@ test "whatever fails, a report counts whole or not at all, and a retry counts it
     start([])
     expect send("after", "SEEDS nightly") == "OK 1\nseed=1 settings=- cost=5 varies=false only=b"
     expect send("after", "ESTIMATE nightly").contains(" reached=1 runs=1 cost=5 once=1 ")
+  })
+}
+
+// ## Dropping a build
+
+test "whatever fails while a dropped build is removed, a new one of that name starts afresh" {
+  with_server(() => {
+    run = run_on(["a", "b"])
+    _ = send("w", "{run} 1 5 - 0 1")
+    _ = send("w", "LIST other 1\na")
+    expect send("w", "BUILDS") == "OK 2\nbuild=nightly\nbuild=other"
+    expect send("w", "DROP nightly") == "OK"
+    expect send("w", "BUILDS") == "OK 1\nbuild=other"
+    for request in ["{run} 2 5 - 0", "DROP nightly"] {
+      expect is_refused(send("w", request), "no_build")
+    }
+
+    expect send("w", "{run_on(["c"])} 1 7 - 0") == "OK fresh"
+    simulate(() => wait(6s))
+
+    wait(6s)
+    expect is_refused(send("after", "{run} 2 5 - 0"), "no_list")
+    expect send("after", "SEEDS nightly") == "OK 1\nseed=1 settings=- cost=7 varies=false only=c"
   })
 }

@@ -14,6 +14,7 @@ pub type Request =
   // checked afterward.
   | list(build: Text, size: ListSize)
   | run(BuildName, Report)
+  | drop(BuildName)
   | query(Query)
 
 // Returns none if the line isn't a command, in which case the next line may not be one either.
@@ -28,6 +29,8 @@ pub fn parse(line: [u8]) -> Request? {
       settings: Settings.parse(settings) else fail Refusal.bad_settings,
       positions: words[6..].map(word => parse_size(word) else fail Refusal.bad_position),
     })
+    ["DROP", build] => :drop(parse_build(build))
+    ["BUILDS"] => :query(:builds)
     ["ESTIMATE", build] => :query(:estimate(parse_build(build), none))
     ["ESTIMATE", build, runs] =>
       :query(:estimate(parse_build(build), parse_size(runs) else fail Refusal.bad_runs))

@@ -7,6 +7,7 @@ import ./suite
 import ./terms { BuildId, BuildName, CheckpointName, Digest }
 
 pub type Query =
+  | builds
   | estimate(BuildName, more_runs: Size?)
   | settings(BuildName)
   | seeds(BuildName)
@@ -14,6 +15,7 @@ pub type Query =
 
 pub fn answer(state: State, query: Query) -> Text {
   match query {
+    :builds => listing(state.builds.all().keys().map(name => "build={name}"))
     :estimate(name, more_runs) => estimate_build(state, state.build(name), more_runs)
     :settings(name) => listing(ranked_settings(state, state.build(name)))
     :seeds(name) => listing(seeds_to_rerun(state, state.build(name)))

@@ -39,3 +39,8 @@ pub fn Shortlist.offer(edit self, build: BuildId, run: RunId, cost: Cost, reache
     @leaders.put(key, challenger)
   }
 }
+
+// Removes up to `limit` of a build's rows, and returns how many went.
+pub fn Shortlist.remove_some(edit self, build: BuildId, limit: Size) -> Int {
+  @leaders.remove_range(:under(build), limit).size
+}

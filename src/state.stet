@@ -22,12 +22,21 @@ pub type State {
   pub readonly runs: store.Table<(BuildId, RunId), Run, store.OnDisk> = store.Table(),
   pub readonly evidence: Evidence = Evidence(),
   pub readonly shortlist: Shortlist = Shortlist(),
+  // The builds that have lost their names, and still have rows to be removed.
+  pub readonly dropped: store.Table<BuildId, BuildName> = store.Table(),
 }
 
 pub State is store.Tables
 
 pub State is saved_state.Stored {
-  fn rules(_before: State, _after: State, edit _tx: saved_state.Tx) {}
+  // This runs after every change, and nothing is saved if a rule is broken.
+  fn rules(before: State, after: State, edit tx: saved_state.Tx) {
+    runs_are_kept = after.runs.all_changes(before.runs, ((build, _), _, run) => {
+      run is not none or before.dropped.has(build)
+    })
+
+    tx.guard_rule("a run is only forgotten once its build has been dropped", runs_are_kept)
+  }
 }
 
 pub const database = saved_state.Database<State>.new()
@@ -106,4 +115,27 @@ pub fn State.add_report(edit self, name: BuildName, report: Report) -> Novelty {
   @evidence.count_run(build, id, report.settings, report.cost)
   @evidence.count_sightings(build, id, reached)
   :fresh
+}
+
+// ## Dropping a build
+
+// The name is free at once. A build that takes it gets a new id, so it sees none of the old rows.
+pub fn State.drop_build(edit self, name: BuildName) {
+  @dropped.insert(@build(name), name)
+  @builds.remove(name)
+}
+
+// Removes up to `limit` rows of a dropped build from each table.
+pub fn State.sweep(edit self, limit: Size) {
+  require limit > 0
+
+  [build] = @dropped.all().limit(1).keys() else return
+  removed = @layouts.remove_range(:under(build), limit).size
+    + @runs.remove_range(:under(build), limit).size
+    + @evidence.remove_some(build, limit)
+    + @shortlist.remove_some(build, limit)
+  if removed == 0 {
+    @catalogs.remove(build)
+    @dropped.remove(build)
+  }
 }

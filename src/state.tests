@@ -20,3 +20,55 @@ test "at a quota, only what's new is refused" {
   expect state.add_list("build-0", ["another"]) fails :too_many_lists
   expect state.add_list("another", ["c0"]) fails :too_many_builds
 }
+
+fn state_with_runs(builds: [BuildName]) -> State {
+  var state = State {}
+  settings = Settings.parse("-") else panic("these settings are valid")
+  for build in builds {
+    list = state.add_list(build, ["a", "b", "c"])
+    for seed in 0..3 {
+      _ = state.add_report(build, Report {
+        list,
+        seed: u64(seed),
+        cost: 1,
+        settings,
+        positions: [seed],
+      })
+    }
+  }
+
+  state
+}
+
+fn row_counts(state: State) -> List<Size> {
+  [
+    state.builds.size(),
+    state.catalogs.size(),
+    state.layouts.size(),
+    state.runs.size(),
+    state.evidence.sightings.size(),
+    state.evidence.tallies.size(),
+    state.shortlist.leaders.size(),
+    state.dropped.size(),
+  ]
+}
+
+test "sweeping removes all of a dropped build's rows, and no others" {
+  var state = state_with_runs(["old", "new"])
+  state.drop_build("old")
+  for _ in 0..5 { state.sweep(each(1, 2, 1_000)) }
+
+  expect row_counts(state) == row_counts(state_with_runs(["new"]))
+  expect state.runs.count_under(state.build("new")) == 3
+}
+
+test "the store refuses to forget a run, unless its build was dropped" {
+  is_dropped = each(false, true)
+  var before = state_with_runs(["nightly"])
+  if is_dropped { before.drop_build("nightly") }
+
+  var after = copy before, tx = saved_state.fake_tx("", Moment.epoch())
+  _ = after.runs.remove_range(:all, 1)
+  saved_state.run_rules(before, after, edit tx)
+  expect (tx.broken_rule is none) == is_dropped
+}

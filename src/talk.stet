@@ -74,6 +74,14 @@ fn respond(edit connection: listener.Connection, line: [u8]) {
       novelty = database.change(rules.no_caller(), (state, _) => state.add_report(build, report))
       connection.send("OK {novelty.name}\n")
     }
+    :drop(build) => {
+      database.change(rules.no_caller(), (state, tx) => {
+        tx.allow_when_full()
+        state.drop_build(build)
+      })
+
+      connection.send("OK\n")
+    }
     :query(query) => {
       reply = slots.run_when_free("queries", () => max_queries, query_wait, () => {
         store.read_state(database.state(), state => queries.answer(state, query))
