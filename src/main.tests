@@ -331,3 +331,20 @@ test "whatever fails while a dropped build is removed, a new one of that name st
     expect send("after", "SEEDS nightly") == "OK 1\nseed=1 settings=- cost=7 varies=false only=c"
   })
 }
+
+// ## Tokens
+
+test "with TOKENS set, nothing runs until the client has sent one" {
+  token = "0123456789abcdef0123456789abcdef"
+  scenarios.run(main, settings: ["--listen", "127.0.0.1:8090", "TOKENS=team:{token}"], () => {
+    expect send("team", "AUTH {token}") == "OK"
+    expect send("team", "LIST nightly 1\na") == "OK {list_id("a")}"
+
+    for line in ["DROP nightly", "BUILDS", "AUTH ", "AUTH team", "AUTH {token}0", token] {
+      reply = write_bytes("stranger {line}", "{line}\nDROP nightly\n", 1s)
+      expect is_refused(reply.bytes().utf8_lossy(), "denied") and reply.is_closed()
+    }
+
+    expect send("team", "BUILDS") == "OK 1\nbuild=nightly"
+  })
+}

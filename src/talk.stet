@@ -3,6 +3,8 @@ import codec
 import error
 import net
 import tasks
+import server/auth_throttle
+import server/config
 import server/listener
 import server/rules
 import server/slots
@@ -14,6 +16,7 @@ import ./state { database }
 import ./terms { max_name_size }
 
 const max_line_size = 1 << 20
+const max_auth_size = 1_024
 
 // A list can take tens of megabytes, so only a few are read at once, and each has a time limit.
 const max_uploads = 4
@@ -34,7 +37,16 @@ pub const options: listener.Options = listener.Options {
 // The client's next line may not be the start of a request, so the connection has to end.
 type OutOfStep { reply: Text }
 
-pub fn handle_connection(edit connection: listener.Connection) {
+// If there are no `tokens`, anyone who can connect may do anything.
+pub fn handle_connection(edit connection: listener.Connection, tokens: config.Tokens?) {
+  if tokens is some(known) {
+    if not is_admitted(edit connection, known) {
+      return connection.send("ERR denied begin with AUTH and a valid token\n")
+    }
+
+    connection.send("OK\n")
+  }
+
   loop {
     connection.mark_idle()  // A shutdown doesn't wait for a connection that is between requests.
     line = connection.read_line(max_line_size)
@@ -50,6 +62,13 @@ pub fn handle_connection(edit connection: listener.Connection) {
       }
     }
   }
+}
+
+fn is_admitted(edit connection: listener.Connection, tokens: config.Tokens) -> Bool {
+  connection.mark_idle()
+  line = connection.read_line(max_auth_size)
+  token = line.utf8()?.strip_prefix("AUTH ") else return false
+  auth_throttle.verify_token_text(connection.socket, token, tokens) is :valid(_)
 }
 
 pub fn send_goodbye(socket: net.Conn, reason: listener.EndReason) {
