@@ -2,7 +2,7 @@
 import codec
 import sha256
 import tasks
-import server/scenarios { close, power_loss, start, wait, write_bytes }
+import server/scenarios { close, power_loss, set_disk_fault, start, wait, write_bytes }
 
 with scenarios
 
@@ -134,6 +134,16 @@ test "when workers report the same run at once, it's fresh for just one" {
     run = run_on(["a"])
     replies = simulate(only: [], () => tasks.map_index(3, i => send("w{i}", "{run} 1 1 - 0")))
     expect replies.sorted() == ["OK fresh", "OK repeat", "OK repeat"]
+  })
+}
+
+test "a report that can't be saved closes the connection, and isn't counted" {
+  with_server(() => {
+    run = run_on(["a"])
+    set_disk_fault(:full)
+    reply = write_bytes("w", "{run} 1 5 - 0\n", 10s)
+    expect is_refused(reply.bytes().utf8_lossy(), "down") and reply.is_closed()
+    expect send("team", "SEEDS nightly") == "OK 0"
   })
 }
 

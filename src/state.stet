@@ -41,6 +41,8 @@ pub State is saved_state.Stored {
 
 pub const database = saved_state.Database<State>.new()
 
+pub fn State.new() -> State { State {} }
+
 pub fn State.build(self, name: BuildName) -> BuildId {
   @builds.get(name) else fail Refusal.no_build
 }
