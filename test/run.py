@@ -1,0 +1,129 @@
+#!/usr/bin/env python3
+"""Drives the built server, for what a simulation can't show: real sockets, a real kill, and the
+largest requests. The test runner sets PROGRAM and PORT, and starts this in an empty folder."""
+import os
+import random
+import socket
+import subprocess
+from concurrent.futures import ThreadPoolExecutor
+
+PORT = int(os.environ["PORT"])
+MAX_CHECKPOINTS = 100_000
+
+
+class Client:
+    def __init__(self):
+        self.socket = socket.create_connection(("127.0.0.1", PORT), timeout=120)
+        self.replies = self.socket.makefile("r", encoding="utf-8")
+
+    def ask(self, request):
+        self.socket.sendall(f"{request}\n".encode())
+        return self.replies.readline().rstrip("\n")
+
+    def listing(self, request):
+        count = int(self.ask(request).removeprefix("OK "))
+        return [fields(self.replies.readline()) for _ in range(count)]
+
+    def estimate(self, build):
+        return fields(self.ask(f"ESTIMATE {build}").removeprefix("OK "))
+
+    def add_list(self, build, names):
+        status, list_id = self.ask("\n".join([f"LIST {build} {len(names)}", *names])).split()
+        assert status == "OK"
+        return list_id
+
+
+def fields(line):
+    return dict(word.split("=", 1) for word in line.split())
+
+
+def joined(positions):
+    return " ".join(map(str, positions))
+
+
+def start_server():
+    command = [os.environ["PROGRAM"], "--listen", f"127.0.0.1:{PORT}"]
+    server = subprocess.Popen(command, stdout=subprocess.PIPE)
+    assert server.stdout.readline().startswith(b"listening on")
+    return server
+
+
+def stream(requests, workers=50):
+    """Each worker sends its whole share, closes its sending side, and then reads the replies."""
+
+    def send_share(worker):
+        client = Client()
+        client.socket.sendall("".join(f"{line}\n" for line in requests[worker::workers]).encode())
+        client.socket.shutdown(socket.SHUT_WR)
+        return client.replies.read().splitlines()
+
+    with ThreadPoolExecutor(workers) as pool:
+        return [reply for share in pool.map(send_share, range(workers)) for reply in share]
+
+
+def report_a_night():
+    """Reports each run twice, on two lists in opposite orders. Returns what each seed reached."""
+    rng = random.Random(1)
+    names = [f"c{i}" for i in range(5_000)]
+    forward = Client().add_list("night", names)
+    backward = Client().add_list("night", names[::-1])
+    runs, requests = [], []
+    for seed in range(2_000):
+        reached = [i for i in range(len(names)) if rng.random() < 20 / (i + 1) ** 1.3]
+        runs.append({names[i] for i in reached})
+        mirrored = [len(names) - 1 - i for i in reached]
+        requests.append(f"RUN night {forward} {seed} 3 a=1,b=2 {joined(reached)}")
+        requests.append(f"RUN night {backward} {seed} 3 b=2,a=1 {joined(mirrored)}")
+
+    assert sorted(stream(requests)) == ["OK fresh"] * len(runs) + ["OK repeat"] * len(runs)
+    return runs
+
+
+def check_the_night(runs):
+    team = Client()
+    seen = set().union(*runs)
+    once = sum(sum(name in run for run in runs) == 1 for name in seen)
+    estimate = team.estimate("night")
+    assert [int(estimate[key]) for key in ("runs", "reached", "once")] == [len(runs), len(seen), once]
+
+    seeds = team.listing("SEEDS night")
+    kept = [runs[int(line["seed"])] for line in seeds]
+    assert set().union(*kept) == seen
+    for line, run in zip(seeds, kept):
+        assert [other for other in kept if line["only"] in other] == [run]
+        assert line["varies"] == "false"
+
+
+def check_the_largest():
+    """Every checkpoint has a run and settings of its own, and every name is as long as it may be."""
+    team = Client()
+    list_id = team.add_list("large", [f"{i:0256}" for i in range(MAX_CHECKPOINTS)])
+    assert team.ask("LIST large 1\nanother").startswith("ERR too_many_checkpoints")
+
+    requests = [f"RUN large {list_id} {i} {10**15} n={i:0510} {i}" for i in range(MAX_CHECKPOINTS)]
+    assert stream(requests) == ["OK fresh"] * MAX_CHECKPOINTS
+    for query in ("SEEDS", "SETTINGS", "RARE"):
+        assert len(team.listing(f"{query} large")) == MAX_CHECKPOINTS
+    assert int(team.estimate("large")["cost"]) == MAX_CHECKPOINTS * 10**15
+
+    everything = joined(range(MAX_CHECKPOINTS))
+    assert team.ask(f"RUN large {list_id} 7 1 - {everything}").startswith("ERR too_many_settings")
+    longest = f"RUN large {list_id} 7 1 n={0:0510} {everything}".ljust(1 << 20)
+    assert team.ask(longest) == "OK fresh"
+    assert [line["seed"] for line in team.listing("SEEDS large")] == ["7"]
+    assert team.ask("DROP large") == "OK"
+    assert team.ask(longest + " ").startswith("ERR too_long")
+
+
+server = start_server()
+try:
+    night = report_a_night()
+    server.kill()
+    server.wait()
+    server = start_server()
+    check_the_largest()
+    check_the_night(night)
+    server.terminate()
+    assert server.wait(30) == 0
+finally:
+    server.kill()
