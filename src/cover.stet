@@ -1,6 +1,6 @@
-// Chooses a few sets that together have all that a larger collection does. Here each set is the
-// checkpoints that one run reached.
+// Chooses a few runs that together reach all that a larger collection does.
 import bitset { BitSet }
+import ./reach { Reach }
 
 // A kept run's index, and a checkpoint that it reaches and no other kept run does.
 pub data Kept { index: Size, only: Size }
@@ -8,17 +8,17 @@ pub data Kept { index: Size, only: Size }
 // A run's index, and the checkpoints that it reaches and no earlier pick does.
 data Pick { index: Size, gain: List<Size> }
 
-pub spec fn reaches(runs: [BitSet], index: Int, checkpoint: Int) -> Bool {
+pub spec fn reaches(runs: [Reach], index: Int, checkpoint: Int) -> Bool {
   0 <= index < runs.size and runs[index].has(checkpoint)
 }
 
-spec fn has_none_redundant(runs: [BitSet], kept: [Kept]) -> Bool {
+spec fn has_none_redundant(runs: [Reach], kept: [Kept]) -> Bool {
   every i in 0..kept.size {
     every j in 0..kept.size { reaches(runs, kept[j].index, kept[i].only) == (i == j) }
   }
 }
 
-spec fn has_true_gains(runs: [BitSet], picks: [Pick]) -> Bool {
+spec fn has_true_gains(runs: [Reach], picks: [Pick]) -> Bool {
   every i in 0..picks.size {
     every checkpoint in picks[i].gain {
       reaches(runs, picks[i].index, checkpoint)
@@ -29,7 +29,7 @@ spec fn has_true_gains(runs: [BitSet], picks: [Pick]) -> Bool {
 
 // Returns the runs to keep, starting with those that add the most. Between runs that add equally,
 // the earlier one is preferred.
-pub fn choose(runs: [BitSet]) -> List<Kept> {
+pub fn choose(runs: [Reach]) -> List<Kept> {
   // **Complete.** The kept runs reach every checkpoint that any run does.
   claim every run in runs {
     every checkpoint: Int {
@@ -48,7 +48,7 @@ pub fn choose(runs: [BitSet]) -> List<Kept> {
 }
 
 // Picks each run that adds something to those picked before it.
-fn pick_in_order(runs: [BitSet], order: [Size]) -> List<Pick> {
+fn pick_in_order(runs: [Reach], order: [Size]) -> List<Pick> {
   claim has_true_gains(runs, result)
   claim every index in order {
     every checkpoint: Int {
@@ -79,11 +79,11 @@ fn pick_in_order(runs: [BitSet], order: [Size]) -> List<Pick> {
       }
     }
 
-    if covered.has_all(runs[index]) { continue }
-    var gain = copy runs[index]
+    var gain = runs[index].unpack()
     gain.remove_all(covered)
+    if gain.is_empty() { continue }
     picks.push(Pick { index, gain: gain.list() })
-    covered.add_all(runs[index])
+    covered.add_all(gain)
   }
 
   picks
@@ -91,7 +91,7 @@ fn pick_in_order(runs: [BitSet], order: [Size]) -> List<Pick> {
 
 // Goes from the last pick to the first, and drops each one whose gain the later survivors reach.
 // No earlier pick reaches any of that gain, so a survivor stays needed whatever happens to them.
-fn drop_redundant(runs: [BitSet], picks: [Pick]) -> List<Kept> {
+fn drop_redundant(runs: [Reach], picks: [Pick]) -> List<Kept> {
   proved require has_true_gains(runs, picks)
   claim has_none_redundant(runs, result)
   claim every pick in picks {
@@ -117,7 +117,7 @@ fn drop_redundant(runs: [BitSet], picks: [Pick]) -> List<Kept> {
 
     only = pick.gain.first_where(checkpoint => not covered.has(checkpoint)) else continue
     survivors.push(Kept { index: pick.index, only })
-    covered.add_all(runs[pick.index])
+    covered.add_all(runs[pick.index].unpack())
   }
 
   survivors.reversed()
@@ -130,19 +130,20 @@ fn is_better(a: Offer, b: Offer) -> Bool { (-a.adds, a.index) < (-b.adds, b.inde
 
 // Repeatedly takes the run that adds the most. Only the best offer is brought up to date, since if
 // it hasn't fallen then no other can beat it.
-fn greedy_order(runs: [BitSet]) -> List<Size> {
-  sizes = runs.map(run => run.count())
+fn greedy_order(runs: [Reach]) -> List<Size> {
+  sizes = runs.map(run => run.unpack().count())
   var offers =
     Heap.of(List.filled_by(runs.size, index => Offer { index, adds: sizes[index] }), is_better)
   var order = List<Size>(), covered = BitSet.new()
   while offers.pop(is_better) is some(offer) {
-    adds = sizes[offer.index] - runs[offer.index].count_shared(covered)
+    reached = runs[offer.index].unpack()
+    adds = sizes[offer.index] - reached.count_shared(covered)
     if adds == 0 { continue }
     if adds < offer.adds {
       offers.push(Offer { ..offer, adds }, is_better)
     } else {
       order.push(offer.index)
-      covered.add_all(runs[offer.index])
+      covered.add_all(reached)
     }
   }
 

@@ -1,7 +1,7 @@
 type Small = Size where it < 12
 
 fn kept_of(runs: [List<Size>]) -> List<(Size, Size)> {
-  choose(runs.map(run => BitSet.of(run))).map(kept => (kept.index, kept.only))
+  choose(runs.map(run => reach.pack(BitSet.of(run)))).map(kept => (kept.index, kept.only))
 }
 
 expect kept_of([]) == []
@@ -31,5 +31,5 @@ test "the search takes the same runs as one that recounts at every step" (runs: 
     for checkpoint in runs[best] { covered.add(checkpoint) }
   }
 
-  expect greedy_order(runs.map(run => BitSet.of(run.map(it => Size(it))))) == expected
+  expect greedy_order(runs.map(run => reach.pack(BitSet.of(run.map(it => Size(it)))))) == expected
 }

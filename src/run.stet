@@ -1,46 +1,36 @@
 // What's known about one run, which is one seed with one choice of settings.
 import bitset { BitSet }
 import server/store
-import ./terms { Checkpoint, Cost, Digest, Seed }
+import ./reach { Reach }
+import ./terms { Cost, Digest, Seed }
 
 pub data RunId { settings: Digest, seed: Seed }
 
 pub RunId is Ordered
 
 pub type Run {
-  pub readonly cost: Cost,  // From its first report.
+  pub readonly cost: Cost,      // From its first report.
+  pub readonly reached: Reach,  // Every checkpoint that any of its reports reached.
   // True if its reports didn't all reach the same checkpoints, so that one rerun may miss some.
   pub readonly varies: Bool = false,
-  packed: Packed,
 }
 
 pub Run is store.Row
 
-// Every run is saved, so each takes whichever of these is smaller.
-type Packed = numbers(List<Checkpoint>) | words(List<u64>)
+pub fn Run.new(cost: Cost, reached: BitSet) -> Run { Run { cost, reached: reach.pack(reached) } }
 
-pub fn Run.new(cost: Cost, reached: BitSet) -> Run { Run { cost, packed: pack(reached) } }
-
-// Returns every checkpoint that any of its reports reached.
-pub fn Run.reached(self) -> BitSet {
-  match @packed {
-    :numbers(checkpoints) => BitSet.of(checkpoints.map(checkpoint => Size(checkpoint)))
-    :words(words) => BitSet.of_words(words)
+// Returns true if the report changed what's known.
+pub fn Run.add_repeat(edit self, reached: BitSet) -> Bool {
+  claim every checkpoint: Int {
+    @reached.has(checkpoint) == ((old @reached).has(checkpoint) or reached.has(checkpoint))
   }
-}
 
-pub fn Run.add_repeat(edit self, reached: BitSet) {
-  var ever_reached = @reached()
-  if ever_reached.key() == reached.key() { return }
+  claim if not result { identical(self, old self) }
+
+  var ever_reached = @reached.unpack()
+  if ever_reached.has_all(reached) and (@varies or reached.has_all(ever_reached)) { return false }
   ever_reached.add_all(reached)
-  @packed = pack(ever_reached)
+  @reached = reach.pack(ever_reached)
   @varies = true
-}
-
-fn pack(reached: BitSet) -> Packed {
-  if reached.count() < 2 * reached.key().size {
-    :numbers(reached.list().map(number => Checkpoint(u32(number))))
-  } else {
-    :words(copy reached.key())
-  }
+  true
 }

@@ -102,10 +102,9 @@ pub fn State.add_report(edit self, name: BuildName, report: Report) -> Novelty {
   id = RunId { settings: report.settings.id(), seed: report.seed }
   if @runs.get((build, id)) is some(earlier) {
     var run = earlier
-    run.add_repeat(reached)
-    if run != earlier {
+    if run.add_repeat(reached) {
       // What it reached is no evidence, but it has been seen, so the kept runs have to reach it.
-      @shortlist.offer(build, id, run.cost, run.reached())
+      @shortlist.offer(build, id, run.cost, run.reached.unpack())
       @runs.put((build, id), run)
     }
 

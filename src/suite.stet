@@ -1,6 +1,7 @@
 // The runs to repeat daily, which reach everything seen on a build.
 import bitset { BitSet }
 import ./cover
+import ./reach { Reach }
 import ./run { Run, RunId }
 import ./state { State }
 import ./terms { BuildId, Cost }
@@ -15,10 +16,10 @@ pub fn kept_runs(state: State, build: BuildId) -> List<KeptRun> {
   var ranked = rows.map(((_, leader)) => (leader.cost, leader.run)).sorted()
   ranked.dedup()
 
-  var reached = List<BitSet>(), varies = List<Bool>()
+  var reached = List<Reach>(), varies = List<Bool>()
   for (_, id) in ranked {
     run = state.runs.get((build, id)) else panic("a leader is a recorded run")
-    reached.push(run.reached())
+    reached.push(run.reached)
     varies.push(run.varies)
   }
 
@@ -26,7 +27,7 @@ pub fn kept_runs(state: State, build: BuildId) -> List<KeptRun> {
 
   // `choose` is proved to lose nothing that it's given, and this checks that it was given enough.
   var covered = BitSet.new()
-  for run in kept { covered.add_all(reached[run.index]) }
+  for run in kept { covered.add_all(reached[run.index].unpack()) }
 
   if not rows.all((((_, checkpoint), _)) => covered.has(checkpoint)) {
     panic("a checkpoint's leader reaches it")

@@ -1,0 +1,33 @@
+// The checkpoints that a run reached, in whichever form is smaller. Every run is saved, and
+// thousands are read at once, so one that reached little mustn't take a bit for every checkpoint.
+import bitset { BitSet }
+import ./terms { Checkpoint }
+
+pub type Reach = numbers(List<Checkpoint>) | bits(BitSet)
+
+pub spec fn Reach.has(self, checkpoint: Int) -> Bool {
+  match self {
+    :numbers(numbers) => any number in numbers { number == checkpoint }
+    :bits(bits) => bits.has(checkpoint)
+  }
+}
+
+pub fn pack(checkpoints: BitSet) -> Reach {
+  claim every checkpoint: Int { result.has(checkpoint) == checkpoints.has(checkpoint) }
+
+  // Two numbers take as much room as one word of bits.
+  if checkpoints.count() < 2 * checkpoints.key().size {
+    :numbers(checkpoints.list().map(number => Checkpoint(u32(number))))
+  } else {
+    :bits(checkpoints)
+  }
+}
+
+pub fn Reach.unpack(self) -> BitSet {
+  claim every checkpoint: Int { result.has(checkpoint) == @has(checkpoint) }
+
+  match self {
+    :numbers(numbers) => BitSet.of(numbers.map(number => Size(number)))
+    :bits(bits) => bits
+  }
+}
