@@ -16,6 +16,7 @@ import ./talk
 data Options is cli.Cli {
   listen: net.Address,  // where workers and readers connect
   data: cli.File?,      // the folder that holds the reports (data by default)
+  require_token: Bool,  // refuse to start unless TOKENS has some
 }
 
 fn serve(address: net.Address, tokens: config.Tokens?) {
@@ -31,10 +32,16 @@ fn serve(address: net.Address, tokens: config.Tokens?) {
   if not has_listened { tasks.quit(1) }
 }
 
+// An empty TOKENS counts as unset, so without `is_required` a secret that goes missing would let
+// everyone in.
+fn read_tokens(is_required: Bool) -> config.Tokens? {
+  if is_required or settings.has("TOKENS") { config.tokens_from_env("TOKENS") } else { none }
+}
+
 fn main() {
   system.private_file_modes()
   options = cli.read<Options>("worthwhile")
-  tokens = if settings.has("TOKENS") { some(config.tokens_from_env("TOKENS")) } else { none }
+  tokens = read_tokens(options.require_token)
   data: Path = options.data?.path() else "data"
   with saved_state.Store = saved_state_disk.open_in(database, data) {
     database.upkeep().run(() => serve(options.listen, tokens))

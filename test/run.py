@@ -8,6 +8,7 @@ import subprocess
 from concurrent.futures import ThreadPoolExecutor
 
 PORT = int(os.environ["PORT"])
+COMMAND = [os.environ["PROGRAM"], "--listen", f"127.0.0.1:{PORT}"]
 MAX_CHECKPOINTS = 100_000
 
 
@@ -42,8 +43,7 @@ def joined(positions):
 
 
 def start_server():
-    command = [os.environ["PROGRAM"], "--listen", f"127.0.0.1:{PORT}"]
-    server = subprocess.Popen(command, stdout=subprocess.PIPE)
+    server = subprocess.Popen(COMMAND, stdout=subprocess.PIPE)
     assert server.stdout.readline().startswith(b"listening on")
     return server
 
@@ -115,6 +115,13 @@ def check_the_largest():
     assert team.ask(longest + " ").startswith("ERR too_long")
 
 
+def check_empty_tokens():
+    """A secret that went missing has to stop the server, and not leave it open."""
+    ended = subprocess.run([*COMMAND, "--require-token"], env={**os.environ, "TOKENS": ""}, timeout=30)
+    assert ended.returncode == 2
+
+
+check_empty_tokens()
 server = start_server()
 try:
     night = report_a_night()
