@@ -9,7 +9,7 @@ import ./layout { Layout }
 import ./refusal { Refusal }
 import ./run { Run, RunId }
 import ./shortlist { Shortlist }
-import ./terms { BuildId, BuildName, CheckpointName, Cost, Digest, Seed }
+import ./terms { BuildId, BuildName, Checkpoint, CheckpointName, Cost, Digest, Seed }
 
 const max_builds = 1_000
 const max_lists = 1_000  // For one build.
@@ -77,6 +77,20 @@ pub data Report { list: Digest, seed: Seed, cost: Cost, settings: Settings, posi
 
 pub type Novelty = fresh | repeat
 
+spec fn State.run_reaches(self, build: BuildId, id: RunId, checkpoint: Checkpoint) -> Bool {
+  @runs.row((build, id)) is some(run) and run.reached.has(checkpoint)
+}
+
+// Whatever any of the build's runs reached has a leader, and each leader reaches its checkpoint.
+spec fn State.has_full_shortlist(self, build: BuildId) -> Bool {
+  every checkpoint: Checkpoint {
+    match @shortlist.leaders.row((build, checkpoint)) {
+      some(leader) => @run_reaches(build, leader.run, checkpoint)
+      none => every id: RunId { not @run_reaches(build, id, checkpoint) }
+    }
+  }
+}
+
 pub fn State.add_report(edit self, name: BuildName, report: Report) -> Novelty {
   // A report is fresh only if its seed and settings are new to the build, and then they never are
   // again.
@@ -93,6 +107,21 @@ pub fn State.add_report(edit self, name: BuildName, report: Report) -> Novelty {
 
   // A repeat is never evidence.
   claim if succeeds and result is :repeat { identical(@evidence, old @evidence) }
+
+  // The run is saved as reaching all that the report did, going by the report's own list, and the
+  // shortlist keeps up with it.
+  claim if succeeds {
+    (old @builds).row(name) is some(build)
+      and (old @layouts).row((build, report.list)) is some(layout)
+      and every position in report.positions {
+        position < layout.checkpoints.size
+          and @run_reaches(build, reported, layout.checkpoints[position])
+      }
+  }
+
+  claim every build: BuildId {
+    if succeeds and (old self).has_full_shortlist(build) { @has_full_shortlist(build) }
+  }
 
   build = @build(name)
   reached = @layouts.read((build, report.list), layout => layout.checkpoints_at(report.positions))
