@@ -102,8 +102,10 @@ fn figure(estimated: F64?) -> Text {
 // Here and in the rare checkpoints, a checkpoint's name ends its line, since it may have spaces.
 fn seeds_to_rerun(state: State, build: BuildId) -> List<Text> {
   names = checkpoint_names(state, build)
-  suite.kept_runs(state, build).map(run => {
-    "{how_to_rerun(state, build, run.id)} cost={run.cost} varies={run.varies} only={names[run.only]}"
+  suite.kept_runs(state, build).map(kept => {
+    run = suite.saved_run(state, build, kept.id)
+    details = "cost={run.cost} varies={run.varies} only={names[kept.only]}"
+    "{how_to_rerun(state, build, kept.id)} {details}"
   })
 }
 

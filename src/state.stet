@@ -41,7 +41,11 @@ pub State is saved_state.Stored {
 
 pub const database = saved_state.Database<State>.new()
 
-pub fn State.new() -> State { State {} }
+pub fn State.new() -> State {
+  claim every build: BuildId { result.has_full_shortlist(build) }
+
+  State {}
+}
 
 pub fn State.build(self, name: BuildName) -> BuildId {
   @builds.get(name) else fail Refusal.no_build
@@ -77,12 +81,12 @@ pub data Report { list: Digest, seed: Seed, cost: Cost, settings: Settings, posi
 
 pub type Novelty = fresh | repeat
 
-spec fn State.run_reaches(self, build: BuildId, id: RunId, checkpoint: Checkpoint) -> Bool {
+pub spec fn State.run_reaches(self, build: BuildId, id: RunId, checkpoint: Int) -> Bool {
   @runs.row((build, id)) is some(run) and run.reached.has(checkpoint)
 }
 
 // Whatever any of the build's runs reached has a leader, and each leader reaches its checkpoint.
-spec fn State.has_full_shortlist(self, build: BuildId) -> Bool {
+pub spec fn State.has_full_shortlist(self, build: BuildId) -> Bool {
   every checkpoint: Checkpoint {
     match @shortlist.leaders.row((build, checkpoint)) {
       some(leader) => @run_reaches(build, leader.run, checkpoint)
@@ -158,6 +162,11 @@ pub fn State.drop_build(edit self, name: BuildName) {
 // Removes up to `limit` rows of a dropped build from each table.
 pub fn State.sweep(edit self, limit: Size) {
   require limit > 0
+  claim every build: BuildId {
+    if (old @dropped).row(build) is none and (old self).has_full_shortlist(build) {
+      @has_full_shortlist(build)
+    }
+  }
 
   [build] = @dropped.all().limit(1).keys() else return
   removed = @layouts.remove_range(:under(build), limit).size

@@ -1,40 +1,59 @@
 // The runs to repeat daily, which reach everything seen on a build.
-import bitset { BitSet }
 import ./cover
 import ./reach { Reach }
 import ./run { Run, RunId }
 import ./state { State }
-import ./terms { BuildId, Cost }
+import ./terms { BuildId, Checkpoint }
 
 // `only` is a checkpoint that no other run in the suite reaches.
-pub data KeptRun { id: RunId, cost: Cost, varies: Bool, only: Size }
+pub data KeptRun { id: RunId, only: Size }
 
 pub fn kept_runs(state: State, build: BuildId) -> List<KeptRun> {
-  rows = state.shortlist.leaders.all().under(build).to_list()
-
-  // Of runs that add equally, `choose` prefers the earlier, so the cheap ones go first.
-  var ranked = rows.map(((_, leader)) => (leader.cost, leader.run)).sorted()
-  ranked.dedup()
-
-  var reached = List<Reach>(), varies = List<Bool>()
-  for (_, id) in ranked {
-    run = state.runs.get((build, id)) else panic("a leader is a recorded run")
-    reached.push(run.reached)
-    varies.push(run.varies)
+  // **Complete.** A kept run reaches each checkpoint that any of the build's runs reached.
+  claim if state.has_full_shortlist(build) {
+    every id: RunId, checkpoint: Checkpoint {
+      if state.run_reaches(build, id, checkpoint) {
+        any kept in result { state.run_reaches(build, kept.id, checkpoint) }
+      }
+    }
   }
 
-  kept = cover.choose(reached)
-
-  // `choose` is proved to lose nothing that it's given, and this checks that it was given enough.
-  var covered = BitSet.new()
-  for run in kept { covered.add_all(reached[run.index].unpack()) }
-
-  if not rows.all((((_, checkpoint), _)) => covered.has(checkpoint)) {
-    panic("a checkpoint's leader reaches it")
+  // **Not redundant.** Each kept run reaches a checkpoint that no other kept run does.
+  claim every i in 0..result.size {
+    every j in 0..result.size {
+      state.run_reaches(build, result[j].id, result[i].only) == (i == j)
+    }
   }
 
-  kept.map(run => {
-    (cost, id) = ranked[run.index]
-    KeptRun { id, cost, varies: varies[run.index], only: run.only }
-  })
+  ids = shortlisted_runs(state, build)
+  var reached = List<Reach>()
+  for done, id in ids {
+    invariant reached.size == done
+    invariant every i in 0..done {
+      every checkpoint: Int {
+        reached[i].has(checkpoint) == state.run_reaches(build, ids[i], checkpoint)
+      }
+    }
+
+    reached.push(saved_run(state, build, id).reached)
+  }
+
+  cover.choose(reached).map(kept => KeptRun { id: ids[kept.index], only: kept.only })
+}
+
+// The cheap ones come first, since of runs that add equally, `cover.choose` prefers the earlier.
+fn shortlisted_runs(state: State, build: BuildId) -> List<RunId> {
+  claim every checkpoint: Checkpoint {
+    if state.shortlist.leaders.row((build, checkpoint)) is some(leader) { result.has(leader.run) }
+  }
+
+  var leaders = state.shortlist.leaders.all().under(build).values()
+  leaders.sort_by(leader => (leader.cost, leader.run))
+  var ids = leaders.map(leader => leader.run)
+  ids.dedup()
+  ids
+}
+
+pub fn saved_run(state: State, build: BuildId, id: RunId) -> Run {
+  state.runs.get((build, id)) else panic("a leader is a recorded run")
 }
