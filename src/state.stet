@@ -36,13 +36,18 @@ pub State is saved_state.Stored {
     })
 
     tx.guard_rule("a run is only forgotten once its build has been dropped", runs_are_kept)
+
+    // No change, including any that's added later, leaves a shortlist behind its build's runs.
+    if not tx.skips_proof {
+      proved require if before.has_full_shortlists() { after.has_full_shortlists() }
+    }
   }
 }
 
 pub const database = saved_state.Database<State>.new()
 
 pub fn State.new() -> State {
-  claim every build: BuildId { result.has_full_shortlist(build) }
+  claim result.has_full_shortlists()
 
   State {}
 }
@@ -92,6 +97,12 @@ pub spec fn State.has_full_shortlist(self, build: BuildId) -> Bool {
       some(leader) => @run_reaches(build, leader.run, checkpoint)
       none => every id: RunId { not @run_reaches(build, id, checkpoint) }
     }
+  }
+}
+
+spec fn State.has_full_shortlists(self) -> Bool {
+  every build: BuildId {
+    @dropped.row(build) is not none or @has_full_shortlist(build)
   }
 }
 
