@@ -76,6 +76,21 @@ test "a name may have 256 bytes, and a longer one closes the connection" {
   })
 }
 
+test "stalled lists don't hold up reports, and give up their places after two minutes" {
+  with_server(() => {
+    run = run_on(["a"])
+    for i in 0..3 { _ = write_bytes("stalled-{i}", "LIST stalled 2\nx\n", 1s) }
+
+    expect send("w", "{run} 1 1 - 0") == "OK fresh"
+    expect send("next", "LIST next 1\ny") == ""
+
+    wait(2m)
+    expect write_bytes("next", "", 1s).bytes() == "OK {list_id("y")}\n"
+    expect write_bytes("stalled-0", "", 1s).is_closed()
+    expect send("team", "BUILDS") == "OK 2\nbuild=next\nbuild=nightly"
+  })
+}
+
 // ## Runs
 
 test "a seed is fresh once for each choice of settings, however it's spelled" {

@@ -83,9 +83,13 @@ fn respond(edit connection: listener.Connection, line: [u8]) {
   request = protocol.parse(line) else fail OutOfStep { reply: "ERR unknown not a command\n" }
   match request {
     :list(build, size) => {
-      reply = slots.run_when_free("uploads", () => max_uploads, transfer_timeout, () => {
-        add_list(edit connection, build, size)
-      })
+      reply = slots.run_when_free(
+        "uploads",
+        () => max_uploads,
+        transfer_timeout,
+        max_per_tenant: max_uploads - 1,  // One machine can't shut out the others.
+        () => add_list(edit connection, build, size),
+      )
 
       connection.send(reply else fail OutOfStep { reply: Refusal.busy.reply() })
     }
