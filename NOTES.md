@@ -17,3 +17,19 @@
 5. We're never told that nothing is left while runs still find checkpoints that no other run has
    reached and some are unreached, nor that more is left than the build has.
 6. A report that was acknowledged is never lost, and no report is half counted.
+
+## Other rules
+- Builds share nothing. A seed that was used on one is fresh on another.
+- A seed is compared as a number, so 007 repeats 7. Settings' values are compared as text, so
+  `p=0.5` and `p=0.50` are different settings. Settings with a key twice are refused.
+- The same seed and settings on another of the build's lists is a repeat. If that list makes it
+  reach other checkpoints, the run is marked as varying.
+- A run keeps the cost of its first report, and repeats add nothing to a total.
+- A checkpoint that only repeats have reached is covered by SEEDS, but ESTIMATE, SETTINGS and RARE
+  treat it as unreached.
+- A run that reached nothing still counts as a run. A position given twice counts once.
+- A list that has a name twice is refused, and so is a whole report with one bad position.
+- Settings get credit for a checkpoint only while just one run, under any settings, has reached it.
+- A figure is `unknown`, and not 0, when there are no runs. So is `cost_per_new` when `once` is 0.
+- SEEDS starts with the runs that add the most, and gives the same list until another report arrives.
+- A silent connection is closed after an hour, and a request has two minutes to arrive.

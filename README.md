@@ -1,3 +1,123 @@
 # Is more random testing worthwhile?
 
-A TCP server that collects coverage reports from random tests. SPEC.md says what it's for.
+A TCP server that collects coverage reports from random tests. For each build, it estimates how much
+remains undiscovered, ranks the generator settings that still find new ground, and keeps a short
+list of seeds that reaches everything seen.
+
+## Run it
+
+    stet build
+    tmp/main --listen 127.0.0.1:7000 --data data
+
+Then, in bash:
+
+    printf '%s\n' parse resize overflow retry timeout rollback > checkpoints.txt
+    list=$(sha256sum < checkpoints.txt | cut -c 1-64)
+    exec 3<> /dev/tcp/127.0.0.1/7000
+    cat >&3 << END
+    LIST nightly 6
+    $(cat checkpoints.txt)
+    RUN nightly $list 1 10 size=small 0
+    RUN nightly $list 2 10 size=small 0 1
+    RUN nightly $list 1 40 size=large,faults=on 0 1 2
+    RUN nightly $list 1 40 faults=on,size=large 0 1 2
+    RUN nightly $list 2 40 faults=on,size=large 0 3
+    ESTIMATE nightly
+    SETTINGS nightly
+    SEEDS nightly
+    END
+    head -n 13 <&3 | tail -n 12
+
+That prints:
+
+    OK fresh
+    OK fresh
+    OK fresh
+    OK repeat
+    OK fresh
+    OK listed=6 reached=4 runs=4 cost=100 once=2 new_per_run=0.5 cost_per_new=50 twice=1 undiscovered=2 more_runs=4 expected_new=1.264
+    OK 2
+    settings=faults=on,size=large runs=2 cost=80 once=2 new_per_run=1 cost_per_new=40
+    settings=size=small runs=2 cost=20 once=0 new_per_run=0 cost_per_new=unknown
+    OK 2
+    seed=1 settings=faults=on,size=large cost=40 varies=false only=resize
+    seed=2 settings=faults=on,size=large cost=40 varies=false only=retry
+
+Anyone who can connect may do anything, including DROP. On a shared network, set
+`TOKENS=name:token,…` and pass `--require-token`. Each connection then has to begin with
+`AUTH token`. The connection isn't encrypted.
+
+## The protocol
+
+A request is a line of words. The reply is `OK …` or `ERR code explanation`, and a listing is `OK n`
+followed by n lines. Requests may be sent ahead, as long as the client reads the replies as it goes.
+
+| Request | Reply |
+|-|-|
+| `LIST build n`, then n lines of checkpoint names | The list's id, which is the SHA-256 of those lines, each ending in LF. A build's first list creates it |
+| `RUN build list seed cost settings position…` | `OK fresh` or `OK repeat`, once it's on disk. After `ERR no_build` or `ERR no_list`, send the list |
+| `ESTIMATE build [more_runs]` | The figures below. `more_runs` defaults to as many runs again |
+| `SETTINGS build` | Each choice of settings, starting with the cheapest discoveries |
+| `SEEDS build` | The runs to repeat daily. `only` is a checkpoint that no other kept run reaches, and `varies` says that the run's reports disagreed |
+| `RARE build` | The checkpoints that one to five runs have reached, each with the first that did |
+| `BUILDS` | The builds' names |
+| `DROP build` | `OK`. The build is forgotten, and its name can be used again |
+
+A seed is an unsigned 64-bit number, and a cost is a whole number in any one unit, such as
+milliseconds. Settings are `key=value,key=value` in any order, or `-` for none. Positions count from
+0 in the list that the report names. A checkpoint's name may have spaces, so it ends a reply's line.
+
+After `ERR down` or a lost connection, send the report again, since it can't count twice. The server
+closes the connection after `down`, `unknown`, `too_long` and `denied`, and after `busy` unless it
+answers a query. [src/refusal.stet](src/refusal.stet) has the other codes.
+
+The server holds 1,000 builds. Each may have 100,000 checkpoints, 1,000 lists, 100,000 choices of
+settings and any number of runs. A line may have 1 MiB, a checkpoint's name 256 bytes, and settings 512.
+
+## Reading an estimate
+
+| Field | Meaning |
+|-|-|
+| `listed`, `reached` | The checkpoints that the build's lists name, and those that fresh reports reached |
+| `once`, `twice` | The checkpoints that exactly one run reached, and exactly two |
+| `new_per_run` | The Good-Turing estimate of what the next run will discover: `once / runs` |
+| `cost_per_new` | What the next discovery is likely to cost: `cost / once` |
+| `undiscovered` | How many more these tests can reach, by Chao's bound: `once² / (2 × twice)`, rounded up, with `twice` taken as at least 1. It's capped at `listed - reached` |
+| `expected_new` | What `more_runs` will discover, starting at `new_per_run` and slowing as `undiscovered` is used up |
+
+Stop when `expected_new` isn't worth what those runs cost. The figures assume independent runs with
+the same mix of settings as so far. They're rough after only a few runs, `undiscovered` tends to be
+low, and none of them can see what other settings would reach.
+
+## What's proved
+
+The proofs take the store's word for how its tables behave.
+
+- **The kept runs reach every checkpoint** that any report on the build reached, and **none is
+  redundant**. A run counts as reaching whatever any of its reports did. This holds from a parsed
+  report to the chosen runs, given that a build in use isn't also marked as dropped, which is only
+  tested. The list isn't always the shortest possible.
+- **A repeat changes none of the counts** behind the estimates. A report is fresh exactly when its
+  seed and the hash of its settings are new to the build. That settings in another order have the
+  same hash is only tested.
+- **Lists are merged by name.** Each position is given the checkpoint that its list names there, one
+  name never gets two checkpoints, and a report is read through the list whose id it gives. That
+  the names and each list are saved under the right build and id is only tested.
+- The formula for `undiscovered` gives 0 only if `once` is 0 or everything is reached, and never
+  more than is unreached.
+
+Every change is also checked as it runs, so that it can't remove a run unless its build was dropped.
+
+The rest is only tested: parsing, the text of replies, the totals and rates (against a plain model,
+and a simulated program whose true answers are known), tokens, dropping a build, workers that report
+at once, and that acknowledged reports survive crashes and power failures. test/run.py, which needs
+Python 3, runs the built server with the largest requests.
+
+## The code
+
+- **main**, **talk** and **protocol** start the server, handle a connection and parse requests.
+- **state** has the stored tables and every change to them. **sweeper** clears dropped builds.
+- **catalog** and **layout** turn positions into checkpoints, and **generator** spells settings.
+- **run** and **reach** hold a run, **evidence** counts the fresh ones, and **estimate** has the formulas.
+- **shortlist** tracks the widest run for each checkpoint, and **suite** and **cover** choose among those.
+- **queries** writes the replies to reads.
