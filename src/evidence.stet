@@ -10,7 +10,7 @@ const max_settings = 100_000  // For one build.
 
 // A checkpoint is rare until this many runs have reached it. Its count stops there, so that a run
 // doesn't rewrite a row for each of the thousands of common checkpoints that it reaches.
-const common = 6
+pub const common = 6
 
 type RunCount = Int where 1 <= it <= common
 

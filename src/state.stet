@@ -86,6 +86,21 @@ pub data Report { list: Digest, seed: Seed, cost: Cost, settings: Settings, posi
 
 pub type Novelty = fresh | repeat
 
+// A report's positions mean what its own list says, on the build that it names.
+spec fn State.report_reaches(
+  self,
+  name: BuildName,
+  report: Report,
+  build: BuildId,
+  checkpoint: Int,
+) -> Bool {
+  @builds.row(name) == build
+    and @layouts.row((build, report.list)) is some(layout)
+    and any position in report.positions {
+      layout.checkpoints.get(position) is some(found) and found == checkpoint
+    }
+}
+
 pub spec fn State.run_reaches(self, build: BuildId, id: RunId, checkpoint: Int) -> Bool {
   @runs.row((build, id)) is some(run) and run.reached.has(checkpoint)
 }
@@ -120,18 +135,32 @@ pub fn State.add_report(edit self, name: BuildName, report: Report) -> Novelty {
     if (old @runs).row(key) is not none { @runs.row(key) is not none }
   }
 
-  // A repeat is never evidence.
-  claim if succeeds and result is :repeat { identical(@evidence, old @evidence) }
-
-  // The run is saved as reaching all that the report did, going by the report's own list, and the
-  // shortlist keeps up with it.
+  // A report is only accepted on one of its build's lists, and with every position in that list.
   claim if succeeds {
     (old @builds).row(name) is some(build)
       and (old @layouts).row((build, report.list)) is some(layout)
-      and every position in report.positions {
-        position < layout.checkpoints.size
-          and @run_reaches(build, reported, layout.checkpoints[position])
-      }
+      and every position in report.positions { position < layout.checkpoints.size }
+  }
+
+  // A repeat is never evidence.
+  claim if succeeds and result is :repeat { identical(@evidence, old @evidence) }
+
+  // The report's run gains just what it reached, and no run loses anything.
+  claim every build: BuildId, id: RunId, checkpoint: Int {
+    if succeeds {
+      @run_reaches(build, id, checkpoint)
+        == ((old self).run_reaches(build, id, checkpoint)
+          or (id == reported and (old self).report_reaches(name, report, build, checkpoint)))
+    }
+  }
+
+  // A fresh report counts once for each checkpoint that it reached, until that one is common.
+  claim every checkpoint: Checkpoint {
+    if succeeds and result is :fresh and (old @builds).row(name) is some(build) {
+      before = (old @evidence).runs_reaching(build, checkpoint)
+      counted = Int((old self).report_reaches(name, report, build, checkpoint))
+      @evidence.runs_reaching(build, checkpoint) == min(before + counted, evidence.common)
+    }
   }
 
   claim every build: BuildId {
