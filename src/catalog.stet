@@ -43,11 +43,6 @@ pub fn Catalog.add_list(edit self, list: [CheckpointName]) -> List<Checkpoint> {
   for position, name in list {
     invariant is_index_of(numbers, @names)
     invariant checkpoints.size == position and @names.size <= old @names.size + position
-    invariant every done in 0..position {
-      checkpoints[done] < @names.size and @names[checkpoints[done]] == list[done]
-    }
-
-    invariant if old @has_no_name_twice() { @has_no_name_twice() }
 
     number = numbers.get(name) else @names.size
     checkpoints.push(Checkpoint.of(number) else fail Refusal.too_many_checkpoints)

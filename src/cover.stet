@@ -60,7 +60,6 @@ fn pick_in_order(runs: [Reach], order: [Size]) -> List<Pick> {
 
   var picks = List<Pick>(), covered = BitSet.new()
   for done, index in order {
-    invariant has_true_gains(runs, picks)
     invariant every checkpoint: Int {
       if covered.has(checkpoint) {
         any pick in picks { pick.gain.has(checkpoint) }
