@@ -1,5 +1,4 @@
 // Parses requests. README.md lists the commands.
-import arrays
 import codec
 import ./generator { Settings }
 import ./queries { Query }
@@ -53,7 +52,14 @@ pub fn parse_list(lines: [List<u8>]) -> List<CheckpointName> {
 
 fn parse_checkpoint(line: [u8]) -> CheckpointName? { CheckpointName.of(try line.utf8()) }
 
-fn parse_digest(word: Str) -> Digest? { arrays.from_list(try codec.from_hex(word)) }
+fn parse_digest(word: Str) -> Digest? {
+  bytes = try codec.from_hex(word)
+  var digest: Digest = [0; 32]
+  if bytes.size != digest.size { return none }
+  for i, byte in bytes { digest[i] = byte }
+
+  digest
+}
 
 fn parse_cost(word: Str) -> Cost? { Cost.of(try word.parse_digits(10)) }
 
