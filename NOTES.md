@@ -30,6 +30,8 @@
 - A run that reached nothing still counts as a run. A position given twice counts once.
 - A list that has a name twice is refused, and so is a whole report with one bad position.
 - Settings get credit for a checkpoint only while just one run, under any settings, has reached it.
+- Where discoveries cost the same, SETTINGS starts with the settings that find more in a run, then
+  with those that have fewer runs, and then goes by their text. RARE starts with the rarest.
 - A figure is `unknown`, and not 0, when there are no runs. So is `cost_per_new` when `once` is 0.
 - SEEDS starts with the runs that add the most, and gives the same list until another report arrives.
 - A silent connection is closed after an hour, and a request has two minutes to arrive.

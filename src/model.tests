@@ -22,6 +22,8 @@ table Spelling | sent: Str | meant: Str {
   plain        | "-"       | "-"
   sorted       | "x=1,y=2" | "x=1,y=2"
   unsorted     | "y=2,x=1" | "x=1,y=2"
+  swapped      | "y=1,x=2" | "x=2,y=1"
+  shorter      | "x=1"     | "x=1"
 }
 
 data Heard { seed: Int, settings: Text, cost: Int, reached: List<Text> }
@@ -48,20 +50,88 @@ fn ask(state: State, request: Str) -> List<Text> {
   queries.answer(state, query).lines().map(line => copy line)
 }
 
-fn check_estimates(state: State, firsts: [Heard]) {
-  counts = all_names.map(name => reaching(firsts, name).size)
-  totals = "runs={firsts.size} cost={firsts.sum(it => it.cost)} once={counts.count(n => n == 1)}"
-  estimate = ask(state, "ESTIMATE build")[0]
-  expect estimate.contains(" reached={counts.count(n => n > 0)} {totals} ")
-  expect estimate.contains(" twice={counts.count(n => n == 2)} ")
+// Returns the value of one of a line's `key=value` words.
+fn field(line: Str, key: Str) -> Text {
+  values = line.words().filter_map(word => word.strip_prefix("{key}="))
+  [value] = values else panic("a line has each field once")
+  value
+}
 
-  ranking = ask(state, "SETTINGS build")[1..]
-  groups = firsts.group_by(report => report.settings)
-  expect ranking.size == groups.size
-  for settings, runs in groups {
-    once = runs.sum(run => run.reached.count(name => reaching(firsts, name).size == 1))
-    start = "settings={settings} runs={runs.size} cost={runs.sum(it => it.cost)} once={once} "
-    expect ranking.any(line => line.starts_with(start))
+// A figure has four significant digits, and is unknown if there's nothing to divide by.
+fn check_figure(line: Str, key: Str, amount: F64, divisor: Int) {
+  shown = field(line, key)
+  if divisor == 0 {
+    expect shown == "unknown"
+  } else {
+    exact = amount / F64(divisor)
+    expect shown.to_float() is some(value) and (value - exact).abs() <= exact * 0.000_501
+  }
+}
+
+// Some runs, and how many checkpoints one of them reached and no other run did.
+data Totals { runs: Int, cost: Int, once: Int }
+
+fn totals_of(runs: [Heard], firsts: [Heard]) -> Totals {
+  Totals {
+    runs: runs.size,
+    cost: runs.sum(run => run.cost),
+    once: runs.sum(run => run.reached.count(name => reaching(firsts, name).size == 1)),
+  }
+}
+
+fn check_totals(line: Str, totals: Totals) {
+  expect line.contains(" runs={totals.runs} cost={totals.cost} once={totals.once} ")
+  check_figure(line, "new_per_run", F64(totals.once), totals.runs)
+  check_figure(line, "cost_per_new", F64(totals.cost), totals.once)
+}
+
+// This follows the table in README.md.
+fn check_estimate(state: State, listed: [Text], firsts: [Heard]) {
+  counts = listed.map(name => reaching(firsts, name).size)
+  totals = totals_of(firsts, firsts)
+  twice = counts.count(n => n == 2)
+  unreached = counts.count(n => n == 0)
+  var left = 0
+  while left < unreached and left * 2 * max(twice, 1) < totals.once * totals.once { left += 1 }
+
+  for (asked, more_runs) in [("", firsts.size), ("1", 1), ("1000000", 1_000_000)] {
+    [line] = ask(state, "ESTIMATE build {asked}") else panic("an estimate is one line")
+    expect line.starts_with("OK listed={listed.size} reached={listed.size - unreached} ")
+    check_totals(line, totals)
+    expect line.contains(" twice={twice} undiscovered={left} more_runs={more_runs} ")
+
+    at_this_pace = F64(totals.once * more_runs) / F64(totals.runs)
+    found = if left == 0 { 0.0 } else { F64(left) * (1.0 - (-at_this_pace / F64(left)).exp()) }
+    check_figure(line, "expected_new", found, 1)
+
+    // Rule 5 holds of the figures as they're shown, after rounding.
+    for key in ["undiscovered", "expected_new"] {
+      shown = field(line, key).to_float() else panic("there are runs")
+      expect shown <= F64(unreached)
+      expect shown > 0.0 or not (counts.has(1) and counts.has(0))
+    }
+  }
+}
+
+// Compares the rates exactly, by multiplying out their divisors.
+fn ranks_above(a: Totals, b: Totals) -> Bool {
+  if (a.once == 0) != (b.once == 0) { return b.once == 0 }
+  if a.cost * b.once != b.cost * a.once { return a.cost * b.once < b.cost * a.once }
+  if a.once * b.runs != b.once * a.runs { return a.once * b.runs > b.once * a.runs }
+  a.runs < b.runs
+}
+
+fn check_settings(state: State, firsts: [Heard]) {
+  lines = ask(state, "SETTINGS build")[1..]
+  ranking = lines.map(line => field(line, "settings"))
+  expect ranking.sorted() == Set.of(firsts.map(run => run.settings)).keys().sorted()
+
+  totals = ranking.map(settings => totals_of(firsts.filter(it => it.settings == settings), firsts))
+  for i, line in lines { check_totals(line, totals[i]) }
+
+  for i in 1..lines.size {
+    expect not ranks_above(totals[i], totals[i - 1])
+    expect ranks_above(totals[i - 1], totals[i]) or ranking[i - 1] < ranking[i]
   }
 }
 
@@ -74,7 +144,9 @@ fn check_rare(state: State, firsts: [Heard]) {
     }
   }
 
-  expect ask(state, "RARE build")[1..].sorted() == expected.sorted()
+  lines = ask(state, "RARE build")[1..]
+  expect lines.sorted() == expected.sorted()
+  expect lines.map(line => field(line, "runs")).is_sorted()
 }
 
 fn check_seeds(state: State, heard: [Heard]) {
@@ -95,17 +167,19 @@ fn check_seeds(state: State, heard: [Heard]) {
 }
 
 test "every reply agrees with a list of the reports" (steps: List<Step>) {
-  var state = State.new(), heard = List<Heard>()
+  var state = State.new(), heard = List<Heard>(), listed = Set<Text>()
   for step in steps {
     match step {
       :drop => if not heard.is_empty() {
         state.drop_build("build")
         heard.clear()
+        listed.clear()
       }
       :sweep => state.sweep(2)
       :report(list, seed, settings, cost, hits) => {
         names = list.names.words().map(name => copy name)
         id = state.add_list("build", protocol.parse_list(names.map(name => copy name.bytes)))
+        listed.extend(names)
         positions = [0, 1, 2, 3].filter(position => hits[position])
         line = "RUN build {codec.hex(id)} {seed} {cost} {settings.sent} "
           + positions.map(position => "{position}").join(" ")
@@ -120,7 +194,8 @@ test "every reply agrees with a list of the reports" (steps: List<Step>) {
     }
 
     if heard.is_empty() { continue }
-    check_estimates(state, first_reports(heard))
+    check_estimate(state, listed.keys(), first_reports(heard))
+    check_settings(state, first_reports(heard))
     check_rare(state, first_reports(heard))
     check_seeds(state, heard)
   }
