@@ -1,21 +1,50 @@
 // Compares the replies with a plain model that keeps every report, by its checkpoints' names.
 import codec
+import random
+import sha256
 import ./protocol
 import ./queries
 import ./state { State }
 
 // There are few of each thing, so that reports often overlap.
 type SmallSeed = Int where 0 <= it < 5
+type BuildChoice = nightly | weekly
+type ListChoice = first | reordered | overlapping | wide | wide_reversed
 
-type Step =
-  | report(list: ListChoice, seed: SmallSeed, settings: Spelling, cost: u8, hits: [Bool; 4])
-  | drop
-  | sweep
+// A report reaches some of its list's first four positions, and then those of `stretch`.
+data Stretch { start: u8, size: u8 }
 
-table ListChoice | names: Str {
-  first          | "a b c d"
-  reordered      | "d c a b"
-  overlapping    | "e a f g"
+data Sent {
+  list: ListChoice,
+  seed: SmallSeed,
+  settings: Spelling,
+  cost: u8,
+  hits: [Bool; 4],
+  stretch: Stretch?,
+}
+
+type Step = report(BuildChoice, Sent) | list(BuildChoice, ListChoice) | drop(BuildChoice) | sweep
+
+// The wide lists take several words of a BitSet, and have numbers that don't fit in a byte. A name
+// in a short list gets a high number if a wide one was sent first.
+fn ListChoice.names(self) -> List<Text> {
+  match self {
+    :first => ["a", "b", "c", "d"]
+    :reordered => ["d", "c", "a", "b"]
+    :overlapping => ["e", "a", "f", "g"]
+    :wide => List.filled_by(260, i => if i == 64 { "a" } else { "w{i}" })
+    :wide_reversed => ListChoice.wide.names().reversed()
+  }
+}
+
+fn Sent.positions(self) -> List<Int> {
+  var positions: List<Int> = [0, 1, 2, 3].filter(position => @hits[position])
+  if @stretch is some(stretch) {
+    size = @list.names().size
+    for i in 0..Int(stretch.size) { positions.push((stretch.start + i) % size) }
+  }
+
+  positions
 }
 
 table Spelling | sent: Str | meant: Str {
@@ -26,28 +55,37 @@ table Spelling | sent: Str | meant: Str {
   shorter      | "x=1"     | "x=1"
 }
 
-data Heard { seed: Int, settings: Text, cost: Int, reached: List<Text> }
+data Heard { run: Text, settings: Text, cost: Int, reached: Set<Text> }
 
-fn Heard.run(self) -> Text { "seed={@seed} settings={@settings}" }
+// All that one build has been told since it was last dropped.
+data Model { name: Text, lists: List<ListChoice> = [], heard: List<Heard> = [] }
+
+fn Model.listed(self) -> List<Text> { Set.of(@lists.flat_map(list => list.names())).keys() }
 
 fn first_reports(heard: [Heard]) -> List<Heard> {
   var firsts = List<Heard>()
   for report in heard {
-    if not firsts.any(first => first.run() == report.run()) { firsts.push(report) }
+    if not firsts.any(first => first.run == report.run) { firsts.push(report) }
   }
 
   firsts
 }
 
-fn reaching(reports: [Heard], name: Str) -> List<Heard> {
-  reports.filter(report => report.reached.has(name))
+fn count_reaching(reports: [Heard], name: Str) -> Int {
+  reports.count(report => report.reached.has(name))
 }
 
-const all_names: List<Text> = ["a", "b", "c", "d", "e", "f", "g"]
+// ## Checking the replies
 
 fn ask(state: State, request: Str) -> List<Text> {
   some(:query(query)) = protocol.parse(request) else panic("it's a query")
   queries.answer(state, query).lines().map(line => copy line)
+}
+
+fn listing(state: State, request: Str) -> List<Text> {
+  lines = ask(state, request)
+  expect lines[0] == "OK {lines.size - 1}"
+  lines[1..]
 }
 
 // Returns the value of one of a line's `key=value` words.
@@ -75,7 +113,7 @@ fn totals_of(runs: [Heard], firsts: [Heard]) -> Totals {
   Totals {
     runs: runs.size,
     cost: runs.sum(run => run.cost),
-    once: runs.sum(run => run.reached.count(name => reaching(firsts, name).size == 1)),
+    once: runs.sum(run => run.reached.count(name => count_reaching(firsts, name) == 1)),
   }
 }
 
@@ -86,8 +124,10 @@ fn check_totals(line: Str, totals: Totals) {
 }
 
 // This follows the table in README.md.
-fn check_estimate(state: State, listed: [Text], firsts: [Heard]) {
-  counts = listed.map(name => reaching(firsts, name).size)
+fn check_estimate(state: State, model: Model) {
+  listed = model.listed()
+  firsts = first_reports(model.heard)
+  counts = listed.map(name => count_reaching(firsts, name))
   totals = totals_of(firsts, firsts)
   twice = counts.count(n => n == 2)
   unreached = counts.count(n => n == 0)
@@ -95,10 +135,15 @@ fn check_estimate(state: State, listed: [Text], firsts: [Heard]) {
   while left < unreached and left * 2 * max(twice, 1) < totals.once * totals.once { left += 1 }
 
   for (asked, more_runs) in [("", firsts.size), ("1", 1), ("1000000", 1_000_000)] {
-    [line] = ask(state, "ESTIMATE build {asked}") else panic("an estimate is one line")
+    [line] = ask(state, "ESTIMATE {model.name} {asked}") else panic("an estimate is one line")
     expect line.starts_with("OK listed={listed.size} reached={listed.size - unreached} ")
     check_totals(line, totals)
-    expect line.contains(" twice={twice} undiscovered={left} more_runs={more_runs} ")
+    undiscovered = if firsts.is_empty() { "unknown" } else { "{left}" }
+    expect line.contains(" twice={twice} undiscovered={undiscovered} more_runs={more_runs} ")
+    if firsts.is_empty() {
+      expect line.ends_with(" expected_new=unknown")
+      continue
+    }
 
     at_this_pace = F64(totals.once * more_runs) / F64(totals.runs)
     found = if left == 0 { 0.0 } else { F64(left) * (1.0 - (-at_this_pace / F64(left)).exp()) }
@@ -121,8 +166,9 @@ fn ranks_above(a: Totals, b: Totals) -> Bool {
   a.runs < b.runs
 }
 
-fn check_settings(state: State, firsts: [Heard]) {
-  lines = ask(state, "SETTINGS build")[1..]
+fn check_settings(state: State, model: Model) {
+  firsts = first_reports(model.heard)
+  lines = listing(state, "SETTINGS {model.name}")
   ranking = lines.map(line => field(line, "settings"))
   expect ranking.sorted() == Set.of(firsts.map(run => run.settings)).keys().sorted()
 
@@ -135,68 +181,134 @@ fn check_settings(state: State, firsts: [Heard]) {
   }
 }
 
-fn check_rare(state: State, firsts: [Heard]) {
+fn check_rare(state: State, model: Model) {
+  firsts = first_reports(model.heard)
   var expected = List<Text>()
-  for name in all_names {
-    runs = reaching(firsts, name)
-    if 1 <= runs.size <= 5 {
-      expected.push("runs={runs.size} {runs[0].run()} checkpoint={name}")
+  for name in model.listed() {
+    earliest = firsts.first_where(report => report.reached.has(name)) else continue
+    runs = count_reaching(firsts, name)
+    if runs <= 5 {
+      expected.push("runs={runs} {earliest.run} checkpoint={name}")
     }
   }
 
-  lines = ask(state, "RARE build")[1..]
+  lines = listing(state, "RARE {model.name}")
   expect lines.sorted() == expected.sorted()
   expect lines.map(line => field(line, "runs")).is_sorted()
 }
 
-fn check_seeds(state: State, heard: [Heard]) {
-  lines = ask(state, "SEEDS build")[1..]
-  kept_reports = heard.filter(report => lines.any(line => line.starts_with("{report.run()} ")))
-  for name in all_names {
-    expect reaching(kept_reports, name).is_empty() == reaching(heard, name).is_empty()
+fn check_seeds(state: State, model: Model) {
+  lines = listing(state, "SEEDS {model.name}")
+  kept_reports = model.heard.filter(report => lines.any(line => line.starts_with("{report.run} ")))
+  for name in model.listed() {
+    expect (count_reaching(kept_reports, name) == 0) == (count_reaching(model.heard, name) == 0)
   }
 
   expect first_reports(kept_reports).size == lines.size
   for line in lines {
-    only = line.cut_text("only=").1 else panic("each line names a checkpoint")
-    [keeper] = first_reports(reaching(kept_reports, only)) else panic("one kept run reaches it")
-    own = heard.filter(report => report.run() == keeper.run())
-    varies = own.any(report => report.reached.sorted() != own[0].reached.sorted())
-    expect line == "{keeper.run()} cost={own[0].cost} varies={varies} only={only}"
+    only = field(line, "only")
+    [keeper] = first_reports(kept_reports.filter(report => report.reached.has(only)))
+      else panic("one kept run reaches it")
+    own = model.heard.filter(report => report.run == keeper.run)
+    varies = own.any(report => report.reached != own[0].reached)
+    expect line == "{keeper.run} cost={own[0].cost} varies={varies} only={only}"
   }
 }
 
-test "every reply agrees with a list of the reports" (steps: List<Step>) {
-  var state = State.new(), heard = List<Heard>(), listed = Set<Text>()
-  for step in steps {
-    match step {
-      :drop => if not heard.is_empty() {
-        state.drop_build("build")
-        heard.clear()
-        listed.clear()
+// Each step is for one build, but all of them are checked, in case it leaks into another.
+fn check_replies(state: State, models: [Model]) {
+  in_use = models.filter(model => not model.lists.is_empty())
+  expect listing(state, "BUILDS") == in_use.map(model => "build={model.name}")
+  for model in models {
+    if model.lists.is_empty() {
+      for query in ["ESTIMATE", "SETTINGS", "RARE", "SEEDS"] {
+        expect ask(state, "{query} {model.name}") fails :no_build
       }
-      :sweep => state.sweep(2)
-      :report(list, seed, settings, cost, hits) => {
-        names = list.names.words().map(name => copy name)
-        id = state.add_list("build", protocol.parse_list(names.map(name => copy name.bytes)))
-        listed.extend(names)
-        positions = [0, 1, 2, 3].filter(position => hits[position])
-        line = "RUN build {codec.hex(id)} {seed} {cost} {settings.sent} "
-          + positions.map(position => "{position}").join(" ")
-        some(:run(build, report)) = protocol.parse(line) else panic("it's a report")
-        novelty = state.add_report(build, report)
-
-        runs_before = first_reports(heard).size
-        reached = positions.map(position => names[position])
-        heard.push(Heard { seed, settings: settings.meant, cost, reached })
-        expect (novelty is :fresh) == (first_reports(heard).size > runs_before)
-      }
+    } else {
+      check_estimate(state, model)
+      check_settings(state, model)
+      check_rare(state, model)
+      check_seeds(state, model)
     }
+  }
+}
 
-    if heard.is_empty() { continue }
-    check_estimate(state, listed.keys(), first_reports(heard))
-    check_settings(state, first_reports(heard))
-    check_rare(state, first_reports(heard))
-    check_seeds(state, heard)
+// ## Taking the steps
+
+fn send_list(edit state: State, edit model: Model, list: ListChoice) {
+  names = protocol.parse_list(list.names().map(name => copy name.bytes))
+  expect codec.hex(state.add_list(protocol.parse_build(model.name), names)) == list_id(list)
+  model.lists.push_unique(list)
+}
+
+fn list_id(list: ListChoice) -> Text { codec.hex(sha256.sha256("{list.names().join("\n")}\n")) }
+
+// As a worker would, this only sends the list once the report has been refused for lack of it.
+fn send_report(edit state: State, edit model: Model, sent: Sent) {
+  positions = sent.positions()
+  line = "RUN {model.name} {list_id(sent.list)} {sent.seed} {sent.cost} {sent.settings.sent} "
+    + positions.map(position => "{position}").join(" ")
+  some(:run(build, report)) = protocol.parse(line) else panic("it's a report")
+  if model.lists.is_empty() {
+    expect state.add_report(build, report) fails :no_build
+    send_list(edit state, edit model, sent.list)
+  } else if not model.lists.has(sent.list) {
+    expect state.add_report(build, report) fails :no_list
+    send_list(edit state, edit model, sent.list)
+  }
+
+  run = "seed={sent.seed} settings={sent.settings.meant}"
+  is_repeat = model.heard.any(earlier => earlier.run == run)
+  expect (state.add_report(build, report) is :repeat) == is_repeat
+
+  names = sent.list.names()
+  reached = Set.of(positions.map(position => names[position]))
+  model.heard.push(Heard { run, settings: sent.settings.meant, cost: sent.cost, reached })
+}
+
+fn take_step(edit state: State, edit models: List<Model>, step: Step) {
+  match step {
+    :report(build, sent) => send_report(edit state, edit models[Int(build)], sent)
+    :list(build, list) => send_list(edit state, edit models[Int(build)], list)
+    :drop(build) => if models[Int(build)].lists.is_empty() {
+      expect state.drop_build(protocol.parse_build(build.name)) fails :no_build
+    } else {
+      state.drop_build(protocol.parse_build(build.name))
+      models[Int(build)] = Model { name: build.name }
+    }
+    :sweep => state.sweep(2)
+  }
+}
+
+fn empty_models() -> List<Model> { BuildChoice.all.map(build => Model { name: build.name }) }
+
+test "every reply agrees with a list of the reports" (steps: List<Step>) {
+  var state = State.new(), models = empty_models()
+  for step in steps {
+    take_step(edit state, edit models, step)
+    check_replies(state, models)
+  }
+}
+
+fn random_report(edit rng: random.Rng) -> Sent {
+  Sent {
+    list: ListChoice.all[rng.below(ListChoice.all.size)],
+    seed: SmallSeed(rng.below(5)),
+    settings: Spelling.all[rng.below(Spelling.all.size)],
+    cost: u8(rng.below(3)),  // So that settings often tie.
+    hits: [rng.below(2) == 0, rng.below(4) == 0, rng.below(8) == 0, rng.below(16) == 0],
+    stretch: Stretch { start: u8(rng.below(256)), size: u8(rng.below(1 << rng.below(8))) },
+  }
+}
+
+// Generated steps are few, and drop a build too often for its checkpoints to become common.
+test "the replies still agree after a long night on both builds" (seed: u64) {
+  var state = State.new(), models = empty_models(), rng = random.new(seed)
+  for done in 1..=120 {
+    build = BuildChoice.all[rng.below(BuildChoice.all.size)]
+    step: Step = if done == 70 { :drop(build) } else { :report(build, random_report(edit rng)) }
+    take_step(edit state, edit models, step)
+    state.sweep(20)
+    if done % 20 == 0 { check_replies(state, models) }
   }
 }
