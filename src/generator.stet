@@ -12,6 +12,12 @@ pub Settings is store.Row
 
 // Reads `key=value` pairs with commas between them, or `-` for no settings.
 pub fn Settings.parse(word: Str) -> Settings? {
+  // The saved spelling has just the pairs that were sent, sorted.
+  claim if result is some(settings) {
+    is_permutation(settings.text.parts(','), word.parts(','))
+      and settings.text.parts(',').sorted((a, b) => a < b)
+  }
+
   if word == "-" { return Settings { text: word } }
   if word.size > max_size or not word.bytes.all(c => c is '!'..='~') { return none }
 
@@ -24,8 +30,55 @@ pub fn Settings.parse(word: Str) -> Settings? {
     if key.is_empty() or value is none or not keys.add(key) { return none }
   }
 
-  Settings { text: pairs.sorted().join(",") }
+  prove pairs == word.parts(',')
+  spec sent = pairs
+  sorted = pairs.sorted()
+  prove is_permutation(sorted, sent)
+  proof parts_have_no_comma(word)
+  proof splitting_undoes_joining(sorted)
+  prove is_permutation(sorted, word.parts(','))
+  prove sorted.join(",").parts(',') == sorted
+  prove is_permutation(sorted.join(",").parts(','), word.parts(','))
+  Settings { text: sorted.join(",") }
 }
 
 // Stands for the settings in keys and rows, where their text would take too much room.
-pub fn Settings.id(self) -> Digest { sha256.sha256(@text) }
+pub fn Settings.id(self) -> Digest {
+  claim result[..] == sha256.sha256_of(@text)
+
+  sha256.sha256(@text)
+}
+
+// Two words are the same settings exactly when they have the same pairs, in whatever order.
+pub proof fn only_order_is_ignored(a: Str, b: Str) {
+  claim if Settings.parse(a) is some(first) and Settings.parse(b) is some(second) {
+    has_same_pairs = is_permutation(a.parts(','), b.parts(','))
+    (first.text == second.text) == has_same_pairs
+      and if has_same_pairs { first.id() == second.id() }
+  }
+
+  if Settings.parse(a) is some(first) and Settings.parse(b) is some(second) {
+    x = first.text.parts(',')
+    y = second.text.parts(',')
+    parts_rejoin(first.text, x, ",")
+    parts_rejoin(second.text, y, ",")
+    if is_permutation(a.parts(','), b.parts(',')) {
+      permutation_transitive(x, a.parts(','), b.parts(','))
+      permutation_transitive(x, b.parts(','), y)
+      permutation_sorted(x, y, (p, q) => p < q)
+    }
+  }
+}
+
+proof fn parts_have_no_comma(word: [u8]) {
+  claim every part in word.parts(',') { not part.has(',') }
+}
+
+proof fn splitting_undoes_joining(pairs: [[u8]]) {
+  require pairs.size > 0, every pair in pairs { not pair.has(',') }
+  claim pairs.join(",").parts(',') == pairs
+
+  last = pairs.size - 1
+  parts_join(pairs[..last].join(","), ',', pairs[last])
+  if last > 0 { splitting_undoes_joining(pairs[..last]) }
+}
