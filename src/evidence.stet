@@ -35,6 +35,18 @@ pub spec fn Evidence.runs_reaching(self, build: BuildId, checkpoint: Checkpoint)
   @sightings.row((build, checkpoint))?.runs else 0
 }
 
+pub spec fn Evidence.runs_with(self, build: BuildId, settings: Digest) -> Int {
+  @tallies.row((build, settings))?.runs else 0
+}
+
+pub spec fn Evidence.cost_with(self, build: BuildId, settings: Digest) -> Int {
+  @tallies.row((build, settings))?.cost else 0
+}
+
+pub spec fn Evidence.has_room_for(self, build: BuildId, settings: Digest) -> Bool {
+  @tallies.row((build, settings)) is not none or @tallies.count_in(:under(build)) < max_settings
+}
+
 pub fn Evidence.count_run(edit self, build: BuildId, id: RunId, settings: Settings, cost: Cost) {
   key = (build, id.settings)
   if not @tallies.has(key) and @tallies.count_under(build) >= max_settings {
@@ -48,6 +60,10 @@ pub fn Evidence.count_run(edit self, build: BuildId, id: RunId, settings: Settin
 }
 
 pub fn Evidence.count_sightings(edit self, build: BuildId, id: RunId, reached: BitSet) {
+  claim every key: (BuildId, Checkpoint) {
+    key.0 == build or @sightings.row(key) == (old @sightings).row(key)
+  }
+
   // A run counts once for each checkpoint that it reached, and not at all for any other.
   claim every checkpoint: Checkpoint {
     @runs_reaching(build, checkpoint)

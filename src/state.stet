@@ -135,12 +135,14 @@ pub fn State.add_report(edit self, name: BuildName, report: Report) -> Novelty {
     if (old @runs).row(key) is not none { @runs.row(key) is not none }
   }
 
-  // A report is only accepted on one of its build's lists, and with every position in that list.
-  claim if succeeds {
-    (old @builds).row(name) is some(build)
+  // A report is accepted exactly when it's on one of its build's lists, with every position in that
+  // list, unless it's a new run whose settings there's no room for.
+  claim succeeds
+    == ((old @builds).row(name) is some(build)
       and (old @layouts).row((build, report.list)) is some(layout)
-      and every position in report.positions { position < layout.checkpoints.size }
-  }
+      and (every position in report.positions { position < layout.checkpoints.size })
+      and ((old @runs).row((build, reported)) is not none
+        or (old @evidence).has_room_for(build, reported.settings)))
 
   // A repeat is never evidence.
   claim if succeeds and result is :repeat { identical(@evidence, old @evidence) }
@@ -154,12 +156,23 @@ pub fn State.add_report(edit self, name: BuildName, report: Report) -> Novelty {
     }
   }
 
-  // A fresh report counts once for each checkpoint that it reached, until that one is common.
-  claim every checkpoint: Checkpoint {
-    if succeeds and result is :fresh and (old @builds).row(name) is some(build) {
+  // A fresh report counts once for each checkpoint that it reached on its own build, until that one
+  // is common.
+  claim every build: BuildId, checkpoint: Checkpoint {
+    if succeeds and result is :fresh {
       before = (old @evidence).runs_reaching(build, checkpoint)
       counted = Int((old self).report_reaches(name, report, build, checkpoint))
       @evidence.runs_reaching(build, checkpoint) == min(before + counted, evidence.common)
+    }
+  }
+
+  // It adds one run and its cost to its own settings' totals, and nothing to any others.
+  claim every build: BuildId, settings: Digest {
+    if succeeds and result is :fresh {
+      is_own = (old @builds).row(name) == build and settings == reported.settings
+      added_runs = @evidence.runs_with(build, settings) - (old @evidence).runs_with(build, settings)
+      added_cost = @evidence.cost_with(build, settings) - (old @evidence).cost_with(build, settings)
+      added_runs == Int(is_own) and added_cost == if is_own { report.cost } else { 0 }
     }
   }
 
