@@ -14,6 +14,13 @@ pub type Query =
   | rare(BuildName)
 
 pub fn answer(state: State, query: Query) -> Text {
+  // The seeds are chosen from the build that was asked for, and from a shortlist that's complete.
+  claim before suite.kept_runs(source, build) {
+    query is :seeds(name)
+      and source.builds.row(name) == build
+      and if state.is_valid() { source.has_full_shortlist(build) }
+  }
+
   match query {
     :builds => listing(state.builds.all().keys().map(name => "build={name}"))
     :estimate(name, more_runs) => estimate_build(state, state.build(name), more_runs)

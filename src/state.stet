@@ -1,5 +1,7 @@
 // The stored data, and the changes that requests make to it. A change that fails is discarded
 // whole.
+part validity
+
 import server/saved_state
 import server/store
 import ./catalog { Catalog }
@@ -37,9 +39,9 @@ pub State is saved_state.Stored {
 
     tx.guard_rule("a run is only forgotten once its build has been dropped", runs_are_kept)
 
-    // No change, including any that's added later, leaves a shortlist behind its build's runs.
+    // These hold of every change, including any that's added later.
     if not tx.skips_proof {
-      proved require if before.has_full_shortlists() { after.has_full_shortlists() }
+      proved require if before.is_valid() { after.is_valid() }
     }
   }
 }
@@ -47,12 +49,14 @@ pub State is saved_state.Stored {
 pub const database = saved_state.Database<State>.new()
 
 pub fn State.new() -> State {
-  claim result.has_full_shortlists()
+  claim result.is_valid()
 
   State {}
 }
 
 pub fn State.build(self, name: BuildName) -> BuildId {
+  claim if @builds.row(name) is some(build) { succeeds and result == build } else { fails }
+
   @builds.get(name) else fail Refusal.no_build
 }
 
@@ -103,22 +107,6 @@ spec fn State.report_reaches(
 
 pub spec fn State.run_reaches(self, build: BuildId, id: RunId, checkpoint: Int) -> Bool {
   @runs.row((build, id)) is some(run) and run.reached.has(checkpoint)
-}
-
-// Whatever any of the build's runs reached has a leader, and each leader reaches its checkpoint.
-pub spec fn State.has_full_shortlist(self, build: BuildId) -> Bool {
-  every checkpoint: Checkpoint {
-    match @shortlist.leaders.row((build, checkpoint)) {
-      some(leader) => @run_reaches(build, leader.run, checkpoint)
-      none => every id: RunId { not @run_reaches(build, id, checkpoint) }
-    }
-  }
-}
-
-spec fn State.has_full_shortlists(self) -> Bool {
-  every build: BuildId {
-    @dropped.row(build) is not none or @has_full_shortlist(build)
-  }
 }
 
 pub fn State.add_report(edit self, name: BuildName, report: Report) -> Novelty {
