@@ -6,14 +6,41 @@ import ./terms { Checkpoint, CheckpointName, Digest }
 
 pub data Layout { checkpoints: List<Checkpoint> }
 
+// Whether each position's checkpoint is among a catalog's `names`.
+pub spec fn Layout.fits(self, names: [CheckpointName]) -> Bool {
+  every checkpoint in @checkpoints { checkpoint < names.size }
+}
+
+// The name at each position, if the catalog has them all.
+pub spec fn Layout.names_in(self, names: [CheckpointName]) -> [CheckpointName]? {
+  if @fits(names) { @checkpoints.map(checkpoint => names[checkpoint]) } else { none }
+}
+
+spec fn lines_of(list: [CheckpointName]) -> [u8] { list.flat_map(name => name.bytes + ['\n']) }
+
+pub spec fn is_id_of(id: Digest, list: [CheckpointName]) -> Bool {
+  id[..] == sha256.sha256_of(lines_of(list))
+}
+
 // A list's id is the hash of its lines, so a worker can work it out, and any edit gives another.
 pub fn id_of(list: [CheckpointName]) -> Digest {
+  claim is_id_of(result, list)
+
   var hash = sha256.Sha256.new()
-  for name in list {
+  for done, name in list {
+    invariant hash.has_input(lines_of(list[..done]))
+    invariant lines_of(list[..done]).size <= done * (terms.max_name_size + 1)
+
+    spec (start, lines) = (hash, lines_of(list[..done]))
     hash.add(name)
+    proof hash.add_appends_input(start, lines, name)
+    spec named = hash
     hash.add("\n")
+    proof hash.add_appends_input(named, lines + name.bytes, "\n")
+    prove lines_of(list[..done + 1]) == lines + name.bytes + ['\n']
   }
 
+  proof hash.digest_matches_spec(lines_of(list))
   hash.digest()
 }
 

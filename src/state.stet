@@ -42,6 +42,7 @@ pub State is saved_state.Stored {
     // These hold of every change, including any that's added later.
     if not tx.skips_proof {
       proved require if before.is_valid() { after.is_valid() }
+      proved require if before.is_valid() { lists_keep_their_meaning(before, after) }
     }
   }
 }
@@ -62,8 +63,43 @@ pub fn State.build(self, name: BuildName) -> BuildId {
 
 // ## Checkpoint lists
 
+// The names of a build's checkpoints, by their numbers.
+pub spec fn State.listed(self, build: BuildId) -> [CheckpointName] {
+  if @catalogs.row(build) is some(catalog) { catalog.names } else { [] }
+}
+
+// The names that a saved list gives its positions. Both tables are needed to say.
+spec fn State.saved_list(self, build: BuildId, id: Digest) -> [CheckpointName]? {
+  layout = try @layouts.row((build, id))
+  layout.names_in(@listed(build))
+}
+
+spec fn State.has_room_for_list(self, name: BuildName, size: Int) -> Bool {
+  match @builds.row(name) {
+    some(build) => @layouts.count_in(:under(build)) < max_lists
+      and @listed(build).size + size <= terms.max_checkpoints
+    none => @builds.count_in(:all) < max_builds and size <= terms.max_checkpoints
+  }
+}
+
 // Adds a checkpoint list to a build, which may be new, and returns the list's id.
 pub fn State.add_list(edit self, name: BuildName, list: [CheckpointName]) -> Digest {
+  claim if succeeds { layout.is_id_of(result, list) }
+
+  // The list is saved under that id and the build that was named, with the name that the worker
+  // sent at each position. If the id was already taken, it's by a list that has the same hash.
+  claim if succeeds and (old self).is_valid() {
+    @builds.row(name) is some(build)
+      and @saved_list(build, result) is some(saved)
+      and layout.is_id_of(result, saved)
+      and ((old @layouts).row((build, result)) is not none or saved == list)
+  }
+
+  // It's only refused at a limit.
+  claim if (old self).is_valid() and (old self).has_room_for_list(name, list.size) { succeeds }
+
+  claim if succeeds and (old self).is_valid() { @is_valid() }
+
   build = @builds.get(name) else @add_build(name)
   id = layout.id_of(list)
   if @layouts.has((build, id)) { return id }
@@ -103,6 +139,19 @@ spec fn State.report_reaches(
     and any position in report.positions {
       layout.checkpoints.get(position) is some(found) and found == checkpoint
     }
+}
+
+// **Merged by name.** A report reaches a checkpoint exactly when its own list has that checkpoint's
+// name at one of its positions.
+pub proof fn reports_are_read_by_name(state: State, name: BuildName, report: Report) {
+  require state.is_valid()
+  claim if state.builds.row(name) is some(build)
+      and state.saved_list(build, report.list) is some(list) {
+    every checkpoint, checkpoint_name in state.listed(build) {
+      state.report_reaches(name, report, build, checkpoint)
+        == any position in report.positions { list.get(position) == checkpoint_name }
+    }
+  }
 }
 
 pub spec fn State.run_reaches(self, build: BuildId, id: RunId, checkpoint: Int) -> Bool {

@@ -1,9 +1,10 @@
-// What's true of the stored data after every change. `State.rules` has each change prove it.
+// What's true of the stored data, and of each change to it. `State.rules` has every change prove
+// it.
 part of state
 
 pub spec fn State.is_valid(self) -> Bool {
   @has_distinct_builds() and every build: BuildId {
-    @dropped.row(build) is not none or @has_full_shortlist(build)
+    @dropped.row(build) is not none or (@has_true_lists(build) and @has_full_shortlist(build))
   }
 }
 
@@ -18,7 +19,20 @@ spec fn State.has_distinct_builds(self) -> Bool {
         Int(build) < @builds_ever and @dropped.row(build) is none
       }
     })
-    and every build: BuildId { @dropped.row(build) is none or Int(build) < @builds_ever }
+    and every build: BuildId {
+      Int(build) < @builds_ever or (@dropped.row(build) is none and @catalogs.row(build) is none)
+    }
+}
+
+// No name has two checkpoints, and each saved list still spells out names that hash to its id.
+spec fn State.has_true_lists(self, build: BuildId) -> Bool {
+  (if @catalogs.row(build) is some(catalog) { catalog.has_no_name_twice() }) and every id: Digest {
+    if @layouts.row((build, id)) is not none {
+      @catalogs.row(build) is not none
+        and @saved_list(build, id) is some(names)
+        and layout.is_id_of(id, names)
+    }
+  }
 }
 
 // Whatever any of the build's runs reached has a leader, and each leader reaches its checkpoint.
@@ -27,6 +41,19 @@ pub spec fn State.has_full_shortlist(self, build: BuildId) -> Bool {
     match @shortlist.leaders.row((build, checkpoint)) {
       some(leader) => @run_reaches(build, leader.run, checkpoint)
       none => every id: RunId { not @run_reaches(build, id, checkpoint) }
+    }
+  }
+}
+
+// ## Changes
+
+// Until a build is dropped, its checkpoints keep their names and its lists stay as they were sent.
+spec fn lists_keep_their_meaning(before: State, after: State) -> Bool {
+  every build: BuildId {
+    if before.dropped.row(build) is none {
+      before.listed(build).is_prefix_of(after.listed(build)) and every id: Digest {
+        if before.saved_list(build, id) is some(list) { after.saved_list(build, id) == list }
+      }
     }
   }
 }
