@@ -43,6 +43,15 @@ pub spec fn Evidence.cost_with(self, build: BuildId, settings: Digest) -> Int {
   @tallies.row((build, settings))?.cost else 0
 }
 
+pub spec fn Evidence.agrees_with(self, other: Evidence, build: BuildId) -> Bool {
+  (every checkpoint: Checkpoint {
+    @sightings.row((build, checkpoint)) == other.sightings.row((build, checkpoint))
+  })
+    and every settings: Digest {
+      @tallies.row((build, settings)) == other.tallies.row((build, settings))
+    }
+}
+
 pub spec fn Evidence.has_room_for(self, build: BuildId, settings: Digest) -> Bool {
   @tallies.row((build, settings)) is not none or @tallies.count_in(:under(build)) < max_settings
 }

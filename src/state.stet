@@ -37,12 +37,15 @@ pub State is saved_state.Stored {
       run is not none or before.dropped.has(build)
     })
 
-    tx.guard_rule("a run is only forgotten once its build has been dropped", runs_are_kept)
+    kept = tx.keeps_rule("a run is only forgotten once its build has been dropped", runs_are_kept)
+    proved require kept
 
     // These hold of every change, including any that's added later.
     if not tx.skips_proof {
       proved require if before.is_valid() { after.is_valid() }
       proved require if before.is_valid() { lists_keep_their_meaning(before, after) }
+      proved require runs_lose_nothing(before, after)
+      proved require only_new_runs_are_evidence(before, after)
     }
   }
 }
@@ -245,6 +248,18 @@ pub fn State.add_report(edit self, name: BuildName, report: Report) -> Novelty {
 
 // The name is free at once. A build that takes it gets a new id, so it sees none of the old rows.
 pub fn State.drop_build(edit self, name: BuildName) {
+  claim succeeds == ((old @builds).row(name) is not none)
+  claim if succeeds { @builds.row(name) is none }
+
+  // No other build is touched.
+  claim every other: BuildName {
+    other == name or @builds.row(other) == (old @builds).row(other)
+  }
+
+  claim every build: BuildId {
+    (old @builds).row(name) == build or @dropped.row(build) == (old @dropped).row(build)
+  }
+
   @dropped.insert(@build(name), name)
   @builds.remove(name)
 }

@@ -57,3 +57,35 @@ spec fn lists_keep_their_meaning(before: State, after: State) -> Bool {
     }
   }
 }
+
+// Until a build is dropped, it keeps its name, and each of its runs keeps its cost and all that it
+// reached.
+spec fn runs_lose_nothing(before: State, after: State) -> Bool {
+  (every name: BuildName {
+    if before.builds.row(name) is some(build) {
+      after.builds.row(name) == build or after.dropped.row(build) is not none
+    }
+  })
+    and every build: BuildId, id: RunId {
+      if before.dropped.row(build) is none and before.runs.row((build, id)) is some(was) {
+        after.runs.row((build, id)) is some(run)
+          and run.cost == was.cost
+          and every checkpoint: Int {
+            if was.reached.has(checkpoint) { run.reached.has(checkpoint) }
+          }
+      }
+    }
+}
+
+// A build's counts only move when it gets a run whose seed and settings are new to it.
+spec fn only_new_runs_are_evidence(before: State, after: State) -> Bool {
+  every build: BuildId {
+    has_new_run = any id: RunId {
+      before.runs.row((build, id)) is none and after.runs.row((build, id)) is not none
+    }
+
+    before.dropped.row(build) is not none
+      or has_new_run
+      or after.evidence.agrees_with(before.evidence, build)
+  }
+}
