@@ -79,6 +79,13 @@ pub fn Evidence.count_sightings(edit self, build: BuildId, id: RunId, reached: B
       == min((old self).runs_reaching(build, checkpoint) + Int(reached.has(checkpoint)), common)
   }
 
+  // The credit for a checkpoint stays with the first run that reached it.
+  claim every checkpoint: Checkpoint {
+    if @sightings.row((build, checkpoint)) is some(sighting) {
+      sighting.first == ((old @sightings).row((build, checkpoint))?.first else id)
+    }
+  }
+
   numbers = reached.list()
   for done, number in numbers {
     invariant every checkpoint: Checkpoint {

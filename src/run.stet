@@ -25,7 +25,7 @@ pub fn Run.add_repeat(edit self, reached: BitSet) -> Bool {
     @reached.has(checkpoint) == ((old @reached).has(checkpoint) or reached.has(checkpoint))
   }
 
-  claim if not result { identical(self, old self) }
+  claim if result { @varies } else { identical(self, old self) }
 
   var ever_reached = @reached.unpack()
   if ever_reached.has_all(reached) and (@varies or reached.has_all(ever_reached)) { return false }

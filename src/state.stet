@@ -2,6 +2,7 @@
 // whole.
 part validity
 
+import sha256
 import server/saved_state
 import server/store
 import ./catalog { Catalog }
@@ -220,6 +221,8 @@ pub fn State.add_report(edit self, name: BuildName, report: Report) -> Novelty {
     if succeeds and (old self).has_full_shortlist(build) { @has_full_shortlist(build) }
   }
 
+  claim if succeeds and (old self).is_valid() { @is_valid() }
+
   build = @build(name)
   reached = @layouts.read((build, report.list), layout => layout.checkpoints_at(report.positions))
     else fail Refusal.no_list
@@ -267,6 +270,7 @@ pub fn State.drop_build(edit self, name: BuildName) {
 // Removes up to `limit` rows of a dropped build from each table.
 pub fn State.sweep(edit self, limit: Size) {
   require limit > 0
+  claim if (old self).is_valid() { @is_valid() }
   claim every build: BuildId {
     if (old @dropped).row(build) is none and (old self).has_full_shortlist(build) {
       @has_full_shortlist(build)

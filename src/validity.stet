@@ -3,9 +3,15 @@
 part of state
 
 pub spec fn State.is_valid(self) -> Bool {
-  @has_distinct_builds() and every build: BuildId {
-    @dropped.row(build) is not none or (@has_true_lists(build) and @has_full_shortlist(build))
-  }
+  @has_distinct_builds()
+    and every build: BuildId { @dropped.row(build) is not none or @is_valid_build(build) }
+}
+
+spec fn State.is_valid_build(self, build: BuildId) -> Bool {
+  @has_true_lists(build)
+    and @has_true_tallies(build)
+    and @has_true_sightings(build)
+    and @has_full_shortlist(build)
 }
 
 // No two names share a build, a build that has a name isn't being swept away, and the id that the
@@ -31,6 +37,42 @@ spec fn State.has_true_lists(self, build: BuildId) -> Bool {
       @catalogs.row(build) is not none
         and @saved_list(build, id) is some(names)
         and layout.is_id_of(id, names)
+    }
+  }
+}
+
+// Every run has a tally, which spells out the settings that it was made with.
+spec fn State.has_true_tallies(self, build: BuildId) -> Bool {
+  (every id: RunId {
+    if @runs.row((build, id)) is not none { @evidence.runs_with(build, id.settings) > 0 }
+  })
+    and every id: Digest {
+      if @evidence.tallies.row((build, id)) is some(tally) {
+        @catalogs.row(build) is not none and id[..] == sha256.sha256_of(tally.settings.text)
+      }
+    }
+}
+
+// True if every one of the run's reports reached the checkpoint, and so its first did.
+pub spec fn State.run_always_reaches(self, build: BuildId, id: RunId, checkpoint: Int) -> Bool {
+  @runs.row((build, id)) is some(run) and not run.varies and run.reached.has(checkpoint)
+}
+
+// Whether a checkpoint counts as reached by no run, one run or more agrees with the saved runs.
+// A run that varies may be left out, since it may have reached the checkpoint only on a repeat.
+pub spec fn State.has_true_sightings(self, build: BuildId) -> Bool {
+  every checkpoint: Checkpoint {
+    match @evidence.sightings.row((build, checkpoint)) {
+      none => every id: RunId { not @run_always_reaches(build, id, checkpoint) }
+      some(sighting) => checkpoint < @listed(build).size
+        and @run_reaches(build, sighting.first, checkpoint)
+        and if sighting.runs == 1 {
+          every id: RunId {
+            id == sighting.first or not @run_always_reaches(build, id, checkpoint)
+          }
+        } else {
+          any id: RunId { id != sighting.first and @run_reaches(build, id, checkpoint) }
+        }
     }
   }
 }
