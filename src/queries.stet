@@ -1,10 +1,10 @@
 // The requests that only read. Each reply is made from the state at one moment.
 import ./estimate { Yield }
-import ./evidence { Tally }
+import ./outlook { Outlook }
 import ./run { RunId }
 import ./state { State }
 import ./suite
-import ./terms { BuildId, BuildName, CheckpointName, Digest }
+import ./terms { BuildId, BuildName, Digest }
 
 pub type Query =
   | builds
@@ -19,6 +19,13 @@ pub fn answer(state: State, query: Query) -> Text {
     query is :seeds(name)
       and source.builds.row(name) == build
       and if state.is_valid() { source.has_full_shortlist(build) }
+  }
+
+  // An estimate is of the build that was asked for, whose counts agree with its runs.
+  claim before outlook.of(source, build) {
+    query is :estimate(name, _)
+      and source.builds.row(name) == build
+      and if state.is_valid() { source.is_valid_build(build) }
   }
 
   match query {
@@ -39,33 +46,18 @@ fn listing(lines: [Text]) -> Text {
 
 // The forecast is for as many runs again, unless another number is asked for.
 fn estimate_build(state: State, build: BuildId, asked_runs: Size?) -> Text {
-  tallies = state.evidence.tallies.all().under(build).values()
-  sightings = state.evidence.sightings.all().under(build).values()
-  listed = checkpoint_names(state, build).size
-  twice = sightings.count(sighting => sighting.runs == 2)
-  yield = Yield {
-    runs: tallies.sum(tally => tally.runs),
-    cost: total_cost(tallies),
-    once: sightings.count(sighting => sighting.runs == 1),
-  }
-
-  remaining = estimate.undiscovered(yield.once, twice, listed - sightings.size)
+  Outlook { listed, reached, twice, yield, undiscovered } = outlook.of(state, build)
   more_runs = asked_runs else yield.runs
-  pace = yield.new_per_run()
-  undiscovered = if pace is none { "unknown" } else { "{remaining}" }
+  expected_new = yield.new_per_run().map(pace => {
+    estimate.expected_new(pace, undiscovered else panic("there are runs"), more_runs)
+  })
+
   fields = [
-    "listed={listed} reached={sightings.size} {describe(yield)} twice={twice}",
-    "undiscovered={undiscovered} more_runs={more_runs}",
-    "expected_new={figure(pace.map(it => estimate.expected_new(it, remaining, more_runs)))}",
+    "listed={listed} reached={reached} {describe(yield)} twice={twice}",
+    "undiscovered={undiscovered.map(left => "{left}") else "unknown"} more_runs={more_runs}",
+    "expected_new={figure(expected_new)}",
   ]
   "OK {fields.join(" ")}\n"
-}
-
-fn total_cost(tallies: [Tally]) -> i128 {
-  var total: i128 = 0
-  for tally in tallies { total += tally.cost }
-
-  total
 }
 
 // A choice of settings is credited with the checkpoints that one of its runs reached and no other
@@ -108,7 +100,7 @@ fn figure(estimated: F64?) -> Text {
 
 // Here and in the rare checkpoints, a checkpoint's name ends its line, since it may have spaces.
 fn seeds_to_rerun(state: State, build: BuildId) -> List<Text> {
-  names = checkpoint_names(state, build)
+  names = state.checkpoint_names(build)
   suite.kept_runs(state, build).map(kept => {
     run = suite.saved_run(state, build, kept.id)
     details = "cost={run.cost} varies={run.varies} only={names[kept.only]}"
@@ -118,7 +110,7 @@ fn seeds_to_rerun(state: State, build: BuildId) -> List<Text> {
 
 // Rarest first.
 fn rare_checkpoints(state: State, build: BuildId) -> List<Text> {
-  names = checkpoint_names(state, build)
+  names = state.checkpoint_names(build)
   var rows = state.evidence.sightings.all().under(build).to_list()
   rows.retain(((_, sighting)) => sighting.is_rare())
   rows.sort_by(((_, sighting)) => sighting.runs)
@@ -129,8 +121,4 @@ fn rare_checkpoints(state: State, build: BuildId) -> List<Text> {
 
 fn how_to_rerun(state: State, build: BuildId, id: RunId) -> Text {
   "seed={id.seed} settings={state.evidence.settings_of(build, id).text}"
-}
-
-fn checkpoint_names(state: State, build: BuildId) -> List<CheckpointName> {
-  state.catalogs.get(build)?.names else panic("every build has a catalog")
 }

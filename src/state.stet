@@ -72,6 +72,10 @@ pub spec fn State.listed(self, build: BuildId) -> [CheckpointName] {
   if @catalogs.row(build) is some(catalog) { catalog.names } else { [] }
 }
 
+pub fn State.checkpoint_names(self, build: BuildId) -> List<CheckpointName> {
+  @catalogs.get(build)?.names else panic("every build has a catalog")
+}
+
 // The names that a saved list gives its positions. Both tables are needed to say.
 spec fn State.saved_list(self, build: BuildId, id: Digest) -> [CheckpointName]? {
   layout = try @layouts.row((build, id))

@@ -7,7 +7,7 @@ pub spec fn State.is_valid(self) -> Bool {
     and every build: BuildId { @dropped.row(build) is not none or @is_valid_build(build) }
 }
 
-spec fn State.is_valid_build(self, build: BuildId) -> Bool {
+pub spec fn State.is_valid_build(self, build: BuildId) -> Bool {
   @has_true_lists(build)
     and @has_true_tallies(build)
     and @has_true_sightings(build)

@@ -1,0 +1,130 @@
+// Why a walk over a build's rows gives the counts that are claimed.
+part of outlook
+
+spec fn are_sightings_of(state: State, build: BuildId, rows: [SightingRow]) -> Bool {
+  rows.all_distinct(row => Int(row.0.1))
+    and (every row in rows { state.evidence.sightings.row((build, row.0.1)) == row.1 })
+    and every checkpoint: Checkpoint {
+      if state.evidence.sightings.row((build, checkpoint)) is not none {
+        any row in rows { row.0.1 == checkpoint }
+      }
+    }
+}
+
+// Counting a build's rows comes to the same as going through its checkpoints, since each list has
+// just the other's checkpoints, and none of them twice.
+proof fn counts_match(state: State, build: BuildId, rows: [SightingRow], least: Int, most: Int) {
+  require are_sightings_of(state, build, rows), least >= 1
+  claim if state.has_true_sightings(build) {
+    rows.count(row => least <= row.1.runs <= most) == reached_by(state, build, least, most)
+  }
+
+  if state.has_true_sightings(build) {
+    chosen = rows.filter(row => least <= row.1.runs <= most)
+    found = chosen.map(row => Int(row.0.1))
+    wanted = range_list(0, state.listed(build).size)
+      .filter(number => least <= runs_reaching(state, build, number) <= most)
+    prove chosen.all_distinct(row => Int(row.0.1))
+    prove found.all_distinct(number => number)
+    prove wanted.all_distinct(number => number)
+    prove every row in chosen { wanted.has(Int(row.0.1)) } by {
+      number = Int(row.0.1)
+      prove number < state.listed(build).size
+      prove least <= runs_reaching(state, build, number) <= most
+      prove range_list(0, state.listed(build).size)[number] == number
+    }
+
+    prove every number in wanted {
+      any row in chosen { row.0.1 == number }
+    }
+
+    pigeonhole(found, number => number, wanted)
+    pigeonhole(wanted, number => number, found)
+  }
+}
+
+spec fn are_tallies_of(state: State, build: BuildId, rows: [TallyRow]) -> Bool {
+  rows.all_distinct(row => row.0)
+    and (every row in rows {
+      row.0.0 == build and identical(state.evidence.tallies.row(row.0), some(row.1))
+    })
+    and every settings: Digest {
+      if state.evidence.tallies.row((build, settings)) is not none {
+        any row in rows { row.0 == (build, settings) }
+      }
+    }
+}
+
+proof fn totals_match(state: State, build: BuildId, rows: [TallyRow]) {
+  require are_tallies_of(state, build, rows)
+  claim rows.sum(row => row.1.runs) == tallies_of(state, build).sum(row => row.1.runs)
+  claim rows.sum(row => row.1.cost) == tallies_of(state, build).sum(row => row.1.cost)
+
+  saved = tallies_of(state, build)
+  prove saved.all_distinct(row => row.0)
+  prove every row in rows { saved.has(row) } by {
+    prove any entry in state.evidence.tallies.entries() { entry.0 == row.0 }
+    prove state.evidence.tallies.entries().has(row)
+  }
+
+  prove every row in saved { rows.has(row) }
+  same_rows(rows, saved)
+  permutation_sum(rows, saved, row => row.1.runs)
+  permutation_sum(rows, saved, row => row.1.cost)
+}
+
+proof fn same_rows(a: [TallyRow], b: [TallyRow]) {
+  require a.all_distinct(row => row.0), b.all_distinct(row => row.0)
+  require every row in a { b.has(row) }, every row in b { a.has(row) }
+  claim is_permutation(a, b)
+
+  prove every row in a + b { a.count_of(row) == 1 and b.count_of(row) == 1 } by {
+    appears_once(a, row)
+    appears_once(b, row)
+  }
+}
+
+proof fn appears_once(rows: [TallyRow], row: TallyRow) {
+  require rows.all_distinct(each => each.0)
+  claim rows.count_of(row) == Int(rows.has(row))
+
+  if rows.size > 0 { appears_once(rows[..rows.size - 1], row) }
+}
+
+// A checkpoint that just one run reached is counted in `once`, and one that none did isn't counted.
+proof fn new_ground_is_counted(state: State, build: BuildId) {
+  claim if state.is_valid_build(build) and has_new_ground(state, build) {
+    reached_by(state, build, 1, 1) > 0
+      and reached_by(state, build, 1, evidence.common) < state.listed(build).size
+      and tallies_of(state, build).sum(row => row.1.runs) > 0
+  }
+
+  if state.is_valid_build(build) {
+    numbers = range_list(0, state.listed(build).size)
+    prove every id: RunId, lone: Checkpoint {
+      if is_alone_in_reaching(state, build, id, lone) {
+        reached_by(state, build, 1, 1) > 0 and tallies_of(state, build).sum(row => row.1.runs) > 0
+      }
+    } by {
+      prove state.evidence.runs_reaching(build, lone) == 1
+      prove numbers[Int(lone)] == lone
+      prove runs_reaching(state, build, lone) == 1
+      prove reached_by(state, build, 1, 1) > 0
+      prove state.evidence.runs_with(build, id.settings) > 0
+      prove any row in state.evidence.tallies.entries() {
+        row.0 == (build, id.settings) and row.1.runs > 0
+      }
+
+      prove any row in tallies_of(state, build) { row.1.runs > 0 }
+    }
+
+    prove every missed: Checkpoint {
+      if is_unreached(state, build, missed) {
+        reached_by(state, build, 1, evidence.common) < numbers.size
+      }
+    } by {
+      prove numbers[Int(missed)] == missed
+      prove runs_reaching(state, build, missed) == 0
+    }
+  }
+}
