@@ -26,9 +26,11 @@ pub fn Catalog.add_list(edit self, list: [CheckpointName]) -> List<Checkpoint> {
     }
   }
 
-  // Earlier reports keep their meaning, and two lists can't give one name two numbers.
+  // Earlier reports keep their meaning, and two lists can't give one name two numbers. Only
+  // the list's names are added.
   claim @names.size >= old @names.size
   claim every i in 0..old @names.size { @names[i] == (old @names)[i] }
+  claim every i in old @names.size..@names.size { list.has(@names[i]) }
   claim if old @has_no_name_twice() { @has_no_name_twice() }
   claim if old @names.size + list.size <= max_checkpoints { succeeds }
 

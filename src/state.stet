@@ -103,6 +103,23 @@ pub fn State.add_list(edit self, name: BuildName, list: [CheckpointName]) -> Dig
       and ((old @layouts).row((build, result)) is not none or saved == list)
   }
 
+  // No build gains a checkpoint that wasn't listed for it.
+  claim every build: BuildId {
+    if succeeds {
+      every number in (old self).listed(build).size..@listed(build).size {
+        @builds.row(name) == build and list.has(@listed(build)[number])
+      }
+    }
+  }
+
+  // A new build has nothing from an earlier one, even of the same name.
+  claim if succeeds and (old self).is_valid() and (old @builds).row(name) is none {
+    @builds.row(name) is some(build)
+      and (old self).listed(build).size == 0
+      and (every id: Digest { id == result or @layouts.row((build, id)) is none })
+      and every id: RunId { @runs.row((build, id)) is none }
+  }
+
   // It's only refused at a limit.
   claim if (old self).is_valid() and (old self).has_room_for_list(name, list.size) { succeeds }
 
