@@ -373,3 +373,23 @@ test "with TOKENS set, nothing runs until the client has sent one" {
     expect send("team", "BUILDS") == "OK 1\nbuild=nightly"
   })
 }
+
+// Every run has to send the same bytes, so they can't depend on the tokens or on what's saved.
+test "a stranger learns nothing of the tokens or the builds" {
+  tokens = each(
+    "team:0123456789abcdef0123456789abcdef",
+    "ops:0123456789abcdef0123456789abcdee,lab:fedcba9876543210fedcba9876543210fedcba98",
+  )
+  has_build = each(false, true)
+  scenarios.run(main, settings: ["--listen", "127.0.0.1:8090", "TOKENS={tokens}"], () => {
+    expect send("member", "AUTH {tokens.split(':').last() else panic("there's a token")}") == "OK"
+    if has_build {
+      expect send("member", "LIST nightly 1\na") == "OK {list_id("a")}"
+    }
+
+    for line in ["AUTH 0123456789abcdef", "AUTH {"f".repeat(32)}", "AUTH team", "SEEDS nightly"] {
+      reply = write_bytes("stranger {line}", "{line}\nBUILDS\n", 1s)
+      expect reply.bytes() == "ERR denied begin with AUTH and a valid token\n" and reply.is_closed()
+    }
+  })
+}

@@ -39,6 +39,11 @@ type OutOfStep { reply: Text }
 
 // If there are no `tokens`, anyone who can connect may do anything.
 pub fn handle_connection(edit connection: listener.Connection, tokens: config.Tokens?) {
+  // With tokens, no request runs until the library has accepted one on this connection.
+  claim before respond(_, _) {
+    tokens is none or auth_throttle.verify_token_text returned :valid(_)
+  }
+
   if tokens is some(known) {
     if not is_admitted(edit connection, known) {
       return connection.send("ERR denied begin with AUTH and a valid token\n")
