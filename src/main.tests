@@ -334,7 +334,72 @@ test "whatever fails, a report counts whole or not at all, and a retry counts it
   })
 }
 
+// A repeat writes nothing if it adds nothing, but its OK still vouches for the report before it.
+test "whatever fails while workers report one run at once, what any was told is true" {
+  set_time_limit(120s)
+  with_server(() => {
+    run = run_on(["a", "b"])
+    reports = ["{run} 1 5 - 0", "{run} 1 5 - 0", "{run} 1 5 - 0 1"]
+    replies = simulate(() => tasks.map_index(3, i => send("w{i}", reports[i])))
+    expect replies.count(reply => reply == "OK fresh") <= 1
+
+    power_loss()
+    start([])
+    seeds = send("team", "SEEDS nightly")
+    expect seeds != "OK 0" or not replies.any(reply => reply.starts_with("OK"))
+    expect send("team", "ESTIMATE nightly")
+      .contains(if seeds == "OK 0" { " runs=0 cost=0 " } else { " runs=1 cost=5 " })
+
+    // Once a wider run has "a", the first is only kept if it's known to reach "b".
+    expect send("w", "{run_on(["a", "c", "d"])} 2 5 - 0 1 2") == "OK fresh"
+    expect send("team", "SEEDS nightly").ends_with("only=b") or not replies[2].starts_with("OK")
+  })
+}
+
+test "whatever fails, a list is saved whole or not at all, and its positions keep their names" {
+  set_time_limit(120s)
+  with_server(() => {
+    expect send("w", "{run_on(["a", "b"])} 1 5 - 0") == "OK fresh"
+    reply = simulate(() => send("w", "LIST nightly 2\nc\na"))
+
+    power_loss()
+    start([])
+    was_saved = send("team", "ESTIMATE nightly").starts_with("OK listed=3 ")
+    expect was_saved or not reply.starts_with("OK")
+    report = "RUN nightly {list_id("c\na")} 2 5 - 1"
+    if not was_saved {
+      expect is_refused(send("after", report), "no_list")
+      _ = run_on(["c", "a"])
+    }
+
+    expect send("after", report) == "OK fresh"
+    expect send("team", "RARE nightly") == "OK 1\nruns=2 seed=1 settings=- checkpoint=a"
+  })
+}
+
 // ## Dropping a build
+
+test "a report or a query that races with a drop and a new list belongs to one build or the other" {
+  with_server(() => {
+    run = run_on(["a", "b"])
+    expect send("w", "{run} 1 5 - 0") == "OK fresh"
+    requests = ["DROP nightly\nLIST nightly 2\nb\na", "{run} 2 5 - 1", "RARE nightly"]
+    replies = simulate(only: [], () => tasks.map_index(3, i => send("c{i}", requests[i])))
+
+    expect replies[0] == "OK\nOK {list_id("b\na")}"
+    expect replies[1] == "OK fresh" or ["no_build", "no_list"].any(it => is_refused(replies[1], it))
+    first = "runs=1 seed=1 settings=- checkpoint=a"
+    second = "runs=1 seed=2 settings=- checkpoint=b"
+    expect replies[2] == "OK 1\n{first}"
+      or (replies[2] == "OK 2\n{first}\n{second}" and replies[1] == "OK fresh")
+      or is_refused(replies[2], "no_build")
+      or replies[2] == "OK 0"
+
+    wait(6s)
+    expect send("team", "ESTIMATE nightly").starts_with("OK listed=2 reached=0 runs=0 cost=0 ")
+    expect send("team", "SEEDS nightly") == "OK 0"
+  })
+}
 
 test "whatever fails while a dropped build is removed, a new one of that name starts afresh" {
   with_server(() => {
