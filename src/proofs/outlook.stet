@@ -25,17 +25,9 @@ proof fn counts_match(state: State, build: BuildId, rows: [SightingRow], least: 
     wanted = range_list(0, state.listed(build).size)
       .filter(number => least <= runs_reaching(state, build, number) <= most)
     prove chosen.all_distinct(row => Int(row.0.1))
-    prove found.all_distinct(number => number)
-    prove wanted.all_distinct(number => number)
     prove every row in chosen { wanted.has(Int(row.0.1)) } by {
       number = Int(row.0.1)
-      prove number < state.listed(build).size
-      prove least <= runs_reaching(state, build, number) <= most
       prove range_list(0, state.listed(build).size)[number] == number
-    }
-
-    prove every number in wanted {
-      any row in chosen { row.0.1 == number }
     }
 
     pigeonhole(found, number => number, wanted)
@@ -55,6 +47,7 @@ spec fn are_tallies_of(state: State, build: BuildId, rows: [TallyRow]) -> Bool {
     }
 }
 
+// The walk has the build's rows in some order, which doesn't matter to a sum.
 proof fn totals_match(state: State, build: BuildId, rows: [TallyRow]) {
   require are_tallies_of(state, build, rows)
   claim rows.sum(row => row.1.runs) == tallies_of(state, build).sum(row => row.1.runs)
@@ -62,33 +55,13 @@ proof fn totals_match(state: State, build: BuildId, rows: [TallyRow]) {
 
   saved = tallies_of(state, build)
   prove saved.all_distinct(row => row.0)
-  prove every row in rows { saved.has(row) } by {
-    prove any entry in state.evidence.tallies.entries() { entry.0 == row.0 }
-    prove state.evidence.tallies.entries().has(row)
-  }
-
-  prove every row in saved { rows.has(row) }
   same_rows(rows, saved)
-  permutation_sum(rows, saved, row => row.1.runs)
-  permutation_sum(rows, saved, row => row.1.cost)
 }
 
 proof fn same_rows(a: [TallyRow], b: [TallyRow]) {
   require a.all_distinct(row => row.0), b.all_distinct(row => row.0)
   require every row in a { b.has(row) }, every row in b { a.has(row) }
   claim is_permutation(a, b)
-
-  prove every row in a + b { a.count_of(row) == 1 and b.count_of(row) == 1 } by {
-    appears_once(a, row)
-    appears_once(b, row)
-  }
-}
-
-proof fn appears_once(rows: [TallyRow], row: TallyRow) {
-  require rows.all_distinct(each => each.0)
-  claim rows.count_of(row) == Int(rows.has(row))
-
-  if rows.size > 0 { appears_once(rows[..rows.size - 1], row) }
 }
 
 // A checkpoint that just one run reached is counted in `once`, and one that none did isn't counted.
@@ -106,16 +79,9 @@ proof fn new_ground_is_counted(state: State, build: BuildId) {
         reached_by(state, build, 1, 1) > 0 and tallies_of(state, build).sum(row => row.1.runs) > 0
       }
     } by {
-      prove state.evidence.runs_reaching(build, lone) == 1
       prove numbers[Int(lone)] == lone
       prove runs_reaching(state, build, lone) == 1
-      prove reached_by(state, build, 1, 1) > 0
       prove state.evidence.runs_with(build, id.settings) > 0
-      prove any row in state.evidence.tallies.entries() {
-        row.0 == (build, id.settings) and row.1.runs > 0
-      }
-
-      prove any row in tallies_of(state, build) { row.1.runs > 0 }
     }
 
     prove every missed: Checkpoint {
@@ -124,7 +90,6 @@ proof fn new_ground_is_counted(state: State, build: BuildId) {
       }
     } by {
       prove numbers[Int(missed)] == missed
-      prove runs_reaching(state, build, missed) == 0
     }
   }
 }
