@@ -25,6 +25,16 @@ pub fn Run.add_repeat(edit self, reached: BitSet) -> Bool {
     @reached.has(checkpoint) == ((old @reached).has(checkpoint) or reached.has(checkpoint))
   }
 
+  // A report that agrees with the others doesn't mark the run as varying.
+  claim if every checkpoint: Int { (old @reached).has(checkpoint) == reached.has(checkpoint) } {
+    not result
+  }
+
+  // One that doesn't agree always does.
+  claim every checkpoint: Int {
+    @varies or (old @reached).has(checkpoint) == reached.has(checkpoint)
+  }
+
   claim if result { @varies } else { identical(self, old self) }
 
   var ever_reached = @reached.unpack()

@@ -206,6 +206,10 @@ pub fn State.add_report(edit self, name: BuildName, report: Report) -> Novelty {
       and ((old @runs).row((build, reported)) is not none
         or (old @evidence).has_room_for(build, reported.settings)))
 
+  claim if succeeds and result is :fresh and (old @builds).row(name) is some(build) {
+    @runs.row((build, reported)) is some(run) and run.cost == report.cost and not run.varies
+  }
+
   // A repeat is never evidence.
   claim if succeeds and result is :repeat { identical(@evidence, old @evidence) }
 
