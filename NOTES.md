@@ -8,6 +8,9 @@
 - **What if a repeated run reaches something that it didn't before?** It has been seen, so the kept
   runs have to reach it, but it isn't evidence. A run counts as reaching all that any of its reports
   reached, and is marked so that the team knows that one rerun may not.
+- **Which figures does rule 5 limit?** Taken as `undiscovered` and `expected_new`, which never exceed
+  `listed - reached`. `new_per_run` is the plain Good-Turing rate, so it can be above 0 when every
+  checkpoint has been reached.
 
 ## Rules that must always hold
 1. The kept runs together reach every checkpoint seen on that build.

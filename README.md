@@ -91,33 +91,61 @@ low, and none of them can see what other settings would reach.
 
 ## What's proved
 
-The proofs take the store's word for how its tables behave.
+The proofs take the store's word for how its tables behave. They start at a parsed request, and stop
+before a reply is written as text. Settings and lists are told apart by their SHA-256, so two that
+had the same hash would count as one.
 
 - **The kept runs reach every checkpoint** that any report on the build reached, and **none is
-  redundant**. A run counts as reaching whatever any of its reports did. This holds from a parsed
-  report to the chosen runs, given that a build in use isn't also marked as dropped, which is only
-  tested. The list isn't always the shortest possible.
+  redundant**. A run counts as reaching whatever any of its reports did. The list isn't always the
+  shortest possible.
 - **A repeat changes none of the counts** behind the estimates. A report is fresh exactly when its
-  seed and the hash of its settings are new to the build. That settings in another order have the
-  same hash is only tested.
-- **Lists are merged by name.** Each position is given the checkpoint that its list names there, one
-  name never gets two checkpoints, and a report is read through the list whose id it gives. That
-  the names and each list are saved under the right build and id is only tested.
-- The formula for `undiscovered` gives 0 only if `once` is 0 or everything is reached, and never
-  more than is unreached.
+  seed and settings are new to the build, and two accepted spellings are the same settings exactly
+  when they have the same pairs, in any order.
+- **A fresh report counts once.** It adds one run and its cost to its own settings' totals, and one
+  to the count of each checkpoint that it reached, up to six. It adds nothing to other settings,
+  checkpoints or builds.
+- **Lists are merged by name.** A list is saved under its build and its hash, with the name that was
+  sent at each position. A report reaches just the checkpoints that its own list names at its
+  positions, and one name never gets two checkpoints.
+- **ESTIMATE uses the build's own counts** for `listed`, `reached`, `runs`, `cost`, `once` and
+  `twice`. `undiscovered` is 0 exactly when there are runs and either `once` is 0 or everything is
+  reached, and it's never more than `listed - reached`. So it's above 0 whenever a run that doesn't
+  vary has reached what no other has, and some checkpoint is unreached. Its exact value, the rates
+  and `expected_new` are only tested.
+- **Until a build is dropped, no change loses anything.** Its runs keep their costs and all that they
+  reached, its lists keep their meaning, and its counts only move when it gets a new run. A build in
+  use is never swept away, and a new one starts with no runs or lists from an earlier one. That a
+  change is on disk before its `OK` is only tested.
+- **The data accepts what's valid.** A report is accepted if its build and list exist, its positions
+  are in that list, and its settings are within the build's limit. So is a list, if its build has
+  room for one more and for all of its names. The store may still fail to save either.
+- **With tokens, no request runs** until the library has accepted a token on that connection.
+  Reading TOKENS is only tested.
 
-Every change is also checked as it runs, so that it can't remove a run unless its build was dropped.
+Several of these rest on the tables' agreeing with each other, as src/validity.stet spells out. That's
+proved of an empty store and through every change, including any that's added later, but it isn't
+checked of the data found at startup. One rule is also checked on every change as it runs: a run
+can't be removed unless its build was dropped.
 
-The rest is only tested: parsing, the text of replies, the totals and rates (against a plain model,
-and a simulated program whose true answers are known), tokens, dropping a build, workers that report
-at once, and that acknowledged reports survive crashes and power failures. test/run.py, which needs
-Python 3, runs the built server with the largest requests.
+The rest is only tested:
+
+- Parsing, and every figure, name and seed in a reply, are compared with a plain model. It has two
+  builds at once, lists of 4 and 260 checkpoints, and drops. It also checks the credit and the order
+  in SETTINGS, and the order in RARE. The order of SEEDS has only examples.
+- The estimates are compared with a simulated program whose true answers are known.
+- Simulations check that acknowledged reports and lists survive crashes, power failures and bad
+  disks, and that none is half saved. They include workers that report at once, and requests that
+  race with a DROP.
+- A client with no valid token gets the same refusal whatever the tokens and builds are.
+- test/run.py, which needs Python 3, runs the built server with the largest requests.
 
 ## The code
 
 - **main**, **talk** and **protocol** start the server, handle a connection and parse requests.
-- **state** has the stored tables and every change to them. **sweeper** clears dropped builds.
+- **state** has the stored tables and every change to them, and **validity** says what each change has
+  to keep true. **sweeper** clears dropped builds.
 - **catalog** and **layout** turn positions into checkpoints, and **generator** spells settings.
-- **run** and **reach** hold a run, **evidence** counts the fresh ones, and **estimate** has the formulas.
+- **run** and **reach** hold a run, and **evidence** counts the fresh ones. **outlook** gathers a
+  build's counts, and **estimate** has the formulas.
 - **shortlist** tracks the widest run for each checkpoint, and **suite** and **cover** choose among those.
 - **queries** writes the replies to reads.
