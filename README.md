@@ -117,8 +117,8 @@ had the same hash would count as one.
   use is never swept away, and a new one starts with no runs or lists from an earlier one. That a
   change is on disk before its `OK` is only tested.
 - **The data accepts what's valid.** A report is accepted if its build and list exist, its positions
-  are in that list, and its settings are within the build's limit. So is a list, if its build has
-  room for one more and for all of its names. The store may still fail to save either.
+  are in that list, and its settings are within the build's limit. So is a list, if there's room for
+  its build, for one more list and for all of its names. The store may still fail to save either.
 - **With tokens, no request runs** until the library has accepted a token on that connection.
   Reading TOKENS is only tested.
 
