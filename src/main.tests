@@ -303,6 +303,22 @@ test "kept runs give way to a wider run, and to a cheaper one that's as wide" {
   })
 }
 
+test "a narrow run is kept in place of many wider ones that each add one of its checkpoints" {
+  is_narrow_first = each(false, true)
+  with_server(() => {
+    run = run_on(["a", "b", "c", "d", "e", "w", "x", "y", "z"])
+    var reports = List.filled_by(4, i => "{i} 5 mode=broad 0 1 2 3 4 {5 + i}")
+    reports.insert(if is_narrow_first { 0 } else { reports.size }, "9 5 mode=errors 5 6 7 8")
+    for report in reports { expect send("w", "{run} {report}") == "OK fresh" }
+
+    expect send("team", "SEEDS nightly") == """
+      OK 2
+      seed=0 settings=mode=broad cost=5 varies=false only=a
+      seed=9 settings=mode=errors cost=5 varies=false only=x
+      """
+  })
+}
+
 test "a checkpoint that only a repeat reached is kept, and that run is marked" {
   with_server(() => {
     run = run_on(["a", "b", "c"])
