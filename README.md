@@ -97,7 +97,7 @@ had the same hash would count as one.
 
 - **The kept runs reach every checkpoint** that any report on the build reached, and **none is
   redundant**. A run counts as reaching whatever any of its reports did. The list isn't always the
-  shortest possible.
+  shortest possible, and its length is only tested.
 - **A repeat changes none of the counts** behind the estimates. A report is fresh exactly when its
   seed and settings are new to the build, and two accepted spellings are the same settings exactly
   when they have the same pairs, in any order.
@@ -132,6 +132,8 @@ The rest is only tested:
 - Parsing, and every figure, name and seed in a reply, are compared with a plain model. It has two
   builds at once, lists of 4 and 260 checkpoints, and drops. It also checks the credit and the order
   in SETTINGS, and the order in RARE. The order of SEEDS has only examples.
+- On drawn nights of broad and focused runs, SEEDS is at most three times as long as a list made by
+  always taking the run that adds the most.
 - The estimates are compared with a simulated program whose true answers are known.
 - Simulations check that acknowledged reports and lists survive crashes, power failures and bad
   disks, and that none is half saved. They include workers that report at once, and requests that
@@ -147,5 +149,5 @@ The rest is only tested:
 - **catalog** and **layout** turn positions into checkpoints, and **generator** spells settings.
 - **run** and **reach** hold a run, and **evidence** counts the fresh ones. **outlook** gathers a
   build's counts, and **estimate** has the formulas.
-- **shortlist** tracks the widest run for each checkpoint, and **suite** and **cover** choose among those.
+- **shortlist** tracks two good runs for each checkpoint, and **suite** and **cover** choose among those.
 - **queries** writes the replies to reads.

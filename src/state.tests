@@ -49,6 +49,7 @@ fn row_counts(state: State) -> List<Size> {
     state.evidence.sightings.size(),
     state.evidence.tallies.size(),
     state.shortlist.leaders.size(),
+    state.shortlist.specialists.size(),
     state.dropped.size(),
   ]
 }

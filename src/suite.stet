@@ -47,13 +47,15 @@ fn shortlisted_runs(state: State, build: BuildId) -> List<RunId> {
     if state.shortlist.leaders.row((build, checkpoint)) is some(leader) { result.has(leader.run) }
   }
 
-  var leaders = state.shortlist.leaders.all().under(build).values()
-  leaders.sort_by(leader => (leader.cost, leader.run))
-  var ids = leaders.map(leader => leader.run)
+  leaders = state.shortlist.leaders.all().under(build).values()
+  specialists = state.shortlist.specialists.all().under(build).values()
+  var runs = leaders.map(it => (it.cost, it.run)) + specialists.map(it => (it.cost, it.run))
+  runs.sort()
+  var ids = runs.map(run => run.1)
   ids.dedup()
   ids
 }
 
 pub fn saved_run(state: State, build: BuildId, id: RunId) -> Run {
-  state.runs.get((build, id)) else panic("a leader is a recorded run")
+  state.runs.get((build, id)) else panic("a shortlisted run is a recorded one")
 }

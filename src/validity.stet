@@ -77,14 +77,20 @@ pub spec fn State.has_true_sightings(self, build: BuildId) -> Bool {
   }
 }
 
-// Whatever any of the build's runs reached has a leader, and each leader reaches its checkpoint.
+// Whatever any of the build's runs reached has a leader, and each leader and specialist reaches its
+// checkpoint.
 pub spec fn State.has_full_shortlist(self, build: BuildId) -> Bool {
-  every checkpoint: Checkpoint {
+  (every checkpoint: Checkpoint {
     match @shortlist.leaders.row((build, checkpoint)) {
       some(leader) => @run_reaches(build, leader.run, checkpoint)
       none => every id: RunId { not @run_reaches(build, id, checkpoint) }
     }
-  }
+  })
+    and every checkpoint: Checkpoint {
+      if @shortlist.specialists.row((build, checkpoint)) is some(specialist) {
+        @run_reaches(build, specialist.run, checkpoint)
+      }
+    }
 }
 
 // ## Changes
