@@ -319,6 +319,21 @@ test "a narrow run is kept in place of many wider ones that each add one of its 
   })
 }
 
+test "the seeds start with the run that adds the most, even once the widest run is left out" {
+  with_server(() => {
+    run = run_on(["a", "b", "c", "d", "e", "f", "x", "y", "z"])
+    for report in ["1 5 - 0 1 2 3 4 5", "2 5 - 0 1 2 3 6", "3 5 - 4 5 7 8"] {
+      expect send("w", "{run} {report}") == "OK fresh"
+    }
+
+    expect send("team", "SEEDS nightly") == """
+      OK 2
+      seed=2 settings=- cost=5 varies=false only=x
+      seed=3 settings=- cost=5 varies=false only=y
+      """
+  })
+}
+
 test "a checkpoint that only a repeat reached is kept, and that run is marked" {
   with_server(() => {
     run = run_on(["a", "b", "c"])
