@@ -1,3 +1,5 @@
+import random
+
 type Small = Size where it < 12
 
 fn kept_of(runs: [List<Size>]) -> List<(Size, Size)> {
@@ -32,4 +34,17 @@ test "the search takes the same runs as one that recounts at every step" (runs: 
   }
 
   expect greedy_order(runs.map(run => reach.pack(BitSet.of(run.map(it => Size(it)))))) == expected
+}
+
+// The runs overlap enough that an early pick is often dropped.
+test "each kept run adds at least as much as any that comes after it would" (seed: u64) {
+  var rng = random.new(seed), covered = Set<Size>()
+  checkpoints = List.filled_by(60, checkpoint => Size(checkpoint))
+  runs = List.filled_by(12, _ => rng.sample(checkpoints, Size(rng.between(1, 30))))
+  kept = kept_of(runs).map(((index, _)) => runs[index])
+  for i, run in kept {
+    adds = kept[i..].map(later => later.count(checkpoint => not covered.has(checkpoint)))
+    expect adds[0] == adds.max()
+    covered.extend(run)
+  }
 }

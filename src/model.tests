@@ -213,6 +213,21 @@ fn check_seeds(state: State, model: Model) {
     varies = own.any(report => report.reached != own[0].reached)
     expect line == "{keeper.run} cost={own[0].cost} varies={varies} only={only}"
   }
+
+  check_order_of_seeds(lines.map(line => {
+    own = model.heard.filter(report => line.starts_with("{report.run} "))
+    Set.of(own.flat_map(report => report.reached.keys()))
+  }))
+}
+
+// No run adds more to those above a line than that line's run does.
+fn check_order_of_seeds(reached: [Set<Text>]) {
+  var covered = Set<Text>()
+  for i, run in reached {
+    adds = reached[i..].map(later => later.difference(covered).size)
+    expect adds[0] == adds.max()
+    covered.add_all(run)
+  }
 }
 
 // Each step is for one build, but all of them are checked, in case it leaks into another.
