@@ -130,8 +130,8 @@ can't be removed unless its build was dropped.
 The rest is only tested:
 
 - Parsing, and every figure, name and seed in a reply, are compared with a plain model. It has two
-  builds at once, lists of 4 and 260 checkpoints, and drops. It also checks the credit and the order
-  in SETTINGS, and the order in RARE. The order of SEEDS has only examples.
+  builds at once, lists of 4 and 260 checkpoints, and drops. It also checks the credit in
+  SETTINGS, and the order of SETTINGS, RARE and SEEDS.
 - On drawn nights of broad and focused runs, SEEDS is at most three times as long as a list made by
   always taking the run that adds the most.
 - The estimates are compared with a simulated program whose true answers are known.

@@ -43,8 +43,15 @@ pub fn choose(runs: [Reach]) -> List<Kept> {
   claim has_none_redundant(runs, result)
 
   // The search only proposes an order. Every run is tried after it, so the claims don't rest on it.
-  order = greedy_order(runs) + List.filled_by(runs.size, index => Size(index))
-  drop_redundant(runs, pick_in_order(runs, order))
+  indexes = List.filled_by(runs.size, index => Size(index))
+  var kept = drop_redundant(runs, pick_in_order(runs, greedy_order(runs, indexes) + indexes))
+
+  // That order went by what each run added to some that have now been dropped.
+  var ranks = List.filled(runs.size, 0)
+  for rank, index in greedy_order(runs, kept.map(it => it.index)) { ranks[index] = rank }
+
+  kept.sort_by(it => ranks[it.index])
+  kept
 }
 
 // Picks each run that adds something to those picked before it.
@@ -127,22 +134,20 @@ data Offer { index: Size, adds: Int }
 
 fn is_better(a: Offer, b: Offer) -> Bool { (-a.adds, a.index) < (-b.adds, b.index) }
 
-// Repeatedly takes the run that adds the most. Only the best offer is brought up to date, since if
-// it hasn't fallen then no other can beat it.
-fn greedy_order(runs: [Reach]) -> List<Size> {
-  sizes = runs.map(run => run.unpack().count())
-  var offers =
-    Heap.of(List.filled_by(runs.size, index => Offer { index, adds: sizes[index] }), is_better)
+// Repeatedly takes the run that adds the most, of those at `indexes`. Only the best offer is
+// brought up to date, since if it hasn't fallen then no other can beat it.
+fn greedy_order(runs: [Reach], indexes: [Size]) -> List<Size> {
   var order = List<Size>(), covered = BitSet.new()
+  first_offers = indexes.map(index => Offer { index, adds: runs[index].count_outside(covered) })
+  var offers = Heap.of(first_offers, is_better)
   while offers.pop(is_better) is some(offer) {
-    reached = runs[offer.index].unpack()
-    adds = sizes[offer.index] - reached.count_shared(covered)
+    adds = runs[offer.index].count_outside(covered)
     if adds == 0 { continue }
     if adds < offer.adds {
       offers.push(Offer { ..offer, adds }, is_better)
     } else {
       order.push(offer.index)
-      covered.add_all(reached)
+      covered.add_all(runs[offer.index].unpack())
     }
   }
 

@@ -33,7 +33,8 @@ test "the search takes the same runs as one that recounts at every step" (runs: 
     for checkpoint in runs[best] { covered.add(checkpoint) }
   }
 
-  expect greedy_order(runs.map(run => reach.pack(BitSet.of(run.map(it => Size(it)))))) == expected
+  packed = runs.map(run => reach.pack(BitSet.of(run.map(it => Size(it)))))
+  expect greedy_order(packed, List.filled_by(runs.size, index => Size(index))) == expected
 }
 
 // The runs overlap enough that an early pick is often dropped.

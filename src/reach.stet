@@ -31,3 +31,11 @@ pub fn Reach.unpack(self) -> BitSet {
     :bits(bits) => bits
   }
 }
+
+// Choosing the seeds asks this many times of each run, so it doesn't unpack.
+pub fn Reach.count_outside(self, covered: BitSet) -> Int {
+  match self {
+    :numbers(numbers) => numbers.count(number => not covered.has(number))
+    :bits(bits) => bits.count() - bits.count_shared(covered)
+  }
+}
