@@ -353,6 +353,8 @@ test "whatever fails, a report counts whole or not at all, and a retry counts it
     report = "{run_on(["a", "b"])} 1 5 - 1"
     reply = simulate(() => send("w", report))
 
+    // A report that got no reply may still be on its way to a slow disk.
+    if reply.is_empty() { wait(10s) }
     was_saved = send("team", "SEEDS nightly") != "OK 0"
     expect was_saved or not reply.starts_with("OK")
     expect send("team", "RARE nightly").starts_with(if was_saved { "OK 1" } else { "OK 0" })
@@ -361,6 +363,21 @@ test "whatever fails, a report counts whole or not at all, and a retry counts it
     power_loss()
     start([])
     expect send("after", "SEEDS nightly") == "OK 1\nseed=1 settings=- cost=5 varies=false only=b"
+    expect send("after", "ESTIMATE nightly").contains(" reached=1 runs=1 cost=5 once=1 ")
+  })
+}
+
+test "a report that's retried while it's still being saved counts once" {
+  with_server(() => {
+    report = "{run_on(["a", "b"])} 1 5 - 1"
+    set_disk_fault(:slow(700ms))
+    expect write_bytes("w", "{report}\n", 100ms).bytes() == ""
+    close("w")
+    expect send("retry", report) == "OK repeat"
+
+    set_disk_fault(:ok)
+    power_loss()
+    start([])
     expect send("after", "ESTIMATE nightly").contains(" reached=1 runs=1 cost=5 once=1 ")
   })
 }
