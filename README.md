@@ -73,6 +73,9 @@ answers a query. [src/refusal.stet](src/refusal.stet) has the other codes.
 
 The server holds 1,000 builds. Each may have 100,000 checkpoints, 1,000 lists, 100,000 choices of
 settings and any number of runs. A line may have 1 MiB, a checkpoint's name 256 bytes, and settings 512.
+On a build of that size, SEEDS needs up to 15 KB of memory for each run that it considers, and the
+connection is reset if there isn't enough. Each new list saves all of its build's names again, so a
+few large lists load faster than many small ones.
 
 ## Reading an estimate
 
@@ -96,8 +99,8 @@ before a reply is written as text. Settings and lists are told apart by their SH
 had the same hash would count as one.
 
 - **The kept runs reach every checkpoint** that any report on the build reached, and **none is
-  redundant**. A run counts as reaching whatever any of its reports did. The list isn't always the
-  shortest possible, and its length is only tested.
+  redundant**. A run counts as reaching whatever any of its reports did, so one rerun of a run that
+  varies may miss some. That the list is short is only tested, and it isn't always the shortest.
 - **A repeat changes none of the counts** behind the estimates. A report is fresh exactly when its
   seed and settings are new to the build, and two accepted spellings are the same settings exactly
   when they have the same pairs, in any order.
