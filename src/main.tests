@@ -2,7 +2,7 @@
 import codec
 import sha256
 import tasks
-import server/scenarios { close, power_loss, set_disk_fault, start, wait, write_bytes }
+import server/scenarios { close, kill, power_loss, set_disk_fault, start, wait, write_bytes }
 
 with scenarios
 
@@ -346,6 +346,92 @@ test "a checkpoint that only a repeat reached is kept, and that run is marked" {
       """
   })
 }
+
+// ## Runs that vary
+
+// Sends reports that each have a seed and its positions.
+fn report_all(run: Str, reports: [(Int, Str)]) {
+  for (seed, positions) in reports {
+    expect send("w", "{run} {seed} 1 - {positions}").starts_with("OK ")
+  }
+}
+
+// The lines of SEEDS, without the settings and cost that `report_all` gives every run.
+fn seeds_in_brief() -> List<Text> {
+  lines = send("team", "SEEDS nightly").lines().map(line => line.replace(" settings=- cost=1", ""))
+  expect lines[0] == "OK {lines.size - 1}"
+  lines[1..]
+}
+
+test "steady runs are kept in place of one that reaches their checkpoints by turns" {
+  with_server(() => {
+    report_all(run_on(["a", "b", "c", "d"]), [(1, "0 1"), (2, "0 2"), (3, "0 1"), (3, "0 2")])
+    expect seeds_in_brief().sorted() == ["seed=1 varies=false only=b", "seed=2 varies=false only=c"]
+  })
+}
+
+test "a run that's sure of what a repeat missed takes over, and if none is, any that reached it" {
+  with_server(() => {
+    run = run_on(["a", "b", "c", "d"])
+    report_all(run, [(1, "0"), (2, "1"), (3, "0 1 2")])
+    expect seeds_in_brief() == ["seed=3 varies=false only=a"]
+
+    estimate = send("team", "ESTIMATE nightly")
+    report_all(run, [(3, "0 2")])
+    expect seeds_in_brief() == ["seed=3 varies=true only=a", "seed=2 varies=false only=b"]
+
+    kill()
+    start([])
+    for connection in ["w", "team"] { close(connection) }
+
+    expect seeds_in_brief() == ["seed=3 varies=true only=a", "seed=2 varies=false only=b"]
+    expect send("team", "ESTIMATE nightly") == estimate
+
+    report_all(run, [(2, "")])
+    expect seeds_in_brief() == ["seed=3 varies=true only=a"]
+
+    report_all(run, [(4, "1")])
+    expect seeds_in_brief() == ["seed=3 varies=true only=a", "seed=4 varies=false only=b"]
+  })
+}
+
+test "a run that varies is ranked by what it counts for, and not by all that it reached" {
+  with_server(() => {
+    report_all(run_on(["a", "b", "c", "d"]), [(1, "0 1 2 3"), (1, "3"), (2, "0 1 2")])
+    expect seeds_in_brief() == ["seed=2 varies=false only=a", "seed=1 varies=true only=d"]
+  })
+}
+
+test "a run that's sure of nothing is kept for what no other has reached" {
+  with_server(() => {
+    report_all(run_on(["a", "b", "c", "d"]), [(1, "0"), (1, "1")])
+    expect seeds_in_brief() == ["seed=1 varies=true only=a"]
+  })
+}
+
+test "a repeat on a list that doesn't name a checkpoint has missed it" {
+  with_server(() => {
+    report_all(run_on(["a", "b"]), [(1, "0 1"), (2, "1")])
+    report_all(run_on(["b", "a"]), [(1, "0 1")])
+    expect seeds_in_brief() == ["seed=1 varies=false only=a"]
+
+    report_all(run_on(["a"]), [(1, "0")])
+    expect seeds_in_brief().sorted() == ["seed=1 varies=true only=a", "seed=2 varies=false only=b"]
+  })
+}
+
+test "the one steady run among a thousand is found, though it was never kept" {
+  set_time_limit(120s)
+  with_server(() => {
+    run = run_on(["a", "b", "c", "d"])
+    seeds = List.filled_by(1_000, i => i + 1)
+    report_all(run, seeds.map(seed => (seed, "0")))
+    report_all(run, seeds.filter(seed => seed != 500).map(seed => (seed, "")))
+    expect seeds_in_brief() == ["seed=500 varies=false only=a"]
+  })
+}
+
+// ## Failures while saving
 
 // This runs many times, with a crash, a power loss or a bad disk at each write and sync in turn.
 test "whatever fails, a report counts whole or not at all, and a retry counts it once" {
