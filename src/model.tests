@@ -197,34 +197,48 @@ fn check_rare(state: State, model: Model) {
   expect lines.map(line => field(line, "runs")).is_sorted()
 }
 
+// The checkpoints that each run counts for. They're those that every one of its reports reached,
+// and of the others that it ever reached, those that no run is sure of.
+fn what_runs_count_for(heard: [Heard]) -> Map<Text, Set<Text>> {
+  var sure = Map<Text, Set<Text>>()
+  for report in heard {
+    sure[report.run] = report.reached.intersection(sure.get(report.run) else report.reached)
+  }
+
+  var counted = copy sure
+  for report in heard {
+    for name in report.reached {
+      if not sure.any((_, names) => names.has(name)) { counted[report.run].add(name) }
+    }
+  }
+
+  counted
+}
+
 fn check_seeds(state: State, model: Model) {
   lines = listing(state, "SEEDS {model.name}")
-  kept_reports = model.heard.filter(report => lines.any(line => line.starts_with("{report.run} ")))
+  kept = lines.map(line => "seed={field(line, "seed")} settings={field(line, "settings")}")
+  counted = what_runs_count_for(model.heard)
   for name in model.listed() {
-    expect (count_reaching(kept_reports, name) == 0) == (count_reaching(model.heard, name) == 0)
+    expect kept.any(run => counted[run].has(name)) == (count_reaching(model.heard, name) > 0)
   }
 
-  expect first_reports(kept_reports).size == lines.size
-  for line in lines {
+  for i, line in lines {
     only = field(line, "only")
-    [keeper] = first_reports(kept_reports.filter(report => report.reached.has(only)))
-      else panic("one kept run reaches it")
-    own = model.heard.filter(report => report.run == keeper.run)
+    expect kept.filter(run => counted[run].has(only)) == [kept[i]]
+    own = model.heard.filter(report => report.run == kept[i])
     varies = own.any(report => report.reached != own[0].reached)
-    expect line == "{keeper.run} cost={own[0].cost} varies={varies} only={only}"
+    expect line == "{kept[i]} cost={own[0].cost} varies={varies} only={only}"
   }
 
-  check_order_of_seeds(lines.map(line => {
-    own = model.heard.filter(report => line.starts_with("{report.run} "))
-    Set.of(own.flat_map(report => report.reached.keys()))
-  }))
+  check_order_of_seeds(kept.map(run => counted[run]))
 }
 
 // No run adds more to those above a line than that line's run does.
-fn check_order_of_seeds(reached: [Set<Text>]) {
+fn check_order_of_seeds(counted: [Set<Text>]) {
   var covered = Set<Text>()
-  for i, run in reached {
-    adds = reached[i..].map(later => later.difference(covered).size)
+  for i, run in counted {
+    adds = counted[i..].map(later => later.difference(covered).size)
     expect adds[0] == adds.max()
     covered.add_all(run)
   }

@@ -1,9 +1,9 @@
 // The claims allow any list that's complete and not redundant, so these tests check that it's
-// short.
+// short, and that it stays short and reliable as it's rerun.
 import random
 import ./generator { Settings }
 import ./state { Report }
-import ./terms { CheckpointName }
+import ./terms { CheckpointName, Digest }
 
 type Arrival = shuffled | widest_first | widest_last
 
@@ -37,13 +37,30 @@ fn size_of_plain_choice(runs: [List<Size>]) -> Int {
   size
 }
 
+// Returns a state with the build "nightly", and the id of its list.
+fn empty_night() -> (State, Digest) {
+  var state = State.new()
+  list = state.add_list("nightly", List.filled_by(440, i => CheckpointName("c{i}")))
+  (state, list)
+}
+
+fn report(edit state: State, list: Digest, seed: Int, positions: [Size]) {
+  settings = Settings.parse("-") else panic("these settings are valid")
+  _ = state.add_report("nightly", Report { list, seed: u64(seed), cost: 1, settings, positions })
+}
+
+fn kept_seeds(state: State) -> List<Int> {
+  kept_runs(state, state.build("nightly")).map(kept => Int(kept.id.seed))
+}
+
 // The shortlist is made in one pass, so it can't always match that. On a rare night the list is
 // just over twice as long.
 test "the list is at most three times as long as a plain choice from all the runs" (
   seed: u64,
   arrival: Arrival,
 ) {
-  var rng = random.new(seed), state = State.new()
+  var rng = random.new(seed)
+  var (state, list) = empty_night()
   var runs = random_night(edit rng)
   match arrival {
     :shuffled => {}
@@ -51,11 +68,42 @@ test "the list is at most three times as long as a plain choice from all the run
     :widest_last => runs.sort_by(run => run.size)
   }
 
-  list = state.add_list("nightly", List.filled_by(440, i => CheckpointName("c{i}")))
-  settings = Settings.parse("-") else panic("these settings are valid")
-  for i, positions in runs {
-    _ = state.add_report("nightly", Report { list, seed: u64(i), cost: 1, settings, positions })
-  }
+  for i, positions in runs { report(edit state, list, i, positions) }
 
-  expect kept_runs(state, state.build("nightly")).size <= 3 * size_of_plain_choice(runs)
+  expect kept_seeds(state).size <= 3 * size_of_plain_choice(runs)
+}
+
+// A run that depends on timing misses some of its usual checkpoints, and stumbles on others.
+fn with_luck(edit rng: random.Rng, usual: [Size]) -> List<Size> {
+  usual.filter(_ => rng.chance(0.8)) + List.filled_by(rng.below(20), _ => Size(rng.below(440)))
+}
+
+test "as the list is rerun, it keeps all that some run reaches every time, and stays short" (
+  seed: u64,
+) {
+  var rng = random.new(seed)
+  var (state, list) = empty_night()
+  usual = random_night(edit rng)
+  flaky_share = rng.float()
+  is_flaky = usual.map(_ => rng.chance(flaky_share))
+  var always = usual.map(run => Set.of(run)), ever = copy always
+  for i, positions in usual { report(edit state, list, i, positions) }
+
+  var kept = kept_seeds(state)
+  for _ in 0..4 {
+    for i in kept {
+      positions = if is_flaky[i] { with_luck(edit rng, usual[i]) } else { usual[i] }
+      report(edit state, list, i, positions)
+      always[i] = always[i].intersection(Set.of(positions))
+      ever[i].extend(positions)
+    }
+
+    kept = kept_seeds(state)
+    reliable = Set.of(always.flat_map(run => run.keys()))
+    expect Set.of(kept.flat_map(i => always[i].keys())) == reliable
+    expect Set.of(kept.flat_map(i => ever[i].keys())) == Set.of(ever.flat_map(run => run.keys()))
+
+    counted = List.filled_by(usual.size, i => always[i].union(ever[i].difference(reliable)).keys())
+    expect kept.size <= 3 * size_of_plain_choice(counted)
+  }
 }
