@@ -341,8 +341,8 @@ test "a checkpoint that only a repeat reached is kept, and that run is marked" {
 
     expect send("team", "SEEDS nightly") == """
       OK 2
+      seed=2 settings=- cost=5 varies=false only=a
       seed=1 settings=- cost=5 varies=true only=c
-      seed=2 settings=- cost=5 varies=false only=b
       """
   })
 }

@@ -106,7 +106,7 @@ spec fn is_alone_in_reaching(
   id: RunId,
   checkpoint: Checkpoint,
 ) -> Bool {
-  state.run_always_reaches(build, id, checkpoint) and every other: RunId {
+  state.run_is_sure_of(build, id, checkpoint) and every other: RunId {
     other == id or not state.run_reaches(build, other, checkpoint)
   }
 }

@@ -183,6 +183,20 @@ pub spec fn State.run_reaches(self, build: BuildId, id: RunId, checkpoint: Int) 
   @runs.row((build, id)) is some(run) and run.reached.has(checkpoint)
 }
 
+pub spec fn State.run_is_sure_of(self, build: BuildId, id: RunId, checkpoint: Int) -> Bool {
+  @runs.row((build, id)) is some(run) and run.is_sure_of(checkpoint)
+}
+
+pub spec fn State.is_assured(self, build: BuildId, checkpoint: Int) -> Bool {
+  any id: RunId { @run_is_sure_of(build, id, checkpoint) }
+}
+
+// A run counts for what it's sure of, and for whatever it reached that no run is sure of.
+pub spec fn State.run_counts_for(self, build: BuildId, id: RunId, checkpoint: Int) -> Bool {
+  @run_is_sure_of(build, id, checkpoint)
+    or (@run_reaches(build, id, checkpoint) and not @is_assured(build, checkpoint))
+}
+
 pub fn State.add_report(edit self, name: BuildName, report: Report) -> Novelty {
   // A report is fresh only if its seed and settings are new to the build, and then they never are
   // again.
@@ -222,6 +236,22 @@ pub fn State.add_report(edit self, name: BuildName, report: Report) -> Novelty {
     }
   }
 
+  // The report's run is sure of just what this report and all of its earlier ones reached. What
+  // other runs are sure of doesn't change.
+  claim every build: BuildId, id: RunId, checkpoint: Int {
+    if succeeds {
+      was_sure = (old self).run_is_sure_of(build, id, checkpoint)
+      is_own = (old @builds).row(name) == build and id == reported
+      @run_is_sure_of(build, id, checkpoint)
+        == if is_own {
+          (result is :fresh or was_sure)
+            and (old self).report_reaches(name, report, build, checkpoint)
+        } else {
+          was_sure
+        }
+    }
+  }
+
   // A fresh report counts once for each checkpoint that it reached on its own build, until that one
   // is common.
   claim every build: BuildId, checkpoint: Checkpoint {
@@ -256,10 +286,11 @@ pub fn State.add_report(edit self, name: BuildName, report: Report) -> Novelty {
   id = RunId { settings: report.settings.id(), seed: report.seed }
   if @runs.get((build, id)) is some(earlier) {
     var run = earlier
-    if run.add_repeat(reached) {
-      // What it reached is no evidence, but it has been seen, so the kept runs have to reach it.
+    if run.add_repeat(reached) { @runs.put((build, id), run) }
+
+    // What it reached is no evidence, but it has been seen, so the kept runs have to reach it.
+    if not earlier.reached.unpack().has_all(reached) {
       @shortlist.offer(build, id, run.cost, run.reached.unpack())
-      @runs.put((build, id), run)
     }
 
     return :repeat
@@ -269,6 +300,21 @@ pub fn State.add_report(edit self, name: BuildName, report: Report) -> Novelty {
   @shortlist.offer(build, id, report.cost, reached)
   @evidence.count_run(build, id, report.settings, report.cost)
   @evidence.count_sightings(build, id, reached)
+  prove every other: BuildId, run: RunId, checkpoint: Int {
+    @run_is_sure_of(other, run, checkpoint)
+      == ((old self).run_is_sure_of(other, run, checkpoint)
+        or (other == build and run == id and reached.has(checkpoint)))
+  }
+
+  prove every other: BuildId {
+    if (old self).is_valid() and @dropped.row(other) is none { @has_true_tallies(other) }
+  }
+
+  prove if (old self).is_valid() { @has_true_sightings(build) }
+  prove every other: BuildId {
+    if (old self).is_valid() and @dropped.row(other) is none { @has_true_sightings(other) }
+  }
+
   :fresh
 }
 

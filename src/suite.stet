@@ -1,14 +1,25 @@
-// The runs to repeat daily, which reach everything seen on a build.
+// The runs to repeat daily. For each checkpoint seen on a build, one of them counts for it.
+import bitset { BitSet }
 import ./cover
 import ./reach { Reach }
 import ./run { Run, RunId }
+import ./shortlist { Draft }
 import ./state { State }
 import ./terms { BuildId, Checkpoint }
 
-// `only` is a checkpoint that no other run in the suite reaches.
+// `only` is a checkpoint that this run counts for, and no other run in the suite does.
 pub data KeptRun { id: RunId, only: Size }
 
 pub fn kept_runs(state: State, build: BuildId) -> List<KeptRun> {
+  // **Reliable.** If any run has reached a checkpoint on every report, then so has a kept run.
+  claim if state.has_full_shortlist(build) {
+    every id: RunId, checkpoint: Checkpoint {
+      if state.run_is_sure_of(build, id, checkpoint) {
+        any kept in result { state.run_is_sure_of(build, kept.id, checkpoint) }
+      }
+    }
+  }
+
   // **Complete.** A kept run reaches each checkpoint that any of the build's runs reached.
   claim if state.has_full_shortlist(build) {
     every id: RunId, checkpoint: Checkpoint {
@@ -18,42 +29,150 @@ pub fn kept_runs(state: State, build: BuildId) -> List<KeptRun> {
     }
   }
 
-  // **Not redundant.** Each kept run reaches a checkpoint that no other kept run does.
+  // **Not redundant.** Each kept run counts for a checkpoint that no other kept run does.
   claim every i in 0..result.size {
     every j in 0..result.size {
-      state.run_reaches(build, result[j].id, result[i].only) == (i == j)
+      state.run_counts_for(build, result[j].id, result[i].only) == (i == j)
     }
+  }
+
+  candidates = from_saved_shortlist(state, build) else from_all_runs(state, build)
+  cover.choose(candidates.counted)
+    .map(kept => KeptRun { id: candidates.ids[kept.index], only: kept.only })
+}
+
+// The runs to choose from, and the checkpoints that each counts for.
+data Candidates { ids: List<RunId>, counted: List<Reach> }
+
+// Each has just what it counts for.
+spec fn Candidates.are_true(self, state: State, build: BuildId) -> Bool {
+  @counted.size == @ids.size and every i in 0..@ids.size {
+    every checkpoint: Int {
+      @counted[i].has(checkpoint) == state.run_counts_for(build, @ids[i], checkpoint)
+    }
+  }
+}
+
+// One of them counts for each checkpoint seen.
+spec fn Candidates.are_enough(self, state: State, build: BuildId) -> Bool {
+  every id: RunId, checkpoint: Checkpoint {
+    if state.run_reaches(build, id, checkpoint) {
+      any candidate in @ids { state.run_counts_for(build, candidate, checkpoint) }
+    }
+  }
+}
+
+// The saved shortlist goes by all that runs ever reached, so it will only do if none on it varies.
+// Then every checkpoint's leader is sure of it.
+fn from_saved_shortlist(state: State, build: BuildId) -> Candidates? {
+  claim if result is some(candidates) {
+    candidates.are_true(state, build)
+      and if state.has_full_shortlist(build) { candidates.are_enough(state, build) }
   }
 
   ids = shortlisted_runs(state, build)
-  var reached = List<Reach>()
+  var counted = List<Reach>()
   for done, id in ids {
-    invariant reached.size == done
-    invariant every i in 0..done {
-      every checkpoint: Int {
-        reached[i].has(checkpoint) == state.run_reaches(build, ids[i], checkpoint)
-      }
-    }
+    invariant Candidates { ids: ids[..done], counted }.are_true(state, build)
 
-    reached.push(saved_run(state, build, id).reached)
+    run = saved_run(state, build, id)
+    if run.varies { return none }
+    counted.push(run.reached)
   }
 
-  cover.choose(reached).map(kept => KeptRun { id: ids[kept.index], only: kept.only })
+  Candidates { ids, counted }
 }
 
-// The cheap ones come first, since of runs that add equally, `cover.choose` prefers the earlier.
 fn shortlisted_runs(state: State, build: BuildId) -> List<RunId> {
   claim every checkpoint: Checkpoint {
     if state.shortlist.leaders.row((build, checkpoint)) is some(leader) { result.has(leader.run) }
   }
 
-  leaders = state.shortlist.leaders.all().under(build).values()
-  specialists = state.shortlist.specialists.all().under(build).values()
-  var runs = leaders.map(it => (it.cost, it.run)) + specialists.map(it => (it.cost, it.run))
-  runs.sort()
-  var ids = runs.map(run => run.1)
-  ids.dedup()
-  ids
+  shortlist.cheapest_first(
+    state.shortlist.leaders.all().under(build).values(),
+    state.shortlist.specialists.all().under(build).values(),
+  )
+}
+
+// Any run may have to take over from one that varies. Searching here, and not as the repeat is
+// saved, keeps other reports from waiting for it.
+fn from_all_runs(state: State, build: BuildId) -> Candidates {
+  claim result.are_true(state, build) and result.are_enough(state, build)
+
+  assured = assured_checkpoints(state, build)
+  ids = draft_shortlist(state, build, assured).runs()
+  var counted = List<Reach>()
+  for done, id in ids {
+    invariant Candidates { ids: ids[..done], counted }.are_true(state, build)
+
+    counted.push(reach.pack(saved_run(state, build, id).counted_checkpoints(assured)))
+  }
+
+  Candidates { ids, counted }
+}
+
+// The checkpoints that some run is sure of.
+fn assured_checkpoints(state: State, build: BuildId) -> BitSet {
+  claim every checkpoint: Int {
+    result.has(checkpoint) == state.is_assured(build, checkpoint)
+  }
+
+  var assured = BitSet.new()
+  for row in state.runs.all().under(build) {
+    invariant every checkpoint: Int {
+      if assured.has(checkpoint) { state.is_assured(build, checkpoint) }
+    }
+
+    invariant every id: RunId, checkpoint: Int {
+      if state.run_is_sure_of(build, id, checkpoint) {
+        assured.has(checkpoint) or _rest.rows_left().has((build, id))
+      }
+    }
+
+    sure = row.value().sure_checkpoints()
+    spec id = row.key().1
+    prove every checkpoint: Int {
+      sure.has(checkpoint) == state.run_is_sure_of(build, id, checkpoint)
+    }
+
+    assured.add_all(sure)
+  }
+
+  assured
+}
+
+// Offers each run with just the checkpoints that it counts for.
+fn draft_shortlist(state: State, build: BuildId, assured: BitSet) -> Draft {
+  proved require every checkpoint: Int {
+    assured.has(checkpoint) == state.is_assured(build, checkpoint)
+  }
+
+  claim every checkpoint: Int {
+    match result.leader(checkpoint) {
+      some(leader) => state.run_counts_for(build, leader, checkpoint)
+      none => every id: RunId { not state.run_counts_for(build, id, checkpoint) }
+    }
+  }
+
+  var draft = Draft()
+  for row in state.runs.all().under(build) {
+    invariant every checkpoint: Int {
+      if draft.leader(checkpoint) is some(leader) {
+        state.run_counts_for(build, leader, checkpoint)
+      }
+    }
+
+    invariant every id: RunId, checkpoint: Int {
+      if state.run_counts_for(build, id, checkpoint) {
+        draft.leader(checkpoint) is not none or _rest.rows_left().has((build, id))
+      }
+    }
+
+    run = row.value()
+    draft.offer(row.key().1, run.cost, run.counted_checkpoints(assured))
+  }
+
+  draft
 }
 
 pub fn saved_run(state: State, build: BuildId, id: RunId) -> Run {

@@ -53,22 +53,17 @@ spec fn State.has_true_tallies(self, build: BuildId) -> Bool {
     }
 }
 
-// True if every one of the run's reports reached the checkpoint, and so its first did.
-pub spec fn State.run_always_reaches(self, build: BuildId, id: RunId, checkpoint: Int) -> Bool {
-  @runs.row((build, id)) is some(run) and not run.varies and run.reached.has(checkpoint)
-}
-
 // Whether a checkpoint counts as reached by no run, one run or more agrees with the saved runs.
-// A run that varies may be left out, since it may have reached the checkpoint only on a repeat.
+// A run that isn't sure of it may be left out, since it may have reached it only on a repeat.
 pub spec fn State.has_true_sightings(self, build: BuildId) -> Bool {
   every checkpoint: Checkpoint {
     match @evidence.sightings.row((build, checkpoint)) {
-      none => every id: RunId { not @run_always_reaches(build, id, checkpoint) }
+      none => every id: RunId { not @run_is_sure_of(build, id, checkpoint) }
       some(sighting) => checkpoint < @listed(build).size
         and @run_reaches(build, sighting.first, checkpoint)
         and if sighting.runs == 1 {
           every id: RunId {
-            id == sighting.first or not @run_always_reaches(build, id, checkpoint)
+            id == sighting.first or not @run_is_sure_of(build, id, checkpoint)
           }
         } else {
           any id: RunId { id != sighting.first and @run_reaches(build, id, checkpoint) }
