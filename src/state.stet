@@ -300,6 +300,8 @@ pub fn State.add_report(edit self, name: BuildName, report: Report) -> Novelty {
   @shortlist.offer(build, id, report.cost, reached)
   @evidence.count_run(build, id, report.settings, report.cost)
   @evidence.count_sightings(build, id, reached)
+
+  // The new run is sure of just what it was counted for, so the counts still agree with the runs.
   prove every other: BuildId, run: RunId, checkpoint: Int {
     @run_is_sure_of(other, run, checkpoint)
       == ((old self).run_is_sure_of(other, run, checkpoint)
@@ -356,5 +358,14 @@ pub fn State.sweep(edit self, limit: Size) {
   if removed == 0 {
     @catalogs.remove(build)
     @dropped.remove(build)
+  }
+
+  // The sightings of other builds stay true, since their runs weren't touched.
+  prove every other: BuildId, id: RunId {
+    other == build or identical(@runs.row((other, id)), (old @runs).row((other, id)))
+  }
+
+  prove every other: BuildId {
+    if other != build and (old self).has_true_sightings(other) { @has_true_sightings(other) }
   }
 }

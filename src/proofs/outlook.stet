@@ -80,8 +80,6 @@ proof fn new_ground_is_counted(state: State, build: BuildId) {
       }
     } by {
       prove numbers[Int(lone)] == lone
-      prove runs_reaching(state, build, lone) == 1
-      prove state.evidence.runs_with(build, id.settings) > 0
     }
 
     prove every missed: Checkpoint {
