@@ -490,6 +490,27 @@ test "whatever fails while workers report one run at once, what any was told is 
   })
 }
 
+test "whatever fails while repeats that miss checkpoints arrive at once, each miss that's OK counts" {
+  set_time_limit(120s)
+  with_server(() => {
+    run = run_on(["a", "b", "c"])
+    report_all(run, [(1, "0"), (2, "1"), (3, "0 1 2")])
+    repeats = ["{run} 3 1 - 1 2", "{run} 3 1 - 0 2"]
+    replies = simulate(() => tasks.map_index(2, i => send("w{i}", repeats[i])))
+
+    power_loss()
+    start([])
+    seeds = seeds_in_brief()
+    stand_ins = ["seed=1 varies=false only=a", "seed=2 varies=false only=b"]
+    for i, reply in replies {
+      expect seeds.has(stand_ins[i]) or not reply.starts_with("OK")
+    }
+
+    [flaky] = seeds.filter(line => not stand_ins.has(line)) else panic("only seed 3 reaches c")
+    expect flaky.starts_with("seed=3 varies={seeds.size > 1} ")
+  })
+}
+
 test "whatever fails, a list is saved whole or not at all, and its positions keep their names" {
   set_time_limit(120s)
   with_server(() => {
