@@ -1,6 +1,7 @@
 #!/usr/bin/env python3
-"""Drives the built server, for what a simulation can't show: real sockets, a real kill, and the
-largest requests. The test runner sets PROGRAM and PORT, and starts this in an empty folder."""
+"""Drives the built server, for what a simulation can't show: real sockets, a real kill, an
+earlier release's data, and the largest requests. The test runner sets PROGRAM and PORT, and starts
+this in an empty folder."""
 import os
 import random
 import socket
@@ -121,9 +122,33 @@ def check_empty_tokens():
     assert ended.returncode == 2
 
 
+def unpack_old_data():
+    """The release before Run.steady wrote this. On the build "old", with the list a, b, c, d, seed 1
+    reached a and b, seed 2 reached a and c, and seed 3 did first one and then the other."""
+    archive = os.path.join(os.path.dirname(__file__), "before_steady.tar.gz")
+    subprocess.run(["tar", "xzf", archive], check=True)
+
+
+def check_the_old_data():
+    team = Client()
+
+    def seeds():
+        return sorted((line["seed"], line["varies"], line["only"]) for line in team.listing("SEEDS old"))
+
+    assert seeds() == [("1", "false", "b"), ("2", "false", "c")]
+
+    # Seed 3 is sure of nothing, though all of its reports reach a. So a narrower run takes that over.
+    list_id = team.add_list("old", ["a", "b", "c", "d"])
+    for seed, positions in [(3, "0 1 2"), (1, ""), (2, ""), (4, "0")]:
+        assert team.ask(f"RUN old {list_id} {seed} 1 - {positions}").startswith("OK ")
+    assert seeds() == [("3", "true", "b"), ("4", "false", "a")]
+
+
 check_empty_tokens()
+unpack_old_data()
 server = start_server()
 try:
+    check_the_old_data()
     night = report_a_night()
     server.kill()
     server.wait()
