@@ -112,6 +112,15 @@ def check_the_largest():
     longest = f"RUN large {list_id} 7 1 n={0:0510} {everything}".ljust(1 << 20)
     assert team.ask(longest) == "OK fresh"
     assert [line["seed"] for line in team.listing("SEEDS large")] == ["7"]
+
+    # The run that was kept misses everything, and so do 10,000 of those that could take over. If each
+    # of these repeats went through the build's runs, the workers would time out.
+    repeats = [f"RUN large {list_id} {i} 1 n={i:0510}" for i in range(10_000)]
+    assert stream([f"RUN large {list_id} 7 1 n={0:0510}", *repeats]) == ["OK repeat"] * 10_001
+    first, *steady = team.listing("SEEDS large")
+    assert (first["seed"], first["varies"]) == ("7", "true") and int(first["only"]) < 10_000
+    assert sorted(int(line["seed"]) for line in steady) == list(range(10_000, MAX_CHECKPOINTS))
+
     assert team.ask("DROP large") == "OK"
     assert team.ask(longest + " ").startswith("ERR too_long")
 
