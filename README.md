@@ -58,7 +58,7 @@ followed by n lines. Requests may be sent ahead, as long as the client reads the
 | `RUN build list seed cost settings position…` | `OK fresh` or `OK repeat`, once it's on disk. After `ERR no_build` or `ERR no_list`, send the list |
 | `ESTIMATE build [more_runs]` | The figures below. `more_runs` defaults to as many runs again |
 | `SETTINGS build` | Each choice of settings, starting with the cheapest discoveries |
-| `SEEDS build` | The runs to repeat daily. `only` is a checkpoint that no other kept run reaches, and `varies` says that the run's reports disagreed |
+| `SEEDS build` | The runs to repeat daily. `only` is a checkpoint that this run counts for and no other kept run does, and `varies` says that the run's reports disagreed |
 | `RARE build` | The checkpoints that one to five runs have reached, each with the first that did |
 | `BUILDS` | The builds' names |
 | `DROP build` | `OK`. The build is forgotten, and its name can be used again |
@@ -67,15 +67,32 @@ A seed is an unsigned 64-bit number, and a cost is a whole number in any one uni
 milliseconds. Settings are `key=value,key=value` in any order, or `-` for none. Positions count from
 0 in the list that the report names. A checkpoint's name may have spaces, so it ends a reply's line.
 
+A build's runs are pooled, and a new list doesn't restart its estimate. So give changed code a new
+build name.
+
 After `ERR down` or a lost connection, send the report again, since it can't count twice. The server
 closes the connection after `down`, `unknown`, `too_long` and `denied`, and after `busy` unless it
 answers a query. [src/refusal.stet](src/refusal.stet) has the other codes.
 
 The server holds 1,000 builds. Each may have 100,000 checkpoints, 1,000 lists, 100,000 choices of
-settings and any number of runs. A line may have 1 MiB, a checkpoint's name 256 bytes, and settings 512.
+settings and any number of runs. A report with one choice of settings too many is refused whole, so
+what it reached isn't in SEEDS. A line may have 1 MiB, a checkpoint's name 256 bytes, and settings 512.
 On a build of that size, SEEDS needs up to 15 KB of memory for each run that it considers, and the
 connection is reset if there isn't enough. Each new list saves all of its build's names again, so a
 few large lists load faster than many small ones.
+
+## Reading the seeds
+
+A run is **sure of** a checkpoint if every one of its reports reached it. A report on a list that
+doesn't name the checkpoint didn't reach it. A run **counts for** the checkpoints that it's sure of,
+and where no run on the build is sure of one, every run that ever reached it counts for it.
+
+For each checkpoint seen, SEEDS keeps a run that counts for it. So report the daily reruns too: when
+one misses a checkpoint, a run that's sure of it takes over. If there's none, a rerun may miss it.
+
+Once a run that SEEDS would consider varies, each SEEDS reads all of the build's runs. For 100,000
+runs, that adds about half a second if each reaches 200 checkpoints, and five if each reaches 2,000.
+Reports don't wait for it.
 
 ## Reading an estimate
 
@@ -98,9 +115,11 @@ The proofs take the store's word for how its tables behave. They start at a pars
 before a reply is written as text. Settings and lists are told apart by their SHA-256, so two that
 had the same hash would count as one.
 
-- **The kept runs reach every checkpoint** that any report on the build reached, and **none is
-  redundant**. A run counts as reaching whatever any of its reports did, so one rerun of a run that
-  varies may miss some. That the list is short is only tested, and it isn't always the shortest.
+- **If any run has reached a checkpoint on every one of its reports, so has a kept run.** Every other
+  checkpoint that a report on the build reached was reached by a kept run at least once. **None is
+  redundant:** each counts for its `only`, and no other kept run does. That the list is short is only
+  tested, and it isn't always the shortest. Runs that an earlier release marked as varying are taken
+  to be sure of nothing.
 - **A repeat changes none of the counts** behind the estimates. A report is fresh exactly when its
   seed and settings are new to the build, and two accepted spellings are the same settings exactly
   when they have the same pairs, in any order.
@@ -112,9 +131,9 @@ had the same hash would count as one.
   positions, and one name never gets two checkpoints.
 - **ESTIMATE uses the build's own counts** for `listed`, `reached`, `runs`, `cost`, `once` and
   `twice`. `undiscovered` is 0 exactly when there are runs and either `once` is 0 or everything is
-  reached, and it's never more than `listed - reached`. So it's above 0 whenever a run that doesn't
-  vary has reached what no other has, and some checkpoint is unreached. Its exact value, the rates
-  and `expected_new` are only tested.
+  reached, and it's never more than `listed - reached`. So it's above 0 whenever a run is sure of
+  a checkpoint that no other has reached, and some checkpoint is unreached. Its exact value, the
+  rates and `expected_new` are only tested.
 - **Until a build is dropped, no change loses anything.** Its runs keep their costs and all that they
   reached, its lists keep their meaning, and its counts only move when it gets a new run. A build in
   use is never swept away, and a new one starts with no runs or lists from an earlier one. That a
@@ -136,13 +155,15 @@ The rest is only tested:
   builds at once, lists of 4 and 260 checkpoints, and drops. It also checks the credit in
   SETTINGS, and the order of SETTINGS, RARE and SEEDS.
 - On drawn nights of broad and focused runs, SEEDS is at most three times as long as a list made by
-  always taking the run that adds the most.
+  always taking the run that adds the most. That's also checked as flaky runs are rerun, going by
+  what runs count for.
 - The estimates are compared with a simulated program whose true answers are known.
 - Simulations check that acknowledged reports and lists survive crashes, power failures and bad
   disks, and that none is half saved. They include workers that report at once, and requests that
   race with a DROP.
 - A client with no valid token gets the same refusal whatever the tokens and builds are.
-- test/run.py, which needs Python 3, runs the built server with the largest requests.
+- test/run.py, which needs Python 3, runs the built server with the largest requests, and on data
+  that an earlier release saved.
 
 ## The code
 
@@ -153,4 +174,5 @@ The rest is only tested:
 - **run** and **reach** hold a run, and **evidence** counts the fresh ones. **outlook** gathers a
   build's counts, and **estimate** has the formulas.
 - **shortlist** tracks two good runs for each checkpoint, and **suite** and **cover** choose among those.
+  If one of them varies, **suite** first drafts a new shortlist from all of the runs.
 - **queries** writes the replies to reads.
