@@ -557,6 +557,7 @@ test "a report or a query that races with a drop and a new list belongs to one b
 }
 
 test "whatever fails while a dropped build is removed, a new one of that name starts afresh" {
+  set_time_limit(120s)
   with_server(() => {
     run = run_on(["a", "b"])
     _ = send("w", "{run} 1 5 - 0 1")
