@@ -12,6 +12,12 @@ None.
 5. We're never told that nothing is left while fresh reports still find checkpoints that no other run
    has reached and some are unreached, nor that more is left than the build has.
 6. A report that was acknowledged is never lost, and no report is half counted.
+7. Every checkpoint seen on the earlier build at a carry has either been reached on the build that
+   carried or is in its MISSING, and never both.
+8. A run that's first reported after it was carried never counts as fresh evidence. Whether its report
+   comes before or after the fresh ones makes no difference to ESTIMATE, SETTINGS or RARE.
+9. A CARRY that was acknowledged is never lost, and none is half done. Rules 1 to 6 hold on a build
+   that has carried.
 
 ## Other rules
 - SEEDS aims for few runs, and cost only breaks ties.
@@ -19,7 +25,14 @@ None.
   the estimate.
 - Rule 5 limits only `undiscovered` and `expected_new`. `new_per_run` and SETTINGS can still show
   discoveries when everything is reached.
-- Builds share nothing. A seed that was used on one is fresh on another.
+- Builds share only what CARRY copies. A seed that was used on one is fresh on another, unless it was
+  carried there.
+- CARRY takes the earlier build as it was when the seeds began to be chosen, and other workers'
+  reports don't wait for that choice. A report that's saved before the carry is, even while the seeds
+  are being chosen, is fresh. If either build is dropped in that time, the reply is `ERR no_build`.
+- A CARRY is the same request if it has the same two names, even if the earlier name now belongs to a
+  new build. Any other is tested for `no_build`, then `same_build`, and then `already_carried`.
+- `carried=n` counts all of the earlier SEEDS, including runs that the build already had.
 - A seed is compared as a number, so 007 repeats 7. Settings' values are compared as text, so
   `p=0.5` and `p=0.50` are different settings. Settings with a key twice are refused.
 - The same seed and settings on another of the build's lists is a repeat. If that list makes it
@@ -31,10 +44,12 @@ None.
   whether or not it was ever kept. Such repeats mustn't stall other workers' reports.
 - A run that an earlier release marked as varying is sure of nothing. Any other that it saved is
   sure of all that it reached.
-- Past 100,000 choices of settings, a report with new ones is refused whole.
+- Past 100,000 choices of settings, a fresh report with new ones is refused whole. Settings that only
+  carried runs have used are new.
 - A run that reached nothing still counts as a run. A position given twice counts once.
 - A list that has a name twice is refused, and so is a whole report with one bad position.
-- Settings get credit for a checkpoint only while just one run, under any settings, has reached it.
+- Settings get credit for a checkpoint only while just one run, under any settings, has reached it,
+  and it isn't known.
 - Where discoveries cost the same, SETTINGS starts with the settings that find more in a run, then
   with those that have fewer runs, and then goes by their text. RARE starts with the rarest.
 - A figure is `unknown`, and not 0, when there are no runs. So is `cost_per_new` when `once` is 0.
