@@ -578,6 +578,120 @@ test "whatever fails while a dropped build is removed, a new one of that name st
   })
 }
 
+// ## Carrying seeds to the next build
+
+// The builds' lists. Each letter is a checkpoint's name.
+table letters_of(build: Str) -> Str {
+  "tue" => "fedcba"
+  "wed" => "abdef"
+  else  => "abcdef"
+}
+
+fn lines_of(letters: Str) -> Text { letters.char_list().map(letter => "{letter}").join("\n") }
+
+fn send_letters(build: Str, letters: Str) {
+  lines = lines_of(letters)
+  expect send("setup", "LIST {build} {letters.size}\n{lines}") == "OK {list_id(lines)}"
+  close("setup")
+}
+
+// A RUN request on the build's list. `run` is the seed, the cost and the settings.
+fn reaching(build: Str, run: Str, letters: Str) -> Text {
+  list = letters_of(build)
+  positions = letters.bytes.map(letter => "{list.find(letter) else panic("it's in the list")}")
+  "RUN {build} {list_id(lines_of(list))} {run} {positions.join(" ")}"
+}
+
+// SEEDS on "mon" is seed 1 and then seed 2, and "tue" has no runs.
+fn with_two_days(scenario: fn()) {
+  with_server(() => {
+    for build in ["mon", "tue"] { send_letters(build, letters_of(build)) }
+
+    for (run, letters) in [("1 1 -", "abc"), ("2 1 -", "ad"), ("3 1 -", "a")] {
+      expect send("setup", reaching("mon", run, letters)) == "OK fresh"
+    }
+
+    close("setup")
+    scenario()
+  })
+}
+
+fn expect_nothing_rerun() {
+  expect send("team", "DUE tue") == "OK 2\nseed=1 settings=- cost=1\nseed=2 settings=- cost=1"
+  expect send("team", "SEEDS tue") == "OK 0"
+}
+
+test "carried runs are due, and aren't in SEEDS until they're reported" {
+  with_two_days(() => {
+    expect send("team", "CARRY tue mon") == "OK carried=2"
+    expect_nothing_rerun()
+  })
+}
+
+test "a build carries once, and keeps what it carried whatever happens to the earlier one" {
+  with_two_days(() => {
+    expect send("w", "CARRY tue mon") == "OK carried=2"
+    expect send("w", reaching("mon", "4 1 -", "f")) == "OK fresh"
+    expect send("w", "CARRY tue mon") == "OK carried=2"
+    expect send("w", "DROP mon") == "OK"
+    wait(each(0s, 6s))  // Long enough, or not, for its rows to be removed.
+    kill()
+    start([])
+    expect_nothing_rerun()
+    expect send("team", "CARRY tue mon") == "OK carried=2"
+
+    for build in ["sun", "mon"] { send_letters(build, "a") }
+
+    expect is_refused(send("team", "CARRY tue sun"), "already_carried")
+    expect is_refused(send("team", "CARRY tue nope"), "no_build")
+    expect is_refused(send("team", "CARRY tue tue"), "same_build")
+    expect send("team", "CARRY tue mon") == "OK carried=2"
+    expect_nothing_rerun()
+  })
+}
+
+test "a run that the build had before it carried stays fresh evidence, and isn't due" {
+  with_two_days(() => {
+    expect send("w", reaching("tue", "1 1 -", "abc")) == "OK fresh"
+    expect send("team", "CARRY tue mon") == "OK carried=2"
+    expect send("w", reaching("tue", "2 1 x=1", "")) == "OK fresh"
+    expect send("w", reaching("tue", "1 1 -", "abc")) == "OK repeat"
+    expect send("team", "DUE tue") == "OK 1\nseed=2 settings=- cost=1"
+    expect send("team", "ESTIMATE tue").contains(" reached=3 runs=2 cost=2 once=3 ")
+  })
+}
+
+test "a carry needs two builds, and is forgotten when its build is dropped" {
+  with_two_days(() => {
+    for (request, code) in [
+      ("CARRY tue nope", "no_build"),
+      ("CARRY nope mon", "no_build"),
+      ("CARRY nope nope", "no_build"),
+      ("CARRY tue naïve", "bad_build"),
+      ("CARRY tue tue", "same_build"),
+      ("DUE tue", "not_carried"),
+      ("DUE nope", "no_build"),
+    ] {
+      expect is_refused(send("team", request), code)
+    }
+
+    expect send("team", "CARRY tue mon") == "OK carried=2"
+    expect send("team", "DROP tue") == "OK"
+    send_letters("tue", letters_of("tue"))
+    expect is_refused(send("team", "DUE tue"), "not_carried")
+    expect send("w", reaching("tue", "1 1 -", "abc")) == "OK fresh"
+  })
+}
+
+test "carrying no runs is still the build's one carry" {
+  with_two_days(() => {
+    expect send("team", "CARRY mon tue") == "OK carried=0"
+    expect send("team", "DUE mon") == "OK 0"
+    send_letters("sun", "a")
+    expect is_refused(send("team", "CARRY mon sun"), "already_carried")
+  })
+}
+
 // ## Tokens
 
 test "with TOKENS set, nothing runs until the client has sent one" {

@@ -13,6 +13,7 @@ pub type Request =
   // checked afterward.
   | list(build: Text, size: ListSize)
   | run(BuildName, Report)
+  | carry(BuildName, earlier: BuildName)
   | drop(BuildName)
   | query(Query)
 
@@ -28,6 +29,7 @@ pub fn parse(line: [u8]) -> Request? {
       settings: Settings.parse(settings) else fail Refusal.bad_settings,
       positions: words[6..].map(word => parse_size(word) else fail Refusal.bad_position),
     })
+    ["CARRY", build, earlier] => :carry(parse_build(build), parse_build(earlier))
     ["DROP", build] => :drop(parse_build(build))
     ["BUILDS"] => :query(:builds)
     ["ESTIMATE", build] => :query(:estimate(parse_build(build), none))
@@ -36,6 +38,7 @@ pub fn parse(line: [u8]) -> Request? {
     ["SETTINGS", build] => :query(:settings(parse_build(build)))
     ["SEEDS", build] => :query(:seeds(parse_build(build)))
     ["RARE", build] => :query(:rare(parse_build(build)))
+    ["DUE", build] => :query(:due(parse_build(build)))
     else => none
   }
 }

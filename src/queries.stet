@@ -1,5 +1,7 @@
 // The requests that only read. Each reply is made from the state at one moment.
 import ./estimate { Yield }
+import ./generator { Settings }
+import ./handover
 import ./outlook { Outlook }
 import ./run { RunId }
 import ./state { State }
@@ -12,6 +14,7 @@ pub type Query =
   | settings(BuildName)
   | seeds(BuildName)
   | rare(BuildName)
+  | due(BuildName)
 
 pub fn answer(state: State, query: Query) -> Text {
   // The seeds are chosen from the build that was asked for, and from a shortlist that's complete.
@@ -34,6 +37,7 @@ pub fn answer(state: State, query: Query) -> Text {
     :settings(name) => listing(ranked_settings(state, state.build(name)))
     :seeds(name) => listing(seeds_to_rerun(state, state.build(name)))
     :rare(name) => listing(rare_checkpoints(state, state.build(name)))
+    :due(name) => listing(runs_still_due(state, state.build(name)))
   }
 }
 
@@ -119,6 +123,12 @@ fn rare_checkpoints(state: State, build: BuildId) -> List<Text> {
   })
 }
 
-fn how_to_rerun(state: State, build: BuildId, id: RunId) -> Text {
-  "seed={id.seed} settings={state.evidence.settings_of(build, id).text}"
+fn runs_still_due(state: State, build: BuildId) -> List<Text> {
+  handover.due_runs(state, build).map(run => "{name_run(run.id, run.settings)} cost={run.cost}")
 }
+
+fn how_to_rerun(state: State, build: BuildId, id: RunId) -> Text {
+  name_run(id, state.evidence.settings_of(build, id))
+}
+
+fn name_run(id: RunId, settings: Settings) -> Text { "seed={id.seed} settings={settings.text}" }

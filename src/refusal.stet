@@ -11,6 +11,9 @@ pub table Refusal      | explanation: Str {
   bad_runs             | "a number of runs is a whole number from 0 to 72057594037927936"
   no_build             | "no list has been sent for that build"
   no_list              | "that list hasn't been sent for that build"
+  same_build           | "a build can't carry from itself"
+  already_carried      | "that build has carried from another"
+  not_carried          | "that build hasn't carried"
   too_many_checkpoints | "a build may have 100000 checkpoints"
   too_many_lists       | "a build may have 1000 lists"
   too_many_settings    | "a build may have 100000 choices of settings"

@@ -5,6 +5,7 @@ part validity
 import sha256
 import server/saved_state
 import server/store
+import ./carry { Carries, Carry }
 import ./catalog { Catalog }
 import ./evidence { Evidence }
 import ./generator { Settings }
@@ -25,6 +26,7 @@ pub type State {
   pub readonly runs: store.Table<(BuildId, RunId), Run, store.OnDisk> = store.Table(),
   pub readonly evidence: Evidence = Evidence(),
   pub readonly shortlist: Shortlist = Shortlist(),
+  pub readonly carries: Carries = Carries(),
   // The builds that have lost their names, and still have rows to be removed.
   pub readonly dropped: store.Table<BuildId, BuildName> = store.Table(),
 }
@@ -320,6 +322,36 @@ pub fn State.add_report(edit self, name: BuildName, report: Report) -> Novelty {
   :fresh
 }
 
+// ## Carrying
+
+pub data CarryBuilds { build: BuildId, earlier: BuildId }
+
+// `done` is for a request that has been carried out before, and has the number of runs.
+pub type CarryCheck = done(count: Size) | allowed(CarryBuilds)
+
+pub fn State.check_carry(self, name: BuildName, earlier: BuildName) -> CarryCheck {
+  build = @build(name)
+  if @carries.count_from(build, earlier) is some(count) { return :done(count) }
+  builds = CarryBuilds { build, earlier: @build(earlier) }
+  if name == earlier { fail Refusal.same_build }
+  if @carries.origins.has(build) { fail Refusal.already_carried }
+  :allowed(builds)
+}
+
+// Saves a carry that was made for `builds`, and returns how many runs the build has carried. Other
+// changes went on while it was made, so the request is checked again.
+pub fn State.add_carry(edit self, name: BuildName, builds: CarryBuilds, carry: Carry) -> Size {
+  match @check_carry(name, carry.origin.earlier) {
+    :done(count) => count
+    :allowed(current) => {
+      // One of them was dropped, and a new build has its name.
+      if current != builds { fail Refusal.no_build }
+      @carries.add(builds.build, carry)
+      carry.origin.ids.size
+    }
+  }
+}
+
 // ## Dropping a build
 
 // The name is free at once. A build that takes it gets a new id, so it sees none of the old rows.
@@ -357,6 +389,7 @@ pub fn State.sweep(edit self, limit: Size) {
     + @shortlist.remove_some(build, limit)
   if removed == 0 {
     @catalogs.remove(build)
+    @carries.remove(build)
     @dropped.remove(build)
   }
 

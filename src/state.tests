@@ -1,3 +1,5 @@
+import ./handover
+
 test "a build's lists share its catalog, and other builds have their own" {
   var state = State {}
   first = state.add_list("nightly", ["a", "b"])
@@ -19,6 +21,11 @@ test "at a quota, only what's new is refused" {
   _ = state.add_list("build-0", ["c7"])
   expect state.add_list("build-0", ["another"]) fails :too_many_lists
   expect state.add_list("another", ["c0"]) fails :too_many_builds
+}
+
+fn carry_seeds(edit state: State, name: BuildName, earlier: BuildName) {
+  :save(builds, carry) = handover.plan(state, name, earlier) else panic("it hasn't carried")
+  _ = state.add_carry(name, builds, carry)
 }
 
 fn state_with_runs(builds: [BuildName]) -> State {
@@ -50,17 +57,31 @@ fn row_counts(state: State) -> List<Size> {
     state.evidence.tallies.size(),
     state.shortlist.leaders.size(),
     state.shortlist.specialists.size(),
+    state.carries.origins.size(),
+    state.carries.manifests.size(),
     state.dropped.size(),
   ]
 }
 
 test "sweeping removes all of a dropped build's rows, and no others" {
   var state = state_with_runs(["old", "new"])
+  carry_seeds(edit state, "old", "new")
   state.drop_build("old")
   for _ in 0..5 { state.sweep(each(1, 2, 1_000)) }
 
   expect row_counts(state) == row_counts(state_with_runs(["new"]))
   expect state.runs.count_under(state.build("new")) == 3
+}
+
+test "a carry isn't saved if either build was replaced while its seeds were being chosen" {
+  var state = state_with_runs(["mon", "tue"])
+  :save(builds, carry) = handover.plan(state, "tue", "mon") else panic("it hasn't carried")
+  replaced = BuildName(each("mon", "tue"))
+  state.drop_build(replaced)
+  expect state.add_carry("tue", builds, carry) fails :no_build
+
+  _ = state.add_list(replaced, ["a"])
+  expect state.add_carry("tue", builds, carry) fails :no_build
 }
 
 test "the store refuses to forget a run, unless its build was dropped" {

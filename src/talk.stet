@@ -9,11 +9,12 @@ import server/listener
 import server/rules
 import server/slots
 import server/store
+import ./handover
 import ./protocol { ListSize }
 import ./queries
 import ./refusal { Refusal }
 import ./state { database }
-import ./terms { max_name_size }
+import ./terms { BuildName, max_name_size }
 
 const max_line_size = 1 << 20
 const max_auth_size = 1_024
@@ -22,7 +23,7 @@ const max_auth_size = 1_024
 const max_uploads = 4
 const transfer_timeout = 2m
 
-// A query goes through a whole build, so only a few run at once.
+// A query or a carry goes through a whole build, so only a few run at once.
 const max_queries = 2
 const query_wait = 2m
 
@@ -102,6 +103,10 @@ fn respond(edit connection: listener.Connection, line: [u8]) {
       novelty = database.change(rules.no_caller(), (state, _) => state.add_report(build, report))
       connection.send("OK {novelty.name}\n")
     }
+    :carry(build, earlier) => {
+      count = in_query_slot(() => carry(build, earlier))
+      connection.send("OK carried={count}\n")
+    }
     :drop(build) => {
       database.change(rules.no_caller(), (state, tx) => {
         tx.allow_when_full()
@@ -111,12 +116,25 @@ fn respond(edit connection: listener.Connection, line: [u8]) {
       connection.send("OK\n")
     }
     :query(query) => {
-      reply = slots.run_when_free("queries", () => max_queries, query_wait, () => {
+      reply = in_query_slot(() => {
         store.read_state(database.state(), state => queries.answer(state, query))
       })
 
-      connection.send(reply else fail Refusal.busy)
+      connection.send(reply)
     }
+  }
+}
+
+fn in_query_slot<T, E>(work: fn() -> T fails E) -> T {
+  slots.run_when_free("queries", () => max_queries, query_wait, work) else fail Refusal.busy
+}
+
+// The seeds are chosen outside the change, since reports wait for a change.
+fn carry(name: BuildName, earlier: BuildName) -> Size {
+  match store.read_state(database.state(), state => handover.plan(state, name, earlier)) {
+    :done(count) => count
+    :save(builds, made) =>
+      database.change(rules.no_caller(), (state, _) => state.add_carry(name, builds, made))
   }
 }
 
