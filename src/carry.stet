@@ -27,11 +27,17 @@ pub fn Carry.new(earlier: BuildName, take manifest: Manifest) -> Carry {
 pub type Carries {
   pub readonly origins: store.Table<BuildId, Frozen<Origin>> = store.Table(),
   pub readonly manifests: store.Table<BuildId, Frozen<Manifest>, store.OnDisk> = store.Table(),
+  // The runs whose first report was of a carried run. They have no tally to spell their settings.
+  pub readonly reruns: store.Table<(BuildId, RunId), Settings, store.OnDisk> = store.Table(),
 }
 
 pub Carries is store.Tables
 
 pub fn Carries.new() -> Carries { Carries {} }
+
+pub fn Carries.has_run(self, build: BuildId, id: RunId) -> Bool {
+  @origins.get(build) is some(origin) and origin.ids.has(id)
+}
 
 // Returns how many runs the build carried, if it has carried from a build of that name.
 pub fn Carries.count_from(self, build: BuildId, earlier: BuildName) -> Size? {
@@ -44,8 +50,17 @@ pub fn Carries.add(edit self, build: BuildId, carry: Carry) {
   @manifests.put(build, carry.manifest)
 }
 
+pub fn Carries.add_rerun(edit self, build: BuildId, id: RunId, settings: Settings) {
+  @reruns.put((build, id), settings)
+}
+
 pub fn Carries.manifest(self, build: BuildId) -> Frozen<Manifest> {
   @manifests.get(build) else fail Refusal.not_carried
+}
+
+// Removes up to `limit` of a build's reruns, and returns how many went.
+pub fn Carries.remove_some(edit self, build: BuildId, limit: Size) -> Int {
+  @reruns.remove_range(:under(build), limit).size
 }
 
 pub fn Carries.remove(edit self, build: BuildId) {

@@ -14,7 +14,7 @@ pub const common = 6
 
 type RunCount = Int where 1 <= it <= common
 
-// How many runs have reached a checkpoint, and which was the first.
+// How many fresh reports have reached a checkpoint, and which was the first.
 pub data Sighting { runs: RunCount, first: RunId }
 
 pub fn Sighting.is_rare(self) -> Bool { @runs < common }
@@ -25,6 +25,9 @@ pub data Tally { settings: Settings, runs: Size = 0, cost: i128 = 0 }
 pub type Evidence {
   pub readonly sightings: store.Table<(BuildId, Checkpoint), Sighting> = store.Table(),
   pub readonly tallies: store.Table<(BuildId, Digest), Tally> = store.Table(),
+  // What carried runs reached. Those checkpoints' sightings are kept up like any others, and left
+  // out when they're read, so it doesn't matter which report comes first.
+  known: store.Table<BuildId, BitSet> = store.Table(),
 }
 
 pub Evidence is store.Tables
@@ -43,9 +46,14 @@ pub spec fn Evidence.cost_with(self, build: BuildId, settings: Digest) -> Int {
   @tallies.row((build, settings))?.cost else 0
 }
 
+pub spec fn Evidence.is_known(self, build: BuildId, checkpoint: Int) -> Bool {
+  @known.row(build) is some(known) and known.has(checkpoint)
+}
+
 pub spec fn Evidence.agrees_with(self, other: Evidence, build: BuildId) -> Bool {
   (every checkpoint: Checkpoint {
     @sightings.row((build, checkpoint)) == other.sightings.row((build, checkpoint))
+      and @is_known(build, checkpoint) == other.is_known(build, checkpoint)
   })
     and every settings: Digest {
       @tallies.row((build, settings)) == other.tallies.row((build, settings))
@@ -105,13 +113,29 @@ pub fn Evidence.count_sightings(edit self, build: BuildId, id: RunId, reached: B
   }
 }
 
-// Returns the settings that a recorded run was made with.
-pub fn Evidence.settings_of(self, build: BuildId, id: RunId) -> Settings {
-  @tallies.get((build, id.settings))?.settings else panic("every run's settings have a tally")
+pub fn Evidence.known_checkpoints(self, build: BuildId) -> BitSet {
+  @known.get(build) else BitSet.new()
 }
 
-// Removes up to `limit` of a build's rows from each table, and returns how many went.
+pub fn Evidence.add_known(edit self, build: BuildId, reached: BitSet) {
+  var known = @known_checkpoints(build)
+  if known.has_all(reached) { return }
+  known.add_all(reached)
+  @known.put(build, known)
+}
+
+// The sightings of the checkpoints that aren't known, which are all that an estimate goes by.
+pub fn Evidence.discoveries(self, build: BuildId) -> List<((BuildId, Checkpoint), Sighting)> {
+  known = @known_checkpoints(build)
+  var rows = @sightings.all().under(build).to_list()
+  rows.retain(row => not known.has(row.0.1))
+  rows
+}
+
+// Removes up to `limit` of a build's rows from each table, and returns how many sightings and
+// tallies went.
 pub fn Evidence.remove_some(edit self, build: BuildId, limit: Size) -> Int {
+  @known.remove(build)
   @sightings.remove_range(:under(build), limit).size
     + @tallies.remove_range(:under(build), limit).size
 }

@@ -17,7 +17,7 @@ pub fn plan(state: State, name: BuildName, earlier: BuildName) -> Plan {
 fn manifest_of(state: State, build: BuildId) -> Manifest {
   runs = suite.kept_runs(state, build).map(kept => CarriedRun {
     id: kept.id,
-    settings: state.evidence.settings_of(build, kept.id),
+    settings: state.settings_of(build, kept.id),
     cost: suite.saved_run(state, build, kept.id).cost,
   })
 

@@ -628,6 +628,62 @@ test "carried runs are due, and aren't in SEEDS until they're reported" {
   })
 }
 
+test "a carried run's report makes what it reached known, and isn't evidence" {
+  with_two_days(() => {
+    expect send("team", "CARRY tue mon") == "OK carried=2"
+    expect send("w", reaching("tue", "1 9 -", "ab")) == "OK carried"
+    expect send("team", "DUE tue") == "OK 1\nseed=2 settings=- cost=1"
+    expect send("team", "SEEDS tue") == "OK 1\nseed=1 settings=- cost=9 varies=false only=b"
+    for query in ["SETTINGS", "RARE"] { expect send("team", "{query} tue") == "OK 0" }
+
+    expect send("team", "ESTIMATE tue")
+      == "OK listed=6 reached=2 runs=0 cost=0 once=0 new_per_run=unknown cost_per_new=unknown "
+        + "twice=0 undiscovered=unknown more_runs=0 expected_new=unknown"
+  })
+}
+
+fn expect_only_e_discovered() {
+  expect send("team", "DUE tue") == "OK 0"
+  expect send("team", "RARE tue") == "OK 1\nruns=1 seed=3 settings=- checkpoint=e"
+  expect send("team", "SETTINGS tue")
+    == "OK 1\nsettings=- runs=1 cost=1 once=1 new_per_run=1 cost_per_new=1"
+  expect send("team", "ESTIMATE tue")
+    == "OK listed=6 reached=4 runs=1 cost=1 once=1 new_per_run=1 cost_per_new=1 twice=0 "
+      + "undiscovered=1 more_runs=1 expected_new=0.6321"
+}
+
+test "what's known is no discovery, whichever report comes first, and repeats make nothing known" {
+  is_fresh_first = each(false, true)
+  with_two_days(() => {
+    expect send("team", "CARRY tue mon") == "OK carried=2"
+    expect send("w", reaching("tue", "1 9 -", "ab")) == "OK carried"
+    fresh = reaching("tue", "3 1 -", "ade")
+    if is_fresh_first {
+      expect send("w", fresh) == "OK fresh"
+      expect send("team", "ESTIMATE tue").contains(" reached=4 runs=1 cost=1 once=2 ")
+      expect send("team", "DUE tue") == "OK 1\nseed=2 settings=- cost=1"
+    }
+
+    expect send("w", reaching("tue", "2 1 -", "ad")) == "OK carried"
+    if not is_fresh_first { expect send("w", fresh) == "OK fresh" }
+    expect_only_e_discovered()
+
+    expect send("w", reaching("tue", "1 1 -", "abce")) == "OK repeat"
+    expect_only_e_discovered()
+  })
+}
+
+test "a run that was carried can be carried again, with settings that no fresh run has used" {
+  with_two_days(() => {
+    expect send("w", reaching("mon", "4 5 y=2,x=1", "abcde")) == "OK fresh"
+    expect send("team", "CARRY tue mon") == "OK carried=1"
+    expect send("w", reaching("tue", "004 7 x=1,y=2", "ab")) == "OK carried"
+    send_letters("wed", letters_of("wed"))
+    expect send("team", "CARRY wed tue") == "OK carried=1"
+    expect send("team", "DUE wed") == "OK 1\nseed=4 settings=x=1,y=2 cost=7"
+  })
+}
+
 test "a build carries once, and keeps what it carried whatever happens to the earlier one" {
   with_two_days(() => {
     expect send("w", "CARRY tue mon") == "OK carried=2"

@@ -19,7 +19,7 @@ pub fn of(state: State, build: BuildId) -> Outlook {
   claim result.yield.runs == tallies_of(state, build).sum(row => row.1.runs)
   claim result.yield.cost == tallies_of(state, build).sum(row => row.1.cost)
   claim if state.has_true_sightings(build) {
-    result.reached == reached_by(state, build, 1, evidence.common)
+    result.reached == reached_by(state, build, 1, evidence.common) + known_count(state, build)
       and result.yield.once == reached_by(state, build, 1, 1)
       and result.twice == reached_by(state, build, 2, 2)
   }
@@ -49,17 +49,18 @@ pub fn of(state: State, build: BuildId) -> Outlook {
 // Returns how many checkpoints were reached at all, by one run, and by two.
 fn count_sightings(state: State, build: BuildId) -> (Size, Size, Size) {
   claim if state.has_true_sightings(build) {
-    result.0 == reached_by(state, build, 1, evidence.common)
+    result.0 == reached_by(state, build, 1, evidence.common) + known_count(state, build)
       and result.1 == reached_by(state, build, 1, 1)
       and result.2 == reached_by(state, build, 2, 2)
   }
 
-  rows = state.evidence.sightings.all().under(build).to_list()
+  rows = state.evidence.discoveries(build)
   prove are_sightings_of(state, build, rows)
   proof counts_match(state, build, rows, 1, evidence.common)
   proof counts_match(state, build, rows, 1, 1)
   proof counts_match(state, build, rows, 2, 2)
-  (rows.size, rows.count(row => row.1.runs == 1), rows.count(row => row.1.runs == 2))
+  reached = rows.size + state.evidence.known_checkpoints(build).count()
+  (reached, rows.count(row => row.1.runs == 1), rows.count(row => row.1.runs == 2))
 }
 
 // Returns the number of runs, and their cost.
@@ -82,7 +83,12 @@ spec fn tallies_of(state: State, build: BuildId) -> [TallyRow] {
   state.evidence.tallies.entries().filter(row => row.0.0 == build)
 }
 
-// The number of a build's checkpoints that from `least` to `most` fresh reports have reached.
+spec fn known_count(state: State, build: BuildId) -> Int {
+  range_list(0, state.listed(build).size).count(number => state.evidence.is_known(build, number))
+}
+
+// The number of a build's checkpoints that aren't known, and that from `least` to `most` fresh
+// reports have reached.
 spec fn reached_by(state: State, build: BuildId, least: Int, most: Int) -> Int {
   range_list(0, state.listed(build).size)
     .count(number => { least <= runs_reaching(state, build, number) <= most })
@@ -90,11 +96,12 @@ spec fn reached_by(state: State, build: BuildId, least: Int, most: Int) -> Int {
 
 spec fn runs_reaching(state: State, build: BuildId, number: Int) -> Int {
   checkpoint = Checkpoint.of(number) else return 0
+  if state.evidence.is_known(build, number) { return 0 }
   state.evidence.runs_reaching(build, checkpoint)
 }
 
-// Some run found what no other has, and something is still unreached. This looks at the saved runs,
-// and not at the counts.
+// Some fresh run found what no other has, and something is still unreached. This looks at the saved
+// runs, and not at the counts.
 spec fn has_new_ground(state: State, build: BuildId) -> Bool {
   (any id: RunId, lone: Checkpoint { is_alone_in_reaching(state, build, id, lone) })
     and any missed: Checkpoint { is_unreached(state, build, missed) }
@@ -106,7 +113,7 @@ spec fn is_alone_in_reaching(
   id: RunId,
   checkpoint: Checkpoint,
 ) -> Bool {
-  state.run_is_sure_of(build, id, checkpoint) and every other: RunId {
+  state.fresh_run_is_sure_of(build, id, checkpoint) and every other: RunId {
     other == id or not state.run_reaches(build, other, checkpoint)
   }
 }

@@ -68,7 +68,7 @@ fn estimate_build(state: State, build: BuildId, asked_runs: Size?) -> Text {
 // run did, under any settings. What it found before other runs caught up no longer counts.
 fn ranked_settings(state: State, build: BuildId) -> List<Text> {
   var credits = Map<Digest, Int>()
-  for sighting in state.evidence.sightings.all().under(build).values() {
+  for (_, sighting) in state.evidence.discoveries(build) {
     if sighting.runs == 1 { credits.increment(sighting.first.settings) }
   }
 
@@ -115,7 +115,7 @@ fn seeds_to_rerun(state: State, build: BuildId) -> List<Text> {
 // Rarest first.
 fn rare_checkpoints(state: State, build: BuildId) -> List<Text> {
   names = state.checkpoint_names(build)
-  var rows = state.evidence.sightings.all().under(build).to_list()
+  var rows = state.evidence.discoveries(build)
   rows.retain(((_, sighting)) => sighting.is_rare())
   rows.sort_by(((_, sighting)) => sighting.runs)
   rows.map((((_, checkpoint), sighting)) => {
@@ -128,7 +128,7 @@ fn runs_still_due(state: State, build: BuildId) -> List<Text> {
 }
 
 fn how_to_rerun(state: State, build: BuildId, id: RunId) -> Text {
-  name_run(id, state.evidence.settings_of(build, id))
+  name_run(id, state.settings_of(build, id))
 }
 
 fn name_run(id: RunId, settings: Settings) -> Text { "seed={id.seed} settings={settings.text}" }

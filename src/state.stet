@@ -151,7 +151,7 @@ fn State.add_build(edit self, name: BuildName) -> BuildId {
 // What a worker says about a run. The positions are in the list with that id.
 pub data Report { list: Digest, seed: Seed, cost: Cost, settings: Settings, positions: List<Size> }
 
-pub type Novelty = fresh | repeat
+pub type Novelty = fresh | carried | repeat
 
 // A report's positions mean what its own list says, on the build that it names.
 spec fn State.report_reaches(
@@ -199,13 +199,21 @@ pub spec fn State.run_counts_for(self, build: BuildId, id: RunId, checkpoint: In
     or (@run_reaches(build, id, checkpoint) and not @is_assured(build, checkpoint))
 }
 
+// Returns the settings that a recorded run was made with.
+pub fn State.settings_of(self, build: BuildId, id: RunId) -> Settings {
+  @evidence.tallies.get((build, id.settings))?.settings
+    else @carries.reruns.get((build, id))
+    else panic("a run is a rerun, or its settings have a tally")
+}
+
 pub fn State.add_report(edit self, name: BuildName, report: Report) -> Novelty {
-  // A report is fresh only if its seed and settings are new to the build, and then they never are
-  // again.
+  // A report is a repeat unless its seed and settings are new to the build, and then they never are
+  // again. A new one is fresh only if the build hasn't carried it.
   spec reported = RunId { settings: report.settings.id(), seed: report.seed }
   claim if succeeds {
     (old @builds).row(name) is some(build)
-      and (result is :fresh) == ((old @runs).row((build, reported)) is none)
+      and (result is not :repeat) == ((old @runs).row((build, reported)) is none)
+      and (result is :repeat or (result is :carried) == (old @carries).has_run(build, reported))
       and @runs.row((build, reported)) is not none
   }
 
@@ -214,20 +222,35 @@ pub fn State.add_report(edit self, name: BuildName, report: Report) -> Novelty {
   }
 
   // A report is accepted exactly when it's on one of its build's lists, with every position in that
-  // list, unless it's a new run whose settings there's no room for.
+  // list, unless it's a fresh run whose settings there's no room for.
   claim succeeds
     == ((old @builds).row(name) is some(build)
       and (old @layouts).row((build, report.list)) is some(layout)
       and (every position in report.positions { position < layout.checkpoints.size })
       and ((old @runs).row((build, reported)) is not none
+        or (old @carries).has_run(build, reported)
         or (old @evidence).has_room_for(build, reported.settings)))
 
-  claim if succeeds and result is :fresh and (old @builds).row(name) is some(build) {
+  claim if succeeds and result is not :repeat and (old @builds).row(name) is some(build) {
     @runs.row((build, reported)) is some(run) and run.cost == report.cost and not run.varies
   }
 
   // A repeat is never evidence.
   claim if succeeds and result is :repeat { identical(@evidence, old @evidence) }
+
+  // Nor is a carried run. It only makes what it reached known, which no other report does.
+  claim if succeeds and result is :carried {
+    identical(@evidence.sightings, old @evidence.sightings)
+      and identical(@evidence.tallies, old @evidence.tallies)
+  }
+
+  claim every build: BuildId, checkpoint: Int {
+    if succeeds {
+      @evidence.is_known(build, checkpoint)
+        == ((old @evidence).is_known(build, checkpoint)
+          or (result is :carried and (old self).report_reaches(name, report, build, checkpoint)))
+    }
+  }
 
   // The report's run gains just what it reached, and no run loses anything.
   claim every build: BuildId, id: RunId, checkpoint: Int {
@@ -246,7 +269,7 @@ pub fn State.add_report(edit self, name: BuildName, report: Report) -> Novelty {
       is_own = (old @builds).row(name) == build and id == reported
       @run_is_sure_of(build, id, checkpoint)
         == if is_own {
-          (result is :fresh or was_sure)
+          (result is not :repeat or was_sure)
             and (old self).report_reaches(name, report, build, checkpoint)
         } else {
           was_sure
@@ -300,6 +323,14 @@ pub fn State.add_report(edit self, name: BuildName, report: Report) -> Novelty {
 
   @runs.insert((build, id), Run(report.cost, reached))
   @shortlist.offer(build, id, report.cost, reached)
+
+  // It was picked for reaching what's rare, so counting it would promise too many discoveries.
+  if @carries.has_run(build, id) {
+    @carries.add_rerun(build, id, report.settings)
+    @evidence.add_known(build, reached)
+    return :carried
+  }
+
   @evidence.count_run(build, id, report.settings, report.cost)
   @evidence.count_sightings(build, id, reached)
 
@@ -387,6 +418,7 @@ pub fn State.sweep(edit self, limit: Size) {
     + @runs.remove_range(:under(build), limit).size
     + @evidence.remove_some(build, limit)
     + @shortlist.remove_some(build, limit)
+    + @carries.remove_some(build, limit)
   if removed == 0 {
     @catalogs.remove(build)
     @carries.remove(build)

@@ -23,6 +23,17 @@ test "at a quota, only what's new is refused" {
   expect state.add_list("another", ["c0"]) fails :too_many_builds
 }
 
+// Reports a run on the list a, b, c, which reaches the position that its seed gives.
+fn report(edit state: State, build: BuildName, seed: Int, word: Str) -> Novelty {
+  state.add_report(build, Report {
+    list: layout.id_of(["a", "b", "c"]),
+    seed: u64(seed),
+    cost: 1,
+    settings: Settings.parse(word) else panic("these settings are valid"),
+    positions: [seed % 3],
+  })
+}
+
 fn carry_seeds(edit state: State, name: BuildName, earlier: BuildName) {
   :save(builds, carry) = handover.plan(state, name, earlier) else panic("it hasn't carried")
   _ = state.add_carry(name, builds, carry)
@@ -30,18 +41,9 @@ fn carry_seeds(edit state: State, name: BuildName, earlier: BuildName) {
 
 fn state_with_runs(builds: [BuildName]) -> State {
   var state = State {}
-  settings = Settings.parse("-") else panic("these settings are valid")
   for build in builds {
-    list = state.add_list(build, ["a", "b", "c"])
-    for seed in 0..3 {
-      _ = state.add_report(build, Report {
-        list,
-        seed: u64(seed),
-        cost: 1,
-        settings,
-        positions: [seed],
-      })
-    }
+    _ = state.add_list(build, ["a", "b", "c"])
+    for seed in 0..3 { _ = report(edit state, build, seed, "-") }
   }
 
   state
@@ -59,18 +61,42 @@ fn row_counts(state: State) -> List<Size> {
     state.shortlist.specialists.size(),
     state.carries.origins.size(),
     state.carries.manifests.size(),
+    state.carries.reruns.size(),
     state.dropped.size(),
   ]
 }
 
 test "sweeping removes all of a dropped build's rows, and no others" {
   var state = state_with_runs(["old", "new"])
-  carry_seeds(edit state, "old", "new")
+  _ = state.add_list("next", ["a", "b", "c"])
+  carry_seeds(edit state, "next", "old")
+  for seed in 0..3 { expect report(edit state, "next", seed, "-") is :carried }
+
+  next = state.build("next")
+  state.drop_build("next")
   state.drop_build("old")
-  for _ in 0..5 { state.sweep(each(1, 2, 1_000)) }
+  limit = each(1, 2, 1_000)
+  for _ in 0..10 { state.sweep(limit) }
 
   expect row_counts(state) == row_counts(state_with_runs(["new"]))
   expect state.runs.count_under(state.build("new")) == 3
+  expect state.evidence.known_checkpoints(next).is_empty()
+}
+
+test "a carried run's settings don't count toward the quota, and aren't refused by it" {
+  set_time_limit(120s)
+  var state = State {}
+  for build in ["mon", "tue"] { _ = state.add_list(BuildName(build), ["a", "b", "c"]) }
+
+  for seed in 0..2 { _ = report(edit state, "mon", seed, "old={seed}") }
+
+  carry_seeds(edit state, "tue", "mon")
+  expect report(edit state, "tue", 0, "old=0") is :carried
+  for i in 0..100_000 { expect report(edit state, "tue", 2, "n={i}") is :fresh }
+
+  expect report(edit state, "tue", 1, "old=1") is :carried
+  expect report(edit state, "tue", 1, "old=1") is :repeat
+  expect report(edit state, "tue", 2, "old=1") fails :too_many_settings
 }
 
 test "a carry isn't saved if either build was replaced while its seeds were being chosen" {

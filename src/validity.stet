@@ -11,6 +11,7 @@ pub spec fn State.is_valid_build(self, build: BuildId) -> Bool {
   @has_true_lists(build)
     and @has_true_tallies(build)
     and @has_true_sightings(build)
+    and @has_true_reruns(build)
     and @has_full_shortlist(build)
 }
 
@@ -41,10 +42,21 @@ spec fn State.has_true_lists(self, build: BuildId) -> Bool {
   }
 }
 
-// Every run has a tally, which spells out the settings that it was made with.
+// Whether the run's first report was answered as carried.
+pub spec fn State.is_rerun(self, build: BuildId, id: RunId) -> Bool {
+  @carries.reruns.row((build, id)) is not none
+}
+
+pub spec fn State.fresh_run_is_sure_of(self, build: BuildId, id: RunId, checkpoint: Int) -> Bool {
+  @run_is_sure_of(build, id, checkpoint) and not @is_rerun(build, id)
+}
+
+// Every fresh run has a tally, which spells out the settings that it was made with.
 spec fn State.has_true_tallies(self, build: BuildId) -> Bool {
   (every id: RunId {
-    if @runs.row((build, id)) is not none { @evidence.runs_with(build, id.settings) > 0 }
+    if @runs.row((build, id)) is not none and not @is_rerun(build, id) {
+      @evidence.runs_with(build, id.settings) > 0
+    }
   })
     and every id: Digest {
       if @evidence.tallies.row((build, id)) is some(tally) {
@@ -53,23 +65,40 @@ spec fn State.has_true_tallies(self, build: BuildId) -> Bool {
     }
 }
 
-// Whether a checkpoint counts as reached by no run, one run or more agrees with the saved runs.
+// Whether a checkpoint counts as reached by no run, one run or more agrees with the fresh runs.
 // A run that isn't sure of it may be left out, since it may have reached it only on a repeat.
 pub spec fn State.has_true_sightings(self, build: BuildId) -> Bool {
   every checkpoint: Checkpoint {
     match @evidence.sightings.row((build, checkpoint)) {
-      none => every id: RunId { not @run_is_sure_of(build, id, checkpoint) }
+      none => every id: RunId { not @fresh_run_is_sure_of(build, id, checkpoint) }
       some(sighting) => checkpoint < @listed(build).size
         and @run_reaches(build, sighting.first, checkpoint)
+        and not @is_rerun(build, sighting.first)
         and if sighting.runs == 1 {
           every id: RunId {
-            id == sighting.first or not @run_is_sure_of(build, id, checkpoint)
+            id == sighting.first or not @fresh_run_is_sure_of(build, id, checkpoint)
           }
         } else {
           any id: RunId { id != sighting.first and @run_reaches(build, id, checkpoint) }
         }
     }
   }
+}
+
+// Each rerun is a saved run, and has the settings that it was made with. A checkpoint
+// is only known if one of them reached it.
+pub spec fn State.has_true_reruns(self, build: BuildId) -> Bool {
+  (every id: RunId {
+    if @carries.reruns.row((build, id)) is some(settings) {
+      @runs.row((build, id)) is not none and id.settings[..] == sha256.sha256_of(settings.text)
+    }
+  })
+    and every checkpoint: Int {
+      if @evidence.is_known(build, checkpoint) {
+        0 <= checkpoint < @listed(build).size
+          and any id: RunId { @is_rerun(build, id) and @run_reaches(build, id, checkpoint) }
+      }
+    }
 }
 
 // Whatever any of the build's runs reached has a leader, and each leader and specialist reaches its
