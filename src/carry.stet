@@ -4,29 +4,41 @@ import server/store
 import ./generator { Settings }
 import ./refusal { Refusal }
 import ./run { RunId }
-import ./terms { BuildId, BuildName, Cost }
+import ./terms { BuildId, BuildName, CheckpointName, Cost }
 
 // The cost is the earlier build's.
 pub data CarriedRun { id: RunId, settings: Settings, cost: Cost }
 
-// The earlier build's kept runs, in the order that SEEDS had.
-pub data Manifest { runs: List<CarriedRun> }
+// A checkpoint that was seen on the earlier build. `run` is the index of the first carried run that
+// counted for it, and it's flaky if no run was sure of it.
+pub data Expected { name: CheckpointName, run: Size, is_flaky: Bool }
 
-// The part of a carry that reports need, so that they never wait for a manifest to be read.
+// The part of a carry that reports need, so that they never wait for the rest to be read.
 pub data Origin { earlier: BuildName, ids: Set<RunId> }
 
-// A carry takes two rows however large it is, since reports wait while it's saved. They're made
-// beforehand, and frozen so that saving doesn't copy them.
-pub data Carry { origin: Frozen<Origin>, manifest: Frozen<Manifest> }
+// Reports wait while a carry is saved, so it's a few whole rows that are made beforehand, and
+// frozen so that saving doesn't copy them. A row may have 64 MiB, which either list fits in but not
+// both.
+pub data Carry {
+  origin: Frozen<Origin>,
+  runs: Frozen<List<CarriedRun>>,  // In the order that SEEDS had.
+  checkpoints: Frozen<List<Expected>>,
+}
 
-pub fn Carry.new(earlier: BuildName, take manifest: Manifest) -> Carry {
-  origin = Origin { earlier, ids: Set.of(manifest.runs.map(run => run.id)) }
-  Carry { origin: Frozen.of(origin), manifest: Frozen.of(manifest) }
+pub fn Carry.new(
+  earlier: BuildName,
+  take runs: List<CarriedRun>,
+  take checkpoints: List<Expected>,
+) -> Carry {
+  origin = Origin { earlier, ids: Set.of(runs.map(run => run.id)) }
+  Carry { origin: Frozen.of(origin), runs: Frozen.of(runs), checkpoints: Frozen.of(checkpoints) }
 }
 
 pub type Carries {
   pub readonly origins: store.Table<BuildId, Frozen<Origin>> = store.Table(),
-  pub readonly manifests: store.Table<BuildId, Frozen<Manifest>, store.OnDisk> = store.Table(),
+  pub readonly runs: store.Table<BuildId, Frozen<List<CarriedRun>>, store.OnDisk> = store.Table(),
+  pub readonly checkpoints: store.Table<BuildId, Frozen<List<Expected>>, store.OnDisk> =
+    store.Table(),
   // The runs whose first report was of a carried run. They have no tally to spell their settings.
   pub readonly reruns: store.Table<(BuildId, RunId), Settings, store.OnDisk> = store.Table(),
 }
@@ -45,17 +57,22 @@ pub fn Carries.count_from(self, build: BuildId, earlier: BuildName) -> Size? {
   if origin.earlier == earlier { origin.ids.size } else { none }
 }
 
+pub fn Carries.runs_of(self, build: BuildId) -> Frozen<List<CarriedRun>> {
+  @runs.get(build) else fail Refusal.not_carried
+}
+
+pub fn Carries.checkpoints_of(self, build: BuildId) -> Frozen<List<Expected>> {
+  @checkpoints.get(build) else fail Refusal.not_carried
+}
+
 pub fn Carries.add(edit self, build: BuildId, carry: Carry) {
   @origins.insert(build, carry.origin)
-  @manifests.put(build, carry.manifest)
+  @runs.put(build, carry.runs)
+  @checkpoints.put(build, carry.checkpoints)
 }
 
 pub fn Carries.add_rerun(edit self, build: BuildId, id: RunId, settings: Settings) {
   @reruns.put((build, id), settings)
-}
-
-pub fn Carries.manifest(self, build: BuildId) -> Frozen<Manifest> {
-  @manifests.get(build) else fail Refusal.not_carried
 }
 
 // Removes up to `limit` of a build's reruns, and returns how many went.
@@ -65,5 +82,6 @@ pub fn Carries.remove_some(edit self, build: BuildId, limit: Size) -> Int {
 
 pub fn Carries.remove(edit self, build: BuildId) {
   @origins.remove(build)
-  @manifests.remove(build)
+  @runs.remove(build)
+  @checkpoints.remove(build)
 }

@@ -19,6 +19,9 @@ data Options is cli.Cli {
   require_token: Bool,  // refuse to start unless TOKENS has some
 }
 
+// A carry is one change, and the largest copies 100,000 settings and as many names, or 90 MB.
+const store_options: saved_state.Options = saved_state.Options { max_change_bytes: 128 << 20 }
+
 fn serve(address: net.Address, tokens: config.Tokens?) {
   has_listened = listener.serve(
     address.host,
@@ -43,7 +46,7 @@ fn main() {
   options = cli.read<Options>("worthwhile")
   tokens = read_tokens(options.require_token)
   data: Path = options.data?.path() else "data"
-  with saved_state.Store = saved_state_disk.open_in(database, data) {
+  with saved_state.Store = saved_state_disk.open_in(database, data, store_options) {
     database.upkeep().run(() => serve(options.listen, tokens))
   }
 }

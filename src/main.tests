@@ -616,7 +616,18 @@ fn with_two_days(scenario: fn()) {
   })
 }
 
+// Each line has a state, a seed and a checkpoint.
+fn expect_missing(build: Str, lines: [(Str, Int, Str)]) {
+  var expected = "OK {lines.size}"
+  for (state, seed, name) in lines {
+    expected.add("\nstate={state} seed={seed} settings=- checkpoint={name}")
+  }
+
+  expect send("team", "MISSING {build}") == expected
+}
+
 fn expect_nothing_rerun() {
+  expect_missing("tue", [("due", 1, "a"), ("due", 1, "b"), ("due", 1, "c"), ("due", 2, "d")])
   expect send("team", "DUE tue") == "OK 2\nseed=1 settings=- cost=1\nseed=2 settings=- cost=1"
   expect send("team", "SEEDS tue") == "OK 0"
 }
@@ -633,6 +644,7 @@ test "a carried run's report makes what it reached known, and isn't evidence" {
     expect send("team", "CARRY tue mon") == "OK carried=2"
     expect send("w", reaching("tue", "1 9 -", "ab")) == "OK carried"
     expect send("team", "DUE tue") == "OK 1\nseed=2 settings=- cost=1"
+    expect_missing("tue", [("lost", 1, "c"), ("due", 2, "d")])
     expect send("team", "SEEDS tue") == "OK 1\nseed=1 settings=- cost=9 varies=false only=b"
     for query in ["SETTINGS", "RARE"] { expect send("team", "{query} tue") == "OK 0" }
 
@@ -661,6 +673,7 @@ test "what's known is no discovery, whichever report comes first, and repeats ma
     if is_fresh_first {
       expect send("w", fresh) == "OK fresh"
       expect send("team", "ESTIMATE tue").contains(" reached=4 runs=1 cost=1 once=2 ")
+      expect_missing("tue", [("lost", 1, "c")])
       expect send("team", "DUE tue") == "OK 1\nseed=2 settings=- cost=1"
     }
 
@@ -669,7 +682,41 @@ test "what's known is no discovery, whichever report comes first, and repeats ma
     expect_only_e_discovered()
 
     expect send("w", reaching("tue", "1 1 -", "abce")) == "OK repeat"
+    expect_missing("tue", [])
     expect_only_e_discovered()
+  })
+}
+
+test "a missing checkpoint is lost, flaky, due or gone, and a new list can bring it back" {
+  with_two_days(() => {
+    expect send("w", reaching("mon", "1 1 -", "ac")) == "OK repeat"
+    send_letters("wed", letters_of("wed"))
+    expect send("team", "CARRY wed mon") == "OK carried=2"
+    expect send("w", reaching("wed", "1 1 -", "")) == "OK carried"
+    expect_missing("wed", [("lost", 1, "a"), ("flaky", 1, "b"), ("due", 2, "d"), ("gone", 1, "c")])
+
+    send_letters("wed", "c")
+    expect_missing("wed", [("lost", 1, "a"), ("lost", 1, "c"), ("flaky", 1, "b"), ("due", 2, "d")])
+  })
+}
+
+test "a missing checkpoint's run counted for it, though one above it in SEEDS once reached it" {
+  with_two_days(() => {
+    expect send("w", reaching("mon", "1 1 -", "abcdf")) == "OK repeat"
+    expect send("team", "CARRY tue mon") == "OK carried=2"
+    expect send("w", reaching("tue", "1 1 -", "abc")) == "OK carried"
+    expect_missing("tue", [("flaky", 1, "f"), ("due", 2, "d")])
+  })
+}
+
+test "missing checkpoints go by the bytes of their names" {
+  with_server(() => {
+    expect send("w", "{run_on(["é", "z", "a b", "a", "Z", "9", "10"])} 1 1 - 0 1 2 3 4 5 6")
+      == "OK fresh"
+    send_letters("next", "x")
+    expect send("team", "CARRY next nightly") == "OK carried=1"
+    in_order: List<Str> = ["10", "9", "Z", "a", "a b", "z", "é"]
+    expect_missing("next", in_order.map(name => ("gone", 1, name)))
   })
 }
 
@@ -713,6 +760,7 @@ test "a run that the build had before it carried stays fresh evidence, and isn't
     expect send("w", reaching("tue", "2 1 x=1", "")) == "OK fresh"
     expect send("w", reaching("tue", "1 1 -", "abc")) == "OK repeat"
     expect send("team", "DUE tue") == "OK 1\nseed=2 settings=- cost=1"
+    expect_missing("tue", [("due", 2, "d")])
     expect send("team", "ESTIMATE tue").contains(" reached=3 runs=2 cost=2 once=3 ")
   })
 }
@@ -726,7 +774,9 @@ test "a carry needs two builds, and is forgotten when its build is dropped" {
       ("CARRY tue naïve", "bad_build"),
       ("CARRY tue tue", "same_build"),
       ("DUE tue", "not_carried"),
+      ("MISSING tue", "not_carried"),
       ("DUE nope", "no_build"),
+      ("MISSING nope", "no_build"),
     ] {
       expect is_refused(send("team", request), code)
     }
@@ -742,7 +792,8 @@ test "a carry needs two builds, and is forgotten when its build is dropped" {
 test "carrying no runs is still the build's one carry" {
   with_two_days(() => {
     expect send("team", "CARRY mon tue") == "OK carried=0"
-    expect send("team", "DUE mon") == "OK 0"
+    for query in ["DUE", "MISSING"] { expect send("team", "{query} mon") == "OK 0" }
+
     send_letters("sun", "a")
     expect is_refused(send("team", "CARRY mon sun"), "already_carried")
   })

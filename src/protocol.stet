@@ -39,6 +39,7 @@ pub fn parse(line: [u8]) -> Request? {
     ["SEEDS", build] => :query(:seeds(parse_build(build)))
     ["RARE", build] => :query(:rare(parse_build(build)))
     ["DUE", build] => :query(:due(parse_build(build)))
+    ["MISSING", build] => :query(:missing(parse_build(build)))
     else => none
   }
 }

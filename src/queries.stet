@@ -15,6 +15,7 @@ pub type Query =
   | seeds(BuildName)
   | rare(BuildName)
   | due(BuildName)
+  | missing(BuildName)
 
 pub fn answer(state: State, query: Query) -> Text {
   // The seeds are chosen from the build that was asked for, and from a shortlist that's complete.
@@ -38,6 +39,7 @@ pub fn answer(state: State, query: Query) -> Text {
     :seeds(name) => listing(seeds_to_rerun(state, state.build(name)))
     :rare(name) => listing(rare_checkpoints(state, state.build(name)))
     :due(name) => listing(runs_still_due(state, state.build(name)))
+    :missing(name) => listing(missing_checkpoints(state, state.build(name)))
   }
 }
 
@@ -102,7 +104,7 @@ fn figure(estimated: F64?) -> Text {
   rounded.without_exponent()
 }
 
-// Here and in the rare checkpoints, a checkpoint's name ends its line, since it may have spaces.
+// Here and in the other listings, a checkpoint's name ends its line, since it may have spaces.
 fn seeds_to_rerun(state: State, build: BuildId) -> List<Text> {
   names = state.checkpoint_names(build)
   suite.kept_runs(state, build).map(kept => {
@@ -125,6 +127,12 @@ fn rare_checkpoints(state: State, build: BuildId) -> List<Text> {
 
 fn runs_still_due(state: State, build: BuildId) -> List<Text> {
   handover.due_runs(state, build).map(run => "{name_run(run.id, run.settings)} cost={run.cost}")
+}
+
+fn missing_checkpoints(state: State, build: BuildId) -> List<Text> {
+  handover.missing(state, build).map(row => {
+    "state={row.absence.name} {name_run(row.run.id, row.run.settings)} checkpoint={row.name}"
+  })
 }
 
 fn how_to_rerun(state: State, build: BuildId, id: RunId) -> Text {

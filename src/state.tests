@@ -60,7 +60,8 @@ fn row_counts(state: State) -> List<Size> {
     state.shortlist.leaders.size(),
     state.shortlist.specialists.size(),
     state.carries.origins.size(),
-    state.carries.manifests.size(),
+    state.carries.runs.size(),
+    state.carries.checkpoints.size(),
     state.carries.reruns.size(),
     state.dropped.size(),
   ]
