@@ -2,6 +2,7 @@
 import codec
 import random
 import sha256
+import ./handover
 import ./protocol
 import ./queries
 import ./state { State }
@@ -23,7 +24,12 @@ data Sent {
   stretch: Stretch?,
 }
 
-type Step = report(BuildChoice, Sent) | list(BuildChoice, ListChoice) | drop(BuildChoice) | sweep
+type Step =
+  | report(BuildChoice, Sent)
+  | list(BuildChoice, ListChoice)
+  | carry(BuildChoice, earlier: BuildChoice)
+  | drop(BuildChoice)
+  | sweep
 
 // The wide lists take several words of a BitSet, and have numbers that don't fit in a byte. A name
 // in a short list gets a high number if a wide one was sent first.
@@ -55,21 +61,38 @@ table Spelling | sent: Str | meant: Str {
   shorter      | "x=1"     | "x=1"
 }
 
-data Heard { run: Text, settings: Text, cost: Int, reached: Set<Text> }
+fn Sent.run(self) -> Text { "seed={@seed} settings={@settings.meant}" }
+
+type Answer = fresh | carried | repeat
+
+data Heard { run: Text, settings: Text, cost: Int, reached: Set<Text>, answer: Answer }
+
+// An earlier build's SEEDS at a carry, and all of the reports that it had by then.
+data Carried { earlier: Text, kept: List<Text>, heard: List<Heard> }
 
 // All that one build has been told since it was last dropped.
-data Model { name: Text, lists: List<ListChoice> = [], heard: List<Heard> = [] }
+data Model {
+  name: Text,
+  lists: List<ListChoice> = [],
+  heard: List<Heard> = [],
+  carried: Carried? = none,
+}
 
 fn Model.listed(self) -> List<Text> { Set.of(@lists.flat_map(list => list.names())).keys() }
 
-fn first_reports(heard: [Heard]) -> List<Heard> {
-  var firsts = List<Heard>()
-  for report in heard {
-    if not firsts.any(first => first.run == report.run) { firsts.push(report) }
-  }
+fn Model.fresh_reports(self) -> List<Heard> { @heard.filter(report => report.answer is :fresh) }
 
-  firsts
+fn Model.known(self) -> Set<Text> {
+  Set.of(@heard.filter(report => report.answer is :carried).flat_map(it => it.reached.keys()))
 }
+
+// The fresh reports, as if none of them had reached anything that's known.
+fn Model.evidence(self) -> List<Heard> {
+  known = @known()
+  @fresh_reports().map(report => Heard { ..report, reached: report.reached.difference(known) })
+}
+
+fn Model.has_heard(self, run: Str) -> Bool { @heard.any(report => report.run == run) }
 
 fn count_reaching(reports: [Heard], name: Str) -> Int {
   reports.count(report => report.reached.has(name))
@@ -126,8 +149,9 @@ fn check_totals(line: Str, totals: Totals) {
 // This follows the table in README.md.
 fn check_estimate(state: State, model: Model) {
   listed = model.listed()
-  firsts = first_reports(model.heard)
-  counts = listed.map(name => count_reaching(firsts, name))
+  firsts = model.evidence()
+  known = model.known()
+  counts = listed.filter(name => not known.has(name)).map(name => count_reaching(firsts, name))
   totals = totals_of(firsts, firsts)
   twice = counts.count(n => n == 2)
   unreached = counts.count(n => n == 0)
@@ -167,7 +191,7 @@ fn ranks_above(a: Totals, b: Totals) -> Bool {
 }
 
 fn check_settings(state: State, model: Model) {
-  firsts = first_reports(model.heard)
+  firsts = model.evidence()
   lines = listing(state, "SETTINGS {model.name}")
   ranking = lines.map(line => field(line, "settings"))
   expect ranking.sorted() == Set.of(firsts.map(run => run.settings)).keys().sorted()
@@ -182,7 +206,7 @@ fn check_settings(state: State, model: Model) {
 }
 
 fn check_rare(state: State, model: Model) {
-  firsts = first_reports(model.heard)
+  firsts = model.evidence()
   var expected = List<Text>()
   for name in model.listed() {
     earliest = firsts.first_where(report => report.reached.has(name)) else continue
@@ -197,14 +221,19 @@ fn check_rare(state: State, model: Model) {
   expect lines.map(line => field(line, "runs")).is_sorted()
 }
 
-// The checkpoints that each run counts for. They're those that every one of its reports reached,
-// and of the others that it ever reached, those that no run is sure of.
-fn what_runs_count_for(heard: [Heard]) -> Map<Text, Set<Text>> {
+fn what_runs_are_sure_of(heard: [Heard]) -> Map<Text, Set<Text>> {
   var sure = Map<Text, Set<Text>>()
   for report in heard {
     sure[report.run] = report.reached.intersection(sure.get(report.run) else report.reached)
   }
 
+  sure
+}
+
+// The checkpoints that each run counts for. They're those that every one of its reports reached,
+// and of the others that it ever reached, those that no run is sure of.
+fn what_runs_count_for(heard: [Heard]) -> Map<Text, Set<Text>> {
+  sure = what_runs_are_sure_of(heard)
   var counted = copy sure
   for report in heard {
     for name in report.reached {
@@ -215,9 +244,13 @@ fn what_runs_count_for(heard: [Heard]) -> Map<Text, Set<Text>> {
   counted
 }
 
+fn run_of(line: Str) -> Text {
+  "seed={field(line, "seed")} settings={field(line, "settings")}"
+}
+
 fn check_seeds(state: State, model: Model) {
   lines = listing(state, "SEEDS {model.name}")
-  kept = lines.map(line => "seed={field(line, "seed")} settings={field(line, "settings")}")
+  kept = lines.map(line => run_of(line))
   counted = what_runs_count_for(model.heard)
   for name in model.listed() {
     expect kept.any(run => counted[run].has(name)) == (count_reaching(model.heard, name) > 0)
@@ -244,13 +277,58 @@ fn check_order_of_seeds(counted: [Set<Text>]) {
   }
 }
 
+fn check_due(state: State, model: Model, carried: Carried) {
+  expected = carried.kept.filter(run => not model.has_heard(run)).map(run => {
+    first = carried.heard.first_where(report => report.run == run) else panic("it was kept")
+    "{run} cost={first.cost}"
+  })
+
+  expect listing(state, "DUE {model.name}") == expected
+}
+
+fn check_missing(state: State, model: Model, carried: Carried) {
+  listed = model.listed()
+  sure = what_runs_are_sure_of(carried.heard)
+  counted = what_runs_count_for(carried.heard)
+  var lines = List<Text>()
+  for name in Set.of(carried.heard.flat_map(report => report.reached.keys())).keys().sorted() {
+    if count_reaching(model.heard, name) > 0 { continue }
+    run = carried.kept.first_where(it => counted[it].has(name)) else panic("SEEDS is complete")
+    word = if not listed.has(name) {
+      "gone"
+    } else if not model.has_heard(run) {
+      "due"
+    } else if not sure.any((_, names) => names.has(name)) {
+      "flaky"
+    } else {
+      "lost"
+    }
+
+    lines.push("state={word} {run} checkpoint={name}")
+  }
+
+  expected = ["lost", "flaky", "due", "gone"].flat_map(
+    word => lines.filter(line => field(line, "state") == word)
+  )
+  expect listing(state, "MISSING {model.name}") == expected
+}
+
+fn check_carry(state: State, model: Model) {
+  if model.carried is some(carried) {
+    check_due(state, model, carried)
+    check_missing(state, model, carried)
+  } else {
+    for query in ["DUE", "MISSING"] { expect ask(state, "{query} {model.name}") fails :not_carried }
+  }
+}
+
 // Each step is for one build, but all of them are checked, in case it leaks into another.
 fn check_replies(state: State, models: [Model]) {
   in_use = models.filter(model => not model.lists.is_empty())
   expect listing(state, "BUILDS") == in_use.map(model => "build={model.name}")
   for model in models {
     if model.lists.is_empty() {
-      for query in ["ESTIMATE", "SETTINGS", "RARE", "SEEDS"] {
+      for query in ["ESTIMATE", "SETTINGS", "RARE", "SEEDS", "DUE", "MISSING"] {
         expect ask(state, "{query} {model.name}") fails :no_build
       }
     } else {
@@ -258,6 +336,7 @@ fn check_replies(state: State, models: [Model]) {
       check_settings(state, model)
       check_rare(state, model)
       check_seeds(state, model)
+      check_carry(state, model)
     }
   }
 }
@@ -286,19 +365,51 @@ fn send_report(edit state: State, edit model: Model, sent: Sent) {
     send_list(edit state, edit model, sent.list)
   }
 
-  run = "seed={sent.seed} settings={sent.settings.meant}"
-  is_repeat = model.heard.any(earlier => earlier.run == run)
-  expect (state.add_report(build, report) is :repeat) == is_repeat
+  run = sent.run()
+  is_carried = model.carried is some(carried) and carried.kept.has(run)
+  answer: Answer = if model.has_heard(run) {
+    :repeat
+  } else if is_carried {
+    :carried
+  } else {
+    :fresh
+  }
+
+  expect state.add_report(build, report).name == answer.name
 
   names = sent.list.names()
   reached = Set.of(positions.map(position => names[position]))
-  model.heard.push(Heard { run, settings: sent.settings.meant, cost: sent.cost, reached })
+  model.heard.push(Heard { run, settings: sent.settings.meant, cost: sent.cost, reached, answer })
+}
+
+fn carry(edit state: State, name: Str, earlier: Str) -> Size {
+  build = protocol.parse_build(name)
+  match handover.plan(state, build, protocol.parse_build(earlier)) {
+    :done(count) => count
+    :save(builds, made) => state.add_carry(build, builds, made)
+  }
+}
+
+fn send_carry(edit state: State, edit model: Model, earlier: Model) {
+  if model.carried is some(carried) and carried.earlier == earlier.name {
+    expect carry(edit state, model.name, earlier.name) == carried.kept.size
+  } else if model.lists.is_empty() or earlier.lists.is_empty() {
+    expect carry(edit state, model.name, earlier.name) fails :no_build
+  } else if model.name == earlier.name {
+    expect carry(edit state, model.name, earlier.name) fails :same_build
+  } else {
+    kept = listing(state, "SEEDS {earlier.name}").map(line => run_of(line))
+    expect carry(edit state, model.name, earlier.name) == kept.size
+    model.carried = Carried { earlier: earlier.name, kept, heard: earlier.heard }
+  }
 }
 
 fn take_step(edit state: State, edit models: List<Model>, step: Step) {
   match step {
     :report(build, sent) => send_report(edit state, edit models[Int(build)], sent)
     :list(build, list) => send_list(edit state, edit models[Int(build)], list)
+    :carry(build, earlier) =>
+      send_carry(edit state, edit models[Int(build)], copy models[Int(earlier)])
     :drop(build) => if models[Int(build)].lists.is_empty() {
       expect state.drop_build(protocol.parse_build(build.name)) fails :no_build
     } else {
@@ -340,4 +451,50 @@ test "the replies still agree after a long night on both builds" (seed: u64) {
     state.sweep(20)
     if done % 20 == 0 { check_replies(state, models) }
   }
+}
+
+// Generated steps seldom report a run that was carried. Here, the two builds carry from each other
+// partway through the night, and the one that's dropped carries again.
+test "the replies still agree as each build reruns what it carried from the other" (seed: u64) {
+  var state = State.new(), models = empty_models(), rng = random.new(seed)
+  for done in 1..=100 {
+    build = if done < 20 { BuildChoice.nightly } else { BuildChoice.all[rng.below(2)] }
+    step: Step = match done {
+      20 => :list(:weekly, ListChoice.all[rng.below(ListChoice.all.size)])
+      25 => :carry(:weekly, :nightly)
+      35 | 75 => :carry(:nightly, :weekly)
+      65 => :drop(:nightly)
+      else => :report(build, random_report(edit rng))
+    }
+
+    take_step(edit state, edit models, step)
+    state.sweep(20)
+    if done % 20 == 0 { check_replies(state, models) }
+  }
+}
+
+fn estimates_after(take state: State, take model: Model, reports: [Sent]) -> List<Text> {
+  for sent in reports { send_report(edit state, edit model, sent) }
+
+  ["ESTIMATE", "SETTINGS", "RARE"].flat_map(query => ask(state, "{query} {model.name}"))
+}
+
+test "carried runs may be reported before, among or after the fresh ones" (seed: u64) {
+  var state = State.new(), models = empty_models(), rng = random.new(seed)
+  for _ in 0..10 {
+    take_step(edit state, edit models, :report(:nightly, random_report(edit rng)))
+  }
+
+  for list in ListChoice.all { take_step(edit state, edit models, :list(:weekly, list)) }
+
+  take_step(edit state, edit models, :carry(:weekly, :nightly))
+  weekly = models[Int(BuildChoice.weekly)]
+  kept = weekly.carried?.kept else panic("it has carried")
+  mixed = List.filled_by(40, _ => random_report(edit rng))
+  reruns = mixed.filter(sent => kept.has(sent.run()))
+  others = mixed.filter(sent => not kept.has(sent.run()))
+
+  expected = estimates_after(copy state, weekly, mixed)
+  expect estimates_after(copy state, weekly, reruns + others) == expected
+  expect estimates_after(copy state, weekly, others + reruns) == expected
 }
