@@ -799,6 +799,108 @@ test "carrying no runs is still the build's one carry" {
   })
 }
 
+test "whatever fails, a carry is saved whole or not at all, and a retry finishes it" {
+  set_time_limit(120s)
+  with_two_days(() => {
+    reply = simulate(() => send("w", "CARRY tue mon"))
+
+    power_loss()
+    start([])
+    if is_refused(send("team", "DUE tue"), "not_carried") {
+      expect not reply.starts_with("OK")
+      expect is_refused(send("team", "MISSING tue"), "not_carried")
+    } else {
+      expect_nothing_rerun()
+    }
+
+    expect send("retry", "CARRY tue mon") == "OK carried=2"
+    expect_nothing_rerun()
+    expect send("retry", reaching("tue", "1 1 -", "a")) == "OK carried"
+  })
+}
+
+test "a carry that's retried while it's still being saved isn't acknowledged until it's on disk" {
+  with_two_days(() => {
+    set_disk_fault(:slow(700ms))
+    expect write_bytes("w", "CARRY tue mon\n", 100ms).bytes() == ""
+    expect send("retry", "CARRY tue mon") == "OK carried=2"
+
+    power_loss()
+    set_disk_fault(:ok)
+    start([])
+    expect_nothing_rerun()
+  })
+}
+
+test "whatever fails, a carried run's report counts whole or not at all, and is never fresh" {
+  set_time_limit(120s)
+  with_two_days(() => {
+    expect send("setup", "CARRY tue mon") == "OK carried=2"
+    report = reaching("tue", "2 1 -", "ad")
+    reply = simulate(() => send("w", report))
+
+    power_loss()
+    start([])
+    was_saved = send("team", "DUE tue") == "OK 1\nseed=1 settings=- cost=1"
+    expect was_saved or not reply.starts_with("OK")
+    if not was_saved { expect_nothing_rerun() }
+    expect send("retry", report) == if was_saved { "OK repeat" } else { "OK carried" }
+    expect send("team", "SEEDS tue") == "OK 1\nseed=2 settings=- cost=1 varies=false only=d"
+    expect send("team", "ESTIMATE tue").contains(" reached=2 runs=0 cost=0 once=0 ")
+    expect_missing("tue", [("due", 1, "b"), ("due", 1, "c")])
+  })
+}
+
+test "when carries from two builds race, one build wins and its retry is told the same" {
+  with_two_days(() => {
+    send_letters("sun", "a")
+    requests = ["CARRY tue mon", "CARRY tue sun", "CARRY tue mon"]
+    replies = simulate(only: [], () => tasks.map_index(3, i => send("c{i}", requests[i])))
+
+    expect replies[0] == replies[2]
+    if replies[0] == "OK carried=2" {
+      expect is_refused(replies[1], "already_carried")
+      expect_nothing_rerun()
+    } else {
+      expect is_refused(replies[0], "already_carried") and replies[1] == "OK carried=0"
+      expect_missing("tue", [])
+    }
+  })
+}
+
+test "reports on either build that race with a carry come wholly before it or after it" {
+  with_two_days(() => {
+    requests = ["CARRY tue mon", reaching("mon", "4 1 -", "f"), reaching("tue", "1 1 -", "abc")]
+    replies = simulate(only: [], () => tasks.map_index(3, i => send("c{i}", requests[i])))
+
+    if replies[0] == "OK carried=2" {
+      expect_missing("tue", [("due", 2, "d")])
+    } else {
+      expect replies[0] == "OK carried=3"
+      expect_missing("tue", [("due", 2, "d"), ("due", 4, "f")])
+    }
+
+    expect replies[2] == "OK fresh" or replies[2] == "OK carried"
+    counts = if replies[2] == "OK fresh" { "runs=1 cost=1 once=3" } else { "runs=0 cost=0 once=0" }
+    expect send("team", "ESTIMATE tue").contains(" reached=3 {counts} ")
+  })
+}
+
+test "a carry that races with a drop of the earlier build is whole, or is refused" {
+  with_two_days(() => {
+    requests = ["CARRY tue mon", "DROP mon"]
+    replies = simulate(only: [], () => tasks.map_index(2, i => send("c{i}", requests[i])))
+
+    wait(6s)
+    if replies[0] == "OK carried=2" {
+      expect_nothing_rerun()
+    } else {
+      expect is_refused(replies[0], "no_build")
+      expect is_refused(send("team", "DUE tue"), "not_carried")
+    }
+  })
+}
+
 // ## Tokens
 
 test "with TOKENS set, nothing runs until the client has sent one" {
