@@ -30,6 +30,13 @@ pub fn Carry.new(
   take runs: List<CarriedRun>,
   take checkpoints: List<Expected>,
 ) -> Carry {
+  claim identical(result.runs.value, old runs)
+    and identical(result.checkpoints.value, old checkpoints)
+  claim result.origin.earlier == earlier
+  claim every id: RunId {
+    result.origin.ids.has(id) == any run in old runs { run.id == id }
+  }
+
   origin = Origin { earlier, ids: Set.of(runs.map(run => run.id)) }
   Carry { origin: Frozen.of(origin), runs: Frozen.of(runs), checkpoints: Frozen.of(checkpoints) }
 }
@@ -47,7 +54,21 @@ pub Carries is store.Tables
 
 pub fn Carries.new() -> Carries { Carries {} }
 
+pub spec fn Carries.holds(self, build: BuildId, carry: Carry) -> Bool {
+  identical(@origins.row(build), some(carry.origin))
+    and identical(@runs.row(build), some(carry.runs))
+    and identical(@checkpoints.row(build), some(carry.checkpoints))
+}
+
+pub spec fn Carries.agrees_with(self, other: Carries, build: BuildId) -> Bool {
+  identical(@origins.row(build), other.origins.row(build))
+    and identical(@runs.row(build), other.runs.row(build))
+    and identical(@checkpoints.row(build), other.checkpoints.row(build))
+}
+
 pub fn Carries.has_run(self, build: BuildId, id: RunId) -> Bool {
+  claim result == (@origins.row(build) is some(saved) and saved.ids.has(id))
+
   @origins.get(build) is some(origin) and origin.ids.has(id)
 }
 

@@ -114,10 +114,17 @@ pub fn Evidence.count_sightings(edit self, build: BuildId, id: RunId, reached: B
 }
 
 pub fn Evidence.known_checkpoints(self, build: BuildId) -> BitSet {
+  claim every checkpoint: Int { result.has(checkpoint) == @is_known(build, checkpoint) }
+
   @known.get(build) else BitSet.new()
 }
 
 pub fn Evidence.add_known(edit self, build: BuildId, reached: BitSet) {
+  claim every other: BuildId, checkpoint: Int {
+    @is_known(other, checkpoint)
+      == ((old self).is_known(other, checkpoint) or (other == build and reached.has(checkpoint)))
+  }
+
   var known = @known_checkpoints(build)
   if known.has_all(reached) { return }
   known.add_all(reached)
@@ -126,15 +133,35 @@ pub fn Evidence.add_known(edit self, build: BuildId, reached: BitSet) {
 
 // The sightings of the checkpoints that aren't known, which are all that an estimate goes by.
 pub fn Evidence.discoveries(self, build: BuildId) -> List<((BuildId, Checkpoint), Sighting)> {
+  claim result.all_distinct(row => Int(row.0.1))
+  claim every row in result {
+    @sightings.row((build, row.0.1)) == row.1 and not @is_known(build, row.0.1)
+  }
+
+  claim every checkpoint: Checkpoint {
+    if @sightings.row((build, checkpoint)) is not none and not @is_known(build, checkpoint) {
+      any row in result { row.0.1 == checkpoint }
+    }
+  }
+
   known = @known_checkpoints(build)
-  var rows = @sightings.all().under(build).to_list()
-  rows.retain(row => not known.has(row.0.1))
-  rows
+  rows = @sightings.all().under(build).to_list()
+  prove rows.all_distinct(row => Int(row.0.1))
+  prove every row in rows { @sightings.row((build, row.0.1)) == row.1 }
+  prove every checkpoint: Checkpoint {
+    if @sightings.row((build, checkpoint)) is not none {
+      any row in rows { row.0.1 == checkpoint }
+    }
+  }
+
+  rows.filter(row => not known.has(row.0.1))
 }
 
 // Removes up to `limit` of a build's rows from each table, and returns how many sightings and
 // tallies went.
 pub fn Evidence.remove_some(edit self, build: BuildId, limit: Size) -> Int {
+  claim every other: BuildId { other == build or @agrees_with(old self, other) }
+
   @known.remove(build)
   @sightings.remove_range(:under(build), limit).size
     + @tallies.remove_range(:under(build), limit).size

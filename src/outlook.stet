@@ -18,7 +18,7 @@ pub fn of(state: State, build: BuildId) -> Outlook {
   claim result.listed == state.listed(build).size
   claim result.yield.runs == tallies_of(state, build).sum(row => row.1.runs)
   claim result.yield.cost == tallies_of(state, build).sum(row => row.1.cost)
-  claim if state.has_true_sightings(build) {
+  claim if state.has_true_sightings(build) and state.has_true_reruns(build) {
     result.reached == reached_by(state, build, 1, evidence.common) + known_count(state, build)
       and result.yield.once == reached_by(state, build, 1, 1)
       and result.twice == reached_by(state, build, 2, 2)
@@ -48,7 +48,7 @@ pub fn of(state: State, build: BuildId) -> Outlook {
 
 // Returns how many checkpoints were reached at all, by one run, and by two.
 fn count_sightings(state: State, build: BuildId) -> (Size, Size, Size) {
-  claim if state.has_true_sightings(build) {
+  claim if state.has_true_sightings(build) and state.has_true_reruns(build) {
     result.0 == reached_by(state, build, 1, evidence.common) + known_count(state, build)
       and result.1 == reached_by(state, build, 1, 1)
       and result.2 == reached_by(state, build, 2, 2)
@@ -59,7 +59,9 @@ fn count_sightings(state: State, build: BuildId) -> (Size, Size, Size) {
   proof counts_match(state, build, rows, 1, evidence.common)
   proof counts_match(state, build, rows, 1, 1)
   proof counts_match(state, build, rows, 2, 2)
-  reached = rows.size + state.evidence.known_checkpoints(build).count()
+  known = state.evidence.known_checkpoints(build).list()
+  proof known_counts_match(state, build, known)
+  reached = rows.size + known.size
   (reached, rows.count(row => row.1.runs == 1), rows.count(row => row.1.runs == 2))
 }
 
@@ -84,7 +86,11 @@ spec fn tallies_of(state: State, build: BuildId) -> [TallyRow] {
 }
 
 spec fn known_count(state: State, build: BuildId) -> Int {
-  range_list(0, state.listed(build).size).count(number => state.evidence.is_known(build, number))
+  range_list(0, state.listed(build).size).count(number => is_known(state, build, number))
+}
+
+spec fn is_known(state: State, build: BuildId, number: Int) -> Bool {
+  Checkpoint.of(number) is some(checkpoint) and state.evidence.is_known(build, checkpoint)
 }
 
 // The number of a build's checkpoints that aren't known, and that from `least` to `most` fresh
@@ -96,7 +102,7 @@ spec fn reached_by(state: State, build: BuildId, least: Int, most: Int) -> Int {
 
 spec fn runs_reaching(state: State, build: BuildId, number: Int) -> Int {
   checkpoint = Checkpoint.of(number) else return 0
-  if state.evidence.is_known(build, number) { return 0 }
+  if state.evidence.is_known(build, checkpoint) { return 0 }
   state.evidence.runs_reaching(build, checkpoint)
 }
 

@@ -32,6 +32,13 @@ pub fn answer(state: State, query: Query) -> Text {
       and if state.is_valid() { source.is_valid_build(build) }
   }
 
+  // What's missing is worked out for the build that was asked for, from all that its runs reached.
+  claim before handover.missing(source, build) {
+    query is :missing(name)
+      and source.builds.row(name) == build
+      and if state.is_valid() { source.has_full_shortlist(build) }
+  }
+
   match query {
     :builds => listing(state.builds.all().keys().map(name => "build={name}"))
     :estimate(name, more_runs) => estimate_build(state, state.build(name), more_runs)

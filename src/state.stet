@@ -1,6 +1,6 @@
 // The stored data, and the changes that requests make to it. A change that fails is discarded
 // whole.
-part validity
+part validity, proofs/state
 
 import sha256
 import server/saved_state
@@ -48,6 +48,7 @@ pub State is saved_state.Stored {
       proved require if before.is_valid() { after.is_valid() }
       proved require if before.is_valid() { lists_keep_their_meaning(before, after) }
       proved require runs_lose_nothing(before, after)
+      proved require carries_never_change(before, after)
       proved require only_new_runs_are_evidence(before, after)
     }
   }
@@ -119,7 +120,8 @@ pub fn State.add_list(edit self, name: BuildName, list: [CheckpointName]) -> Dig
     @builds.row(name) is some(build)
       and (old self).listed(build).size == 0
       and (every id: Digest { id == result or @layouts.row((build, id)) is none })
-      and every id: RunId { @runs.row((build, id)) is none }
+      and (every id: RunId { @runs.row((build, id)) is none })
+      and @carries.origins.row(build) is none
   }
 
   // It's only refused at a limit.
@@ -318,36 +320,42 @@ pub fn State.add_report(edit self, name: BuildName, report: Report) -> Novelty {
       @shortlist.offer(build, id, run.cost, run.reached.unpack())
     }
 
+    prove if (old self).is_valid() { @has_true_counts() } by {
+      repeat_keeps_counts(old self, self, build, id)
+    }
+
     return :repeat
   }
 
+  prove every checkpoint: Int {
+    if @is_valid() and reached.has(checkpoint) {
+      0 <= checkpoint < min(@listed(build).size, terms.max_checkpoints)
+    }
+  }
+
   @runs.insert((build, id), Run(report.cost, reached))
+  prove every checkpoint: Int {
+    @run_reaches(build, id, checkpoint) == reached.has(checkpoint)
+  }
+
+  prove if (old self).is_valid() { adds_one_run(old self, self, build, id) }
   @shortlist.offer(build, id, report.cost, reached)
 
   // It was picked for reaching what's rare, so counting it would promise too many discoveries.
   if @carries.has_run(build, id) {
     @carries.add_rerun(build, id, report.settings)
     @evidence.add_known(build, reached)
+    prove if (old self).is_valid() { @has_true_counts() } by {
+      rerun_keeps_counts(old self, self, build, id)
+    }
+
     return :carried
   }
 
   @evidence.count_run(build, id, report.settings, report.cost)
   @evidence.count_sightings(build, id, reached)
-
-  // The new run is sure of just what it was counted for, so the counts still agree with the runs.
-  prove every other: BuildId, run: RunId, checkpoint: Int {
-    @run_is_sure_of(other, run, checkpoint)
-      == ((old self).run_is_sure_of(other, run, checkpoint)
-        or (other == build and run == id and reached.has(checkpoint)))
-  }
-
-  prove every other: BuildId {
-    if (old self).is_valid() and @dropped.row(other) is none { @has_true_tallies(other) }
-  }
-
-  prove if (old self).is_valid() { @has_true_sightings(build) }
-  prove every other: BuildId {
-    if (old self).is_valid() and @dropped.row(other) is none { @has_true_sightings(other) }
+  prove if (old self).is_valid() { @has_true_counts() } by {
+    fresh_run_keeps_counts(old self, self, build, id)
   }
 
   :fresh
@@ -361,6 +369,27 @@ pub data CarryBuilds { build: BuildId, earlier: BuildId }
 pub type CarryCheck = done(count: Size) | allowed(CarryBuilds)
 
 pub fn State.check_carry(self, name: BuildName, earlier: BuildName) -> CarryCheck {
+  claim if succeeds and result is :allowed(builds) {
+    @builds.row(name) == builds.build
+      and @builds.row(earlier) == builds.earlier
+      and name != earlier
+      and @carries.origins.row(builds.build) is none
+  }
+
+  claim if succeeds and result is :done(count) {
+    @builds.row(name) is some(build)
+      and @carries.origins.row(build) is some(origin)
+      and origin.earlier == earlier
+      and origin.ids.size == count
+  }
+
+  // It's only refused if it's a new request, and a build is missing, the same or has carried.
+  claim succeeds
+    == (@builds.row(name) is some(build) and match @carries.origins.row(build) {
+      some(origin) => origin.earlier == earlier
+      none => @builds.row(earlier) is not none and name != earlier
+    })
+
   build = @build(name)
   if @carries.count_from(build, earlier) is some(count) { return :done(count) }
   builds = CarryBuilds { build, earlier: @build(earlier) }
@@ -372,6 +401,20 @@ pub fn State.check_carry(self, name: BuildName, earlier: BuildName) -> CarryChec
 // Saves a carry that was made for `builds`, and returns how many runs the build has carried. Other
 // changes went on while it was made, so the request is checked again.
 pub fn State.add_carry(edit self, name: BuildName, builds: CarryBuilds, carry: Carry) -> Size {
+  // The build's first carry is saved whole, and any later one changes nothing.
+  claim if succeeds {
+    @builds.row(name) is some(build)
+      and if (old @carries).origins.row(build) is none {
+        @carries.holds(build, carry) and result == carry.origin.ids.size
+      } else {
+        identical(self, old self)
+      }
+  }
+
+  // It's no report, so the build's runs and counts stay as they were.
+  claim identical(self, State { ..old self, carries: @carries })
+  claim if succeeds and (old self).is_valid() { @is_valid() }
+
   match @check_carry(name, carry.origin.earlier) {
     :done(count) => count
     :allowed(current) => {
@@ -430,7 +473,35 @@ pub fn State.sweep(edit self, limit: Size) {
     other == build or identical(@runs.row((other, id)), (old @runs).row((other, id)))
   }
 
+  prove every other: BuildId, id: RunId {
+    other == build
+      or identical(@carries.reruns.row((other, id)), (old @carries).reruns.row((other, id)))
+  }
+
+  prove every other: BuildId, id: RunId, checkpoint: Int {
+    other == build
+      or @run_reaches(other, id, checkpoint) == (old self).run_reaches(other, id, checkpoint)
+  }
+
   prove every other: BuildId {
     if other != build and (old self).has_true_sightings(other) { @has_true_sightings(other) }
   }
+
+  prove every other: BuildId {
+    if other != build and (old self).has_true_reruns(other) { @has_true_reruns(other) }
+  }
+
+  prove every other: BuildId {
+    if other != build and (old self).has_true_tallies(other) { @has_true_tallies(other) }
+  }
+
+  prove every other: BuildId {
+    if other != build and (old self).has_true_lists(other) { @has_true_lists(other) }
+  }
+
+  prove every other: BuildId {
+    if other != build and (old self).has_full_shortlist(other) { @has_full_shortlist(other) }
+  }
+
+  prove if (old self).has_distinct_builds() { @has_distinct_builds() }
 }

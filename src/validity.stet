@@ -27,7 +27,10 @@ spec fn State.has_distinct_builds(self) -> Bool {
       }
     })
     and every build: BuildId {
-      Int(build) < @builds_ever or (@dropped.row(build) is none and @catalogs.row(build) is none)
+      Int(build) < @builds_ever
+        or (@dropped.row(build) is none
+          and @catalogs.row(build) is none
+          and @carries.origins.row(build) is none)
     }
 }
 
@@ -90,12 +93,14 @@ pub spec fn State.has_true_sightings(self, build: BuildId) -> Bool {
 pub spec fn State.has_true_reruns(self, build: BuildId) -> Bool {
   (every id: RunId {
     if @carries.reruns.row((build, id)) is some(settings) {
-      @runs.row((build, id)) is not none and id.settings[..] == sha256.sha256_of(settings.text)
+      @catalogs.row(build) is not none
+        and @runs.row((build, id)) is not none
+        and id.settings[..] == sha256.sha256_of(settings.text)
     }
   })
     and every checkpoint: Int {
       if @evidence.is_known(build, checkpoint) {
-        0 <= checkpoint < @listed(build).size
+        0 <= checkpoint < min(@listed(build).size, terms.max_checkpoints)
           and any id: RunId { @is_rerun(build, id) and @run_reaches(build, id, checkpoint) }
       }
     }
@@ -147,6 +152,15 @@ spec fn runs_lose_nothing(before: State, after: State) -> Bool {
           }
       }
     }
+}
+
+// Until a build is dropped, it keeps just what it carried.
+spec fn carries_never_change(before: State, after: State) -> Bool {
+  every build: BuildId {
+    if before.dropped.row(build) is none and before.carries.origins.row(build) is not none {
+      after.carries.agrees_with(before.carries, build)
+    }
+  }
 }
 
 // A build's counts only move when it gets a run whose seed and settings are new to it.

@@ -4,8 +4,10 @@ part of outlook
 spec fn are_sightings_of(state: State, build: BuildId, rows: [SightingRow]) -> Bool {
   rows.all_distinct(row => Int(row.0.1))
     and (every row in rows { state.evidence.sightings.row((build, row.0.1)) == row.1 })
+    and (every row in rows { not state.evidence.is_known(build, row.0.1) })
     and every checkpoint: Checkpoint {
-      if state.evidence.sightings.row((build, checkpoint)) is not none {
+      if state.evidence.sightings.row((build, checkpoint)) is not none
+          and not state.evidence.is_known(build, checkpoint) {
         any row in rows { row.0.1 == checkpoint }
       }
     }
@@ -28,6 +30,24 @@ proof fn counts_match(state: State, build: BuildId, rows: [SightingRow], least: 
     prove every row in chosen { wanted.has(Int(row.0.1)) } by {
       number = Int(row.0.1)
       prove range_list(0, state.listed(build).size)[number] == number
+    }
+
+    pigeonhole(found, number => number, wanted)
+    pigeonhole(wanted, number => number, found)
+  }
+}
+
+proof fn known_counts_match(state: State, build: BuildId, known: [Size]) {
+  require every k in 1..known.size { known[k - 1] < known[k] }
+  require every number: Size { known.has(number) == state.evidence.is_known(build, number) }
+  claim if state.has_true_reruns(build) { known.size == known_count(state, build) }
+
+  if state.has_true_reruns(build) {
+    numbers = range_list(0, state.listed(build).size)
+    found = known.map(number => Int(number))
+    wanted = numbers.filter(number => is_known(state, build, number))
+    prove every number in known { wanted.has(Int(number)) } by {
+      prove numbers[Int(number)] == number
     }
 
     pigeonhole(found, number => number, wanted)
@@ -68,7 +88,8 @@ proof fn same_rows(a: [TallyRow], b: [TallyRow]) {
 proof fn new_ground_is_counted(state: State, build: BuildId) {
   claim if state.is_valid_build(build) and has_new_ground(state, build) {
     reached_by(state, build, 1, 1) > 0
-      and reached_by(state, build, 1, evidence.common) < state.listed(build).size
+      and reached_by(state, build, 1, evidence.common) + known_count(state, build)
+        < state.listed(build).size
       and tallies_of(state, build).sum(row => row.1.runs) > 0
   }
 
@@ -84,7 +105,7 @@ proof fn new_ground_is_counted(state: State, build: BuildId) {
 
     prove every missed: Checkpoint {
       if is_unreached(state, build, missed) {
-        reached_by(state, build, 1, evidence.common) < numbers.size
+        reached_by(state, build, 1, evidence.common) + known_count(state, build) < numbers.size
       }
     } by {
       prove numbers[Int(missed)] == missed

@@ -1,0 +1,182 @@
+// Why the counts still agree with the runs after each kind of report.
+part of state
+
+spec fn State.has_true_counts(self) -> Bool {
+  every build: BuildId {
+    @dropped.row(build) is not none
+      or (@has_true_tallies(build) and @has_true_sightings(build) and @has_true_reruns(build))
+  }
+}
+
+spec fn saves_one_run(before: State, after: State, build: BuildId, id: RunId) -> Bool {
+  identical(after.catalogs, before.catalogs)
+    and identical(after.dropped, before.dropped)
+    and after.runs.row((build, id)) is not none
+    and every other: BuildId, run: RunId {
+      (other == build and run == id)
+        or identical(after.runs.row((other, run)), before.runs.row((other, run)))
+    }
+}
+
+// A new run is sure of all that it reached, which its build has listed.
+spec fn adds_one_run(before: State, after: State, build: BuildId, id: RunId) -> Bool {
+  saves_one_run(before, after, build, id)
+    and before.runs.row((build, id)) is none
+    and before.dropped.row(build) is none
+    and before.catalogs.row(build) is not none
+    and every checkpoint: Int {
+      if after.run_reaches(build, id, checkpoint) {
+        0 <= checkpoint < min(before.listed(build).size, terms.max_checkpoints)
+          and after.run_is_sure_of(build, id, checkpoint)
+      }
+    }
+}
+
+// A repeat can only make its run reach more, and be sure of less.
+proof fn repeat_keeps_counts(before: State, after: State, build: BuildId, id: RunId) {
+  require before.has_true_counts(), saves_one_run(before, after, build, id)
+  require before.runs.row((build, id)) is not none
+  require identical(after.evidence, before.evidence), identical(after.carries, before.carries)
+  require every checkpoint: Int {
+    (if before.run_reaches(build, id, checkpoint) { after.run_reaches(build, id, checkpoint) })
+      and if after.run_is_sure_of(build, id, checkpoint) {
+        before.run_is_sure_of(build, id, checkpoint)
+      }
+  }
+
+  claim after.has_true_counts()
+
+  prove every other: BuildId, run: RunId, checkpoint: Int {
+    if before.run_reaches(other, run, checkpoint) { after.run_reaches(other, run, checkpoint) }
+  }
+
+  prove every other: BuildId, run: RunId, checkpoint: Int {
+    if after.fresh_run_is_sure_of(other, run, checkpoint) {
+      before.fresh_run_is_sure_of(other, run, checkpoint)
+    }
+  }
+
+  prove every other: BuildId {
+    if before.has_true_sightings(other) { after.has_true_sightings(other) }
+  }
+
+  prove every other: BuildId {
+    if before.has_true_tallies(other) { after.has_true_tallies(other) }
+  }
+
+  prove every other: BuildId {
+    if before.has_true_reruns(other) { after.has_true_reruns(other) }
+  }
+}
+
+// A carried run leaves the fresh ones as they were.
+proof fn rerun_keeps_counts(before: State, after: State, build: BuildId, id: RunId) {
+  require before.has_true_counts(), adds_one_run(before, after, build, id)
+  require identical(after.evidence.sightings, before.evidence.sightings)
+  require identical(after.evidence.tallies, before.evidence.tallies)
+  require every other: BuildId, run: RunId {
+    (other == build and run == id)
+      or identical(after.carries.reruns.row((other, run)), before.carries.reruns.row((other, run)))
+  }
+
+  require after.carries.reruns.row((build, id)) is some(settings)
+    and id.settings[..] == sha256.sha256_of(settings.text)
+  require every other: BuildId, checkpoint: Int {
+    if after.evidence.is_known(other, checkpoint) {
+      before.evidence.is_known(other, checkpoint)
+        or (other == build and after.run_reaches(build, id, checkpoint))
+    }
+  }
+
+  claim after.has_true_counts()
+
+  prove every other: BuildId, run: RunId, checkpoint: Int {
+    if before.run_reaches(other, run, checkpoint) {
+      after.run_reaches(other, run, checkpoint)
+        and after.is_rerun(other, run) == before.is_rerun(other, run)
+    }
+  }
+
+  prove every other: BuildId, run: RunId, checkpoint: Int {
+    if after.fresh_run_is_sure_of(other, run, checkpoint) {
+      before.fresh_run_is_sure_of(other, run, checkpoint)
+    }
+  }
+
+  prove every other: BuildId {
+    if before.has_true_sightings(other) { after.has_true_sightings(other) }
+  }
+
+  prove every other: BuildId {
+    if before.has_true_tallies(other) { after.has_true_tallies(other) }
+  }
+
+  prove every other: BuildId {
+    if before.has_true_reruns(other) { after.has_true_reruns(other) }
+  }
+}
+
+// A fresh run is sure of just what it was counted for.
+proof fn fresh_run_keeps_counts(before: State, after: State, build: BuildId, id: RunId) {
+  require before.has_true_counts(), adds_one_run(before, after, build, id)
+  require identical(after.carries, before.carries)
+  require every other: BuildId, checkpoint: Int {
+    after.evidence.is_known(other, checkpoint) == before.evidence.is_known(other, checkpoint)
+  }
+
+  require every other: BuildId, settings: Digest {
+    (other == build and settings == id.settings)
+      or identical(
+        after.evidence.tallies.row((other, settings)),
+        before.evidence.tallies.row((other, settings)),
+      )
+  }
+
+  require after.evidence.tallies.row((build, id.settings)) is some(tally)
+    and tally.runs > 0
+    and id.settings[..] == sha256.sha256_of(tally.settings.text)
+  require every key: (BuildId, Checkpoint) {
+    key.0 == build or after.evidence.sightings.row(key) == before.evidence.sightings.row(key)
+  }
+
+  require every checkpoint: Checkpoint {
+    counted = before.evidence.runs_reaching(build, checkpoint)
+      + Int(after.run_reaches(build, id, checkpoint))
+    after.evidence.runs_reaching(build, checkpoint) == min(counted, evidence.common)
+  }
+
+  require every checkpoint: Checkpoint {
+    if after.evidence.sightings.row((build, checkpoint)) is some(sighting) {
+      sighting.first == (before.evidence.sightings.row((build, checkpoint))?.first else id)
+    }
+  }
+
+  claim after.has_true_counts()
+
+  prove not after.is_rerun(build, id)
+  prove every other: BuildId, run: RunId, checkpoint: Int {
+    if before.run_reaches(other, run, checkpoint) {
+      after.run_reaches(other, run, checkpoint) and not (other == build and run == id)
+    }
+  }
+
+  prove every other: BuildId, run: RunId, checkpoint: Int {
+    if after.fresh_run_is_sure_of(other, run, checkpoint) {
+      before.fresh_run_is_sure_of(other, run, checkpoint)
+        or (other == build and run == id and after.run_reaches(build, id, checkpoint))
+    }
+  }
+
+  prove after.has_true_sightings(build)
+  prove every other: BuildId {
+    if before.has_true_sightings(other) { after.has_true_sightings(other) }
+  }
+
+  prove every other: BuildId {
+    if before.has_true_tallies(other) { after.has_true_tallies(other) }
+  }
+
+  prove every other: BuildId {
+    if before.has_true_reruns(other) { after.has_true_reruns(other) }
+  }
+}
