@@ -1,65 +1,11 @@
 #!/usr/bin/env python3
 """Drives the built server, for what a simulation can't show: real sockets, a real kill, an
-earlier release's data, and the largest requests. The test runner sets PROGRAM and PORT, and starts
-this in an empty folder."""
+earlier release's data, and the largest requests."""
 import os
 import random
-import socket
 import subprocess
-from concurrent.futures import ThreadPoolExecutor
 
-PORT = int(os.environ["PORT"])
-COMMAND = [os.environ["PROGRAM"], "--listen", f"127.0.0.1:{PORT}"]
-MAX_CHECKPOINTS = 100_000
-
-
-class Client:
-    def __init__(self):
-        self.socket = socket.create_connection(("127.0.0.1", PORT), timeout=120)
-        self.replies = self.socket.makefile("r", encoding="utf-8")
-
-    def ask(self, request):
-        self.socket.sendall(f"{request}\n".encode())
-        return self.replies.readline().rstrip("\n")
-
-    def listing(self, request):
-        count = int(self.ask(request).removeprefix("OK "))
-        return [fields(self.replies.readline()) for _ in range(count)]
-
-    def estimate(self, build):
-        return fields(self.ask(f"ESTIMATE {build}").removeprefix("OK "))
-
-    def add_list(self, build, names):
-        status, list_id = self.ask("\n".join([f"LIST {build} {len(names)}", *names])).split()
-        assert status == "OK"
-        return list_id
-
-
-def fields(line):
-    return dict(word.split("=", 1) for word in line.split())
-
-
-def joined(positions):
-    return " ".join(map(str, positions))
-
-
-def start_server():
-    server = subprocess.Popen(COMMAND, stdout=subprocess.PIPE)
-    assert server.stdout.readline().startswith(b"listening on")
-    return server
-
-
-def stream(requests, workers=50):
-    """Each worker sends its whole share, closes its sending side, and then reads the replies."""
-
-    def send_share(worker):
-        client = Client()
-        client.socket.sendall("".join(f"{line}\n" for line in requests[worker::workers]).encode())
-        client.socket.shutdown(socket.SHUT_WR)
-        return client.replies.read().splitlines()
-
-    with ThreadPoolExecutor(workers) as pool:
-        return [reply for share in pool.map(send_share, range(workers)) for reply in share]
+from client import COMMAND, MAX_CHECKPOINTS, Client, joined, start_server, stream, unpack
 
 
 def report_a_night():
@@ -134,8 +80,7 @@ def check_empty_tokens():
 def unpack_old_data():
     """The release before Run.steady wrote this. On the build "old", with the list a, b, c, d, seed 1
     reached a and b, seed 2 reached a and c, and seed 3 did first one and then the other."""
-    archive = os.path.join(os.path.dirname(__file__), "before_steady.tar.gz")
-    subprocess.run(["tar", "xzf", archive], check=True)
+    unpack("before_steady.tar.gz")
 
 
 def check_the_old_data():

@@ -1,0 +1,62 @@
+"""What the scripts share. The test runner sets PROGRAM and PORT, and starts each in an empty folder."""
+import os
+import socket
+import subprocess
+from concurrent.futures import ThreadPoolExecutor
+
+PORT = int(os.environ["PORT"])
+COMMAND = [os.environ["PROGRAM"], "--listen", f"127.0.0.1:{PORT}"]
+MAX_CHECKPOINTS = 100_000
+
+
+class Client:
+    def __init__(self):
+        self.socket = socket.create_connection(("127.0.0.1", PORT), timeout=120)
+        self.replies = self.socket.makefile("r", encoding="utf-8")
+
+    def ask(self, request):
+        self.socket.sendall(f"{request}\n".encode())
+        return self.replies.readline().rstrip("\n")
+
+    def listing(self, request):
+        count = int(self.ask(request).removeprefix("OK "))
+        return [fields(self.replies.readline()) for _ in range(count)]
+
+    def estimate(self, build):
+        return fields(self.ask(f"ESTIMATE {build}").removeprefix("OK "))
+
+    def add_list(self, build, names):
+        status, list_id = self.ask("\n".join([f"LIST {build} {len(names)}", *names])).split()
+        assert status == "OK"
+        return list_id
+
+
+def fields(line):
+    return dict(word.split("=", 1) for word in line.split())
+
+
+def joined(positions):
+    return " ".join(map(str, positions))
+
+
+def start_server():
+    server = subprocess.Popen(COMMAND, stdout=subprocess.PIPE)
+    assert server.stdout.readline().startswith(b"listening on")
+    return server
+
+
+def stream(requests, workers=50):
+    """Each worker sends its whole share, closes its sending side, and then reads the replies."""
+
+    def send_share(worker):
+        client = Client()
+        client.socket.sendall("".join(f"{line}\n" for line in requests[worker::workers]).encode())
+        client.socket.shutdown(socket.SHUT_WR)
+        return client.replies.read().splitlines()
+
+    with ThreadPoolExecutor(workers) as pool:
+        return [reply for share in pool.map(send_share, range(workers)) for reply in share]
+
+
+def unpack(archive):
+    subprocess.run(["tar", "xzf", os.path.join(os.path.dirname(__file__), archive)], check=True)
