@@ -6,6 +6,7 @@ import tasks
 import server/auth_throttle
 import server/config
 import server/listener
+import server/marks
 import server/rules
 import server/slots
 import server/store
@@ -13,7 +14,7 @@ import ./handover
 import ./protocol { ListSize }
 import ./queries
 import ./refusal { Refusal }
-import ./state { database }
+import ./state { State, database }
 import ./terms { BuildName, max_name_size }
 
 const max_line_size = 1 << 20
@@ -116,10 +117,7 @@ fn respond(edit connection: listener.Connection, line: [u8]) {
       connection.send("OK\n")
     }
     :query(query) => {
-      reply = in_query_slot(() => {
-        store.read_state(database.state(), state => queries.answer(state, query))
-      })
-
+      reply = in_query_slot(() => read_latest(state => queries.answer(state, query)))
       connection.send(reply)
     }
   }
@@ -129,9 +127,20 @@ fn in_query_slot<T, E>(work: fn() -> T fails E) -> T {
   slots.run_when_free("queries", () => max_queries, query_wait, work) else fail Refusal.busy
 }
 
+// When the store compacts its files, as it does a minute after a start, it can cut off a long read
+// of the old ones. That's rare, so one more try is enough.
+fn read_latest<T: Copy + Owned>(
+  work: pure fn(State) -> T fails Refusal | error.Error allowing marks.Rows,
+) -> T {
+  store.read_state(database.state(), work) catch error.Error(failure) {
+    Log.line("reading again, since the store failed: {failure}")
+    store.read_state(database.state(), work)
+  }
+}
+
 // The seeds are chosen outside the change, since reports wait for a change.
 fn carry(name: BuildName, earlier: BuildName) -> Size {
-  match store.read_state(database.state(), state => handover.plan(state, name, earlier)) {
+  match read_latest(state => handover.plan(state, name, earlier)) {
     :done(count) => count
     :save(builds, made) =>
       database.change(rules.no_caller(), (state, _) => state.add_carry(name, builds, made))
