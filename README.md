@@ -2,7 +2,8 @@
 
 A TCP server that collects coverage reports from random tests. For each build, it estimates how much
 remains undiscovered, ranks the generator settings that still find new ground, and keeps a short
-list of seeds that reaches everything seen.
+list of seeds that reaches everything seen. It carries that list to the next build, and says what
+the new build no longer reaches.
 
 ## Run it
 
@@ -55,11 +56,14 @@ followed by n lines. Requests may be sent ahead, as long as the client reads the
 | Request | Reply |
 |-|-|
 | `LIST build n`, then n lines of checkpoint names | The list's id, which is the SHA-256 of those lines, each ending in LF. A build's first list creates it |
-| `RUN build list seed cost settings position…` | `OK fresh` or `OK repeat`, once it's on disk. After `ERR no_build` or `ERR no_list`, send the list |
+| `RUN build list seed cost settings position…` | `OK fresh`, `OK carried` or `OK repeat`, once it's on disk. After `ERR no_build` or `ERR no_list`, send the list |
 | `ESTIMATE build [more_runs]` | The figures below. `more_runs` defaults to as many runs again |
 | `SETTINGS build` | Each choice of settings, starting with the cheapest discoveries |
 | `SEEDS build` | The runs to repeat daily. `only` is a checkpoint that this run counts for and no other kept run does, and `varies` says that the run's reports disagreed |
-| `RARE build` | The checkpoints that one to five runs have reached, each with the first that did |
+| `RARE build` | The checkpoints that one to five fresh runs have reached and that aren't known, each with the first that did |
+| `CARRY build earlier` | `OK carried=n`, once the n runs of `SEEDS earlier` are on disk as this build's to rerun |
+| `DUE build` | The carried runs that have no report on this build, in the order that SEEDS had, with the earlier build's costs |
+| `MISSING build` | The checkpoints that the earlier build had seen at the carry, and that no report on this one has reached |
 | `BUILDS` | The builds' names |
 | `DROP build` | `OK`. The build is forgotten, and its name can be used again |
 
@@ -72,14 +76,53 @@ build name.
 
 After `ERR down` or a lost connection, send the report again, since it can't count twice. The server
 closes the connection after `down`, `unknown`, `too_long` and `denied`, and after `busy` unless it
-answers a query. [src/refusal.stet](src/refusal.stet) has the other codes.
+answers a query or CARRY. [src/refusal.stet](src/refusal.stet) has the other codes.
 
 The server holds 1,000 builds. Each may have 100,000 checkpoints, 1,000 lists, 100,000 choices of
-settings and any number of runs. A report with one choice of settings too many is refused whole, so
-what it reached isn't in SEEDS. A line may have 1 MiB, a checkpoint's name 256 bytes, and settings 512.
+settings and any number of runs. A fresh report with one choice of settings too many is refused whole,
+so what it reached isn't in SEEDS. A line may have 1 MiB, a checkpoint's name 256 bytes, and settings 512.
 On a build of that size, SEEDS needs up to 15 KB of memory for each run that it considers, and the
 connection is reset if there isn't enough. Each new list saves all of its build's names again, so a
 few large lists load faster than many small ones.
+
+## The daily routine
+
+1. Send the new build's list, as in `LIST tue n`.
+2. Send `CARRY tue mon`, and wait for its `OK`, **before any rerun is reported**. A run that the build
+   already has stays fresh evidence, and a rerun that's counted that way inflates the estimate.
+3. Run what `DUE tue` lists, and report each with RUN. Its first report answers `OK carried`. Random
+   runs can go on at the same time.
+4. Once DUE is empty, read `MISSING tue`. Use `ESTIMATE tue` to decide when to stop the random runs.
+5. Tomorrow, send `CARRY wed tue`. That takes SEEDS as it is then, so a run that's still due, and a
+   checkpoint that's still missing, aren't passed on.
+
+A build carries once. The same request again gets the same reply, so it's safe to resend, and naming
+another build is `ERR already_carried`. What was carried is a copy, so `mon` can then be dropped.
+
+A report that answers `OK carried` is a run like any other in SEEDS, but it isn't evidence. It adds
+nothing to `runs`, `cost` or SETTINGS, and the limit on settings doesn't apply to it. The checkpoints
+that it reached are **known**. They count in `reached`, and are left out of `once`, `twice`, the
+credit in SETTINGS and RARE, whenever fresh runs reach them. So the estimate is of what random runs
+add to the daily list. Repeats make nothing known.
+
+**`undiscovered=0` is weak evidence while a carried build has few fresh runs.** Most of what a random
+run reaches is already known, so `once` can be 0 for a long time before the first discovery.
+
+A line of MISSING is `state=… seed=… settings=… checkpoint=…`. Its run is the first in the earlier
+SEEDS that counted for the checkpoint, and its state is the first of these that applies:
+
+| State | Meaning |
+|-|-|
+| `gone` | None of this build's lists names it |
+| `due` | Its run has no report on this build |
+| `flaky` | No run was sure of it on the earlier build |
+| `lost` | Its run reached it every time on the earlier build, and hasn't on this one |
+
+Lines go `lost`, `flaky`, `due`, `gone`, and then by the bytes of the name.
+
+CARRY chooses the seeds as SEEDS does, takes as long, and counts as one of the two queries that may run
+at once. Reports don't wait for that, but they do wait while the carry is saved. That's under a
+second for 100,000 seeds with the longest settings and names, when the server needs about 700 MB.
 
 ## Reading the seeds
 
@@ -98,8 +141,8 @@ Reports don't wait for it.
 
 | Field | Meaning |
 |-|-|
-| `listed`, `reached` | The checkpoints that the build's lists name, and those that fresh reports reached |
-| `once`, `twice` | The checkpoints that exactly one run reached, and exactly two |
+| `listed`, `reached` | The checkpoints that the build's lists name, and those that are known or that fresh reports reached |
+| `once`, `twice` | The checkpoints that aren't known and that exactly one fresh run reached, and exactly two |
 | `new_per_run` | The Good-Turing estimate of what the next run will discover: `once / runs` |
 | `cost_per_new` | What the next discovery is likely to cost: `cost / once` |
 | `undiscovered` | How many more these tests can reach, by Chao's bound: `once² / (2 × twice)`, rounded up, with `twice` taken as at least 1. It's capped at `listed - reached` |
@@ -120,9 +163,18 @@ had the same hash would count as one.
   redundant:** each counts for its `only`, and no other kept run does. That the list is short is only
   tested, and it isn't always the shortest. Runs that an earlier release marked as varying are taken
   to be sure of nothing.
-- **A repeat changes none of the counts** behind the estimates. A report is fresh exactly when its
-  seed and settings are new to the build, and two accepted spellings are the same settings exactly
-  when they have the same pairs, in any order.
+- **A repeat changes none of the counts** behind the estimates. A report is a repeat exactly when
+  the build already has its seed and settings, and two accepted spellings are the same settings
+  exactly when they have the same pairs, in any order.
+- **A run that's first reported after it was carried is never fresh,** and any other new run is. Its
+  report leaves the counts of fresh runs alone, and makes known just what it reached. No other
+  report makes anything known. That the order of the reports makes no difference to ESTIMATE,
+  SETTINGS or RARE is only tested.
+- **A carry has just the checkpoints that the earlier build had seen,** by name. **Each is either in
+  MISSING or has been reached on this build, and never both,** and nothing else is in MISSING. DUE is
+  the carried runs that have no report. A build's first carry is stored whole, and doesn't change
+  until the build is dropped. Only tested: that the carry which was worked out is the one that's
+  passed to the store, that its runs are those of SEEDS, and each MISSING line's state, run and place.
 - **A fresh report counts once.** It adds one run and its cost to its own settings' totals, and one
   to the count of each checkpoint that it reached, up to six. It adds nothing to other settings,
   checkpoints or builds.
@@ -130,17 +182,18 @@ had the same hash would count as one.
   sent at each position. A report reaches just the checkpoints that its own list names at its
   positions, and one name never gets two checkpoints.
 - **ESTIMATE uses the build's own counts** for `listed`, `reached`, `runs`, `cost`, `once` and
-  `twice`. `undiscovered` is 0 exactly when there are runs and either `once` is 0 or everything is
-  reached, and it's never more than `listed - reached`. So it's above 0 whenever a run is sure of
-  a checkpoint that no other has reached, and some checkpoint is unreached. Its exact value, the
-  rates and `expected_new` are only tested.
+  `twice`, with known checkpoints in `reached` alone. `undiscovered` is 0 exactly when there are fresh
+  runs and either `once` is 0 or everything is reached, and it's never more than `listed - reached`.
+  So it's above 0 whenever a fresh run is sure of a checkpoint that no other run has reached, and some
+  checkpoint is unreached. Its exact value, the rates and `expected_new` are only tested.
 - **Until a build is dropped, no change loses anything.** Its runs keep their costs and all that they
   reached, its lists keep their meaning, and its counts only move when it gets a new run. A build in
   use is never swept away, and a new one starts with no runs or lists from an earlier one. That a
   change is on disk before its `OK` is only tested.
 - **The data accepts what's valid.** A report is accepted if its build and list exist, its positions
-  are in that list, and its settings are within the build's limit. So is a list, if there's room for
-  its build, for one more list and for all of its names. The store may still fail to save either.
+  are in that list, and its settings are within the build's limit or it isn't fresh. So is a list, if
+  there's room for its build, for one more list and for all of its names. The store may still fail to
+  save either.
 - **With tokens, no request runs** until the library has accepted a token on that connection.
   Reading TOKENS is only tested.
 
@@ -152,18 +205,18 @@ can't be removed unless its build was dropped.
 The rest is only tested:
 
 - Parsing, and every figure, name and seed in a reply, are compared with a plain model. It has two
-  builds at once, lists of 4 and 260 checkpoints, and drops. It also checks the credit in
-  SETTINGS, and the order of SETTINGS, RARE and SEEDS.
+  builds at once, lists of 4 and 260 checkpoints, carries and drops. It also checks the credit in
+  SETTINGS, and the order of every listing.
 - On drawn nights of broad and focused runs, SEEDS is at most three times as long as a list made by
   always taking the run that adds the most. That's also checked as flaky runs are rerun, going by
   what runs count for.
 - The estimates are compared with a simulated program whose true answers are known.
-- Simulations check that acknowledged reports and lists survive crashes, power failures and bad
-  disks, and that none is half saved. They include workers that report at once, and requests that
-  race with a DROP.
+- Simulations check that acknowledged reports, lists and carries survive crashes, power failures and
+  bad disks, and that none is half saved. They include workers that report at once, and requests that
+  race with a DROP or a CARRY.
 - A client with no valid token gets the same refusal whatever the tokens and builds are.
-- test/run.py, which needs Python 3, runs the built server with the largest requests, and on data
-  that an earlier release saved.
+- test/run.py and test/carry.py, which need Python 3, run the built server with the largest requests,
+  on data that earlier releases saved, and with a worker that reports during a CARRY.
 
 ## The code
 
@@ -175,4 +228,5 @@ The rest is only tested:
   build's counts, and **estimate** has the formulas.
 - **shortlist** tracks two good runs for each checkpoint, and **suite** and **cover** choose among those.
   If one of them varies, **suite** first drafts a new shortlist from all of the runs.
+- **carry** stores what a build has carried, and **handover** works out that, DUE and MISSING.
 - **queries** writes the replies to reads.
