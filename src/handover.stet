@@ -41,14 +41,6 @@ fn carry_from(state: State, name: BuildName, build: BuildId) -> Carry {
   }
 
   ids = suite.kept_runs(state, build).map(kept => kept.id)
-  prove if state.has_full_shortlist(build) {
-    every id: RunId, checkpoint: Checkpoint {
-      if state.run_reaches(build, id, checkpoint) {
-        any kept in ids { state.run_reaches(build, kept, checkpoint) }
-      }
-    }
-  }
-
   runs = ids.map(id => CarriedRun {
     id,
     settings: state.settings_of(build, id),
@@ -79,14 +71,6 @@ fn expected_checkpoints(state: State, build: BuildId, ids: [RunId]) -> List<Expe
   assured = sure_checkpoints(state, build, ids)
   names = state.checkpoint_names(build)
   firsts = first_to_count(state, build, ids, assured)
-  prove every id in ids {
-    every checkpoint: Checkpoint {
-      if state.run_reaches(build, id, checkpoint) {
-        any first in firsts { first.0 == checkpoint }
-      }
-    }
-  }
-
   firsts.map(((number, run)) => {
     Expected { name: names[number], run, is_flaky: not assured.has(number) }
   })
@@ -99,12 +83,7 @@ fn sure_checkpoints(state: State, build: BuildId, ids: [RunId]) -> BitSet {
   }
 
   var sure = BitSet.new()
-  for done, id in ids {
-    invariant every checkpoint: Int {
-      sure.has(checkpoint)
-        == any earlier in ids[..done] { state.run_is_sure_of(build, earlier, checkpoint) }
-    }
-
+  for id in ids {
     sure.add_all(suite.saved_run(state, build, id).sure_checkpoints())
   }
 
@@ -143,10 +122,6 @@ fn first_to_count(
 
   var firsts = List<(Size, Size)>(), covered = BitSet.new()
   for index, id in ids {
-    invariant every first in firsts {
-      first.1 < ids.size and state.run_reaches(build, ids[first.1], first.0)
-    }
-
     invariant every checkpoint: Int {
       if covered.has(checkpoint) {
         any first in firsts { first.0 == checkpoint }

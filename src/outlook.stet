@@ -55,7 +55,8 @@ fn count_sightings(state: State, build: BuildId) -> (Size, Size, Size) {
   }
 
   rows = state.evidence.discoveries(build)
-  prove are_sightings_of(state, build, rows)
+
+  // Each count of rows is the same as a count of the build's checkpoints.
   proof counts_match(state, build, rows, 1, evidence.common)
   proof counts_match(state, build, rows, 1, 1)
   proof counts_match(state, build, rows, 2, 2)

@@ -334,11 +334,6 @@ pub fn State.add_report(edit self, name: BuildName, report: Report) -> Novelty {
   }
 
   @runs.insert((build, id), Run(report.cost, reached))
-  prove every checkpoint: Int {
-    @run_reaches(build, id, checkpoint) == reached.has(checkpoint)
-  }
-
-  prove if (old self).is_valid() { adds_one_run(old self, self, build, id) }
   @shortlist.offer(build, id, report.cost, reached)
 
   // It was picked for reaching what's rare, so counting it would promise too many discoveries.

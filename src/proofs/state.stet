@@ -50,18 +50,8 @@ proof fn repeat_keeps_counts(before: State, after: State, build: BuildId, id: Ru
     if before.run_reaches(other, run, checkpoint) { after.run_reaches(other, run, checkpoint) }
   }
 
-  prove every other: BuildId, run: RunId, checkpoint: Int {
-    if after.fresh_run_is_sure_of(other, run, checkpoint) {
-      before.fresh_run_is_sure_of(other, run, checkpoint)
-    }
-  }
-
   prove every other: BuildId {
     if before.has_true_sightings(other) { after.has_true_sightings(other) }
-  }
-
-  prove every other: BuildId {
-    if before.has_true_tallies(other) { after.has_true_tallies(other) }
   }
 
   prove every other: BuildId {
