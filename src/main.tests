@@ -869,9 +869,13 @@ test "when carries from two builds race, one build wins and its retry is told th
 }
 
 test "reports on either build that race with a carry come wholly before it or after it" {
+  delays = each([0ms, 0ms, 0ms], [50ms, 0ms, 50ms], [0ms, 50ms, 50ms])
   with_two_days(() => {
     requests = ["CARRY tue mon", reaching("mon", "4 1 -", "f"), reaching("tue", "1 1 -", "abc")]
-    replies = simulate(only: [], () => tasks.map_index(3, i => send("c{i}", requests[i])))
+    replies = simulate(only: [], () => tasks.map_index(3, i => {
+      _ = tasks.sleep(delays[i])
+      send("c{i}", requests[i])
+    }))
 
     if replies[0] == "OK carried=2" {
       expect_missing("tue", [("due", 2, "d")])
