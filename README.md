@@ -123,6 +123,7 @@ Lines go `lost`, `flaky`, `due`, `gone`, and then by the bytes of the name.
 CARRY chooses the seeds as SEEDS does, takes as long, and counts as one of the two queries that may run
 at once. Reports don't wait for that, but they do wait while the carry is saved. That's under a
 second for 100,000 seeds with the longest settings and names, when the server needs about 700 MB.
+Three of those at once held a report up for as long as three seconds.
 
 ## Reading the seeds
 
