@@ -1,7 +1,11 @@
 # Notes
 
 ## Open questions
-None.
+- **Should a ceiling ever cost coverage?** The ticket for CEILING has SEEDS leave out the runs that
+  cost more, but sometimes only such a run has reached a checkpoint, or only such a run is sure of it.
+  Leaving it out would break rule 1 and SPEC.md, and a CARRY would then break rule 7. So those rules
+  win, and **SEEDS can list a run that costs more than the ceiling**, as rule 10 says. A hard limit
+  would need them changed, and a way to say which checkpoints were given up.
 
 ## Rules that must always hold
 1. If any run has reached a checkpoint on every one of its reports, then so has a kept run. Every
@@ -18,9 +22,18 @@ None.
    comes before or after the fresh ones makes no difference to ESTIMATE, SETTINGS or RARE.
 9. A CARRY that was acknowledged is never lost, and none is half done. Rules 1 to 6 hold on a build
    that has carried.
+10. Rules 1, 2 and 7 hold under a ceiling. A run that costs more is kept only for a checkpoint that no
+    run within the ceiling counts for, and no other kept run does.
+11. A ceiling makes no difference to ESTIMATE, SETTINGS or RARE on its build.
+12. Once a ceiling is removed, SEEDS is what it would have been if there had never been one.
+13. A CEILING that was acknowledged is never lost.
 
 ## Other rules
-- SEEDS aims for few runs, and cost only breaks ties.
+- SEEDS aims for few runs. Without a ceiling, cost only breaks ties.
+- A ceiling that the usual list is already within leaves that list as it is.
+- Where runs over the ceiling have to be kept, the slowest is as quick as rule 1 allows, and then
+  SEEDS aims for few of them. A run within the ceiling is left out if they make it redundant.
+- A CEILING with a bad cost is `bad_cost` even if the build doesn't exist, as a RUN is.
 - A build may have several lists, whose checkpoints are matched by name. A new list doesn't restart
   the estimate.
 - Rule 5 limits only `undiscovered` and `expected_new`. `new_per_run` and SETTINGS can still show
@@ -54,5 +67,5 @@ None.
   with those that have fewer runs, and then goes by their text. RARE starts with the rarest.
 - A figure is `unknown`, and not 0, when there are no runs. So is `cost_per_new` when `once` is 0.
 - Each run in SEEDS adds at least as much to those above it as any later one would, going by what
-  they count for. The list stays the same until another report arrives.
+  they count for. The list stays the same until another report arrives or the ceiling changes.
 - A silent connection is closed after an hour, and a request has two minutes to arrive.
