@@ -905,6 +905,79 @@ test "a carry that races with a drop of the earlier build is whole, or is refuse
   })
 }
 
+// ## Ceilings
+
+// SEEDS on "mon" is seed 1 alone, which is slow. Nothing has reached f.
+fn with_slow_seed(scenario: fn()) {
+  with_server(() => {
+    send_letters("mon", letters_of("mon"))
+    report_on_mon([("1 100", "abcde"), ("2 10", "abc"), ("3 20", "de"), ("4 5", "a")], "fresh")
+    scenario()
+  })
+}
+
+// Each report has a seed and a cost, and then the letters that it reached.
+fn report_on_mon(reports: [(Str, Str)], answer: Str) {
+  for (run, letters) in reports {
+    expect send("setup", reaching("mon", "{run} -", letters)) == "OK {answer}"
+  }
+
+  close("setup")
+}
+
+fn set_ceiling(cost: Str) {
+  expect send("setup", "CEILING mon {cost}") == "OK ceiling={cost}"
+  close("setup")
+}
+
+test "a ceiling is set, replaced and removed, on just its own build" {
+  with_slow_seed(() => {
+    send_letters("tue", letters_of("tue"))
+    expect send("team", "CEILING mon") == "OK ceiling=-"
+    for (sent, meant) in [("50", "50"), ("020", "20"), ("0", "0"), ("-", "-"), ("-", "-")] {
+      expect send("team", "CEILING mon {sent}") == "OK ceiling={meant}"
+      expect send("team", "CEILING mon") == "OK ceiling={meant}"
+      expect send("team", "CEILING tue") == "OK ceiling=-"
+    }
+  })
+}
+
+test "a ceiling needs a build and a cost, and a refused one changes nothing" {
+  with_slow_seed(() => {
+    for cost in ["5", "-", ""] {
+      expect is_refused(send("team", "CEILING nope {cost}"), "no_build")
+    }
+
+    expect is_refused(send("team", "CEILING naïve 5"), "bad_build")
+    expect is_refused(send("team", "CEILING nope 1.5"), "bad_cost")
+    set_ceiling("1000000000000000")
+    for cost in ["1000000000000001", "-1", "1.5", "+1", "--", "99999999999999999999"] {
+      expect is_refused(send("team", "CEILING mon {cost}"), "bad_cost")
+    }
+
+    expect is_refused(send("stranger", "CEILING mon 5 6"), "unknown")
+    expect send("team", "CEILING mon") == "OK ceiling=1000000000000000"
+  })
+}
+
+test "a ceiling survives a restart, and is forgotten when its build is dropped" {
+  with_slow_seed(() => {
+    set_ceiling("50")
+    kill()
+    start([])
+    expect send("team", "CEILING mon") == "OK ceiling=50"
+
+    expect send("team", "DROP mon") == "OK"
+    send_letters("mon", letters_of("mon"))
+    expect send("team", "CEILING mon") == "OK ceiling=-"
+    set_ceiling("0")
+    expect send("team", "SEEDS mon") == "OK 0"
+
+    wait(6s)  // Long enough for the old build's rows to be removed.
+    expect send("team", "CEILING mon") == "OK ceiling=0"
+  })
+}
+
 // ## Tokens
 
 test "with TOKENS set, nothing runs until the client has sent one" {

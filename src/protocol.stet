@@ -14,6 +14,7 @@ pub type Request =
   | list(build: Text, size: ListSize)
   | run(BuildName, Report)
   | carry(BuildName, earlier: BuildName)
+  | set_ceiling(BuildName, Cost?)
   | drop(BuildName)
   | query(Query)
 
@@ -30,6 +31,10 @@ pub fn parse(line: [u8]) -> Request? {
       positions: words[6..].map(word => parse_size(word) else fail Refusal.bad_position),
     })
     ["CARRY", build, earlier] => :carry(parse_build(build), parse_build(earlier))
+    ["CEILING", build] => :query(:ceiling(parse_build(build)))
+    ["CEILING", build, "-"] => :set_ceiling(parse_build(build), none)
+    ["CEILING", build, cost] =>
+      :set_ceiling(parse_build(build), parse_cost(cost) else fail Refusal.bad_cost)
     ["DROP", build] => :drop(parse_build(build))
     ["BUILDS"] => :query(:builds)
     ["ESTIMATE", build] => :query(:estimate(parse_build(build), none))

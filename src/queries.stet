@@ -6,7 +6,7 @@ import ./outlook { Outlook }
 import ./run { RunId }
 import ./state { State }
 import ./suite
-import ./terms { BuildId, BuildName, Digest }
+import ./terms { BuildId, BuildName, Cost, Digest }
 
 pub type Query =
   | builds
@@ -16,6 +16,7 @@ pub type Query =
   | rare(BuildName)
   | due(BuildName)
   | missing(BuildName)
+  | ceiling(BuildName)
 
 pub fn answer(state: State, query: Query) -> Text {
   // The seeds are chosen from the build that was asked for, and from a shortlist that's complete.
@@ -47,7 +48,12 @@ pub fn answer(state: State, query: Query) -> Text {
     :rare(name) => listing(rare_checkpoints(state, state.build(name)))
     :due(name) => listing(runs_still_due(state, state.build(name)))
     :missing(name) => listing(missing_checkpoints(state, state.build(name)))
+    :ceiling(name) => ceiling_reply(state.ceilings.get(state.build(name)))
   }
+}
+
+pub fn ceiling_reply(ceiling: Cost?) -> Text {
+  "OK ceiling={ceiling.map(cost => "{cost}") else "-"}\n"
 }
 
 fn listing(lines: [Text]) -> Text {

@@ -27,6 +27,7 @@ pub type State {
   pub readonly evidence: Evidence = Evidence(),
   pub readonly shortlist: Shortlist = Shortlist(),
   pub readonly carries: Carries = Carries(),
+  pub readonly ceilings: store.Table<BuildId, Cost> = store.Table(),
   // The builds that have lost their names, and still have rows to be removed.
   pub readonly dropped: store.Table<BuildId, BuildName> = store.Table(),
 }
@@ -421,6 +422,17 @@ pub fn State.add_carry(edit self, name: BuildName, builds: CarryBuilds, carry: C
   }
 }
 
+// ## Ceilings
+
+// Sets a build's ceiling, or removes it. Only SEEDS and CARRY act on it, as they choose their runs.
+pub fn State.set_ceiling(edit self, name: BuildName, ceiling: Cost?) {
+  build = @build(name)
+  match ceiling {
+    some(cost) => @ceilings.put(build, cost)
+    none => @ceilings.remove(build)
+  }
+}
+
 // ## Dropping a build
 
 // The name is free at once. A build that takes it gets a new id, so it sees none of the old rows.
@@ -460,6 +472,7 @@ pub fn State.sweep(edit self, limit: Size) {
   if removed == 0 {
     @catalogs.remove(build)
     @carries.remove(build)
+    @ceilings.remove(build)
     @dropped.remove(build)
   }
 

@@ -63,6 +63,7 @@ fn row_counts(state: State) -> List<Size> {
     state.carries.runs.size(),
     state.carries.checkpoints.size(),
     state.carries.reruns.size(),
+    state.ceilings.size(),
     state.dropped.size(),
   ]
 }
@@ -73,6 +74,7 @@ test "sweeping removes all of a dropped build's rows, and no others" {
   carry_seeds(edit state, "next", "old")
   for seed in 0..3 { expect report(edit state, "next", seed, "-") is :carried }
 
+  state.set_ceiling("old", 5)
   next = state.build("next")
   state.drop_build("next")
   state.drop_build("old")

@@ -108,6 +108,10 @@ fn respond(edit connection: listener.Connection, line: [u8]) {
       count = in_query_slot(() => carry(build, earlier))
       connection.send("OK carried={count}\n")
     }
+    :set_ceiling(build, ceiling) => {
+      database.change(rules.no_caller(), (state, _) => state.set_ceiling(build, ceiling))
+      connection.send(queries.ceiling_reply(ceiling))
+    }
     :drop(build) => {
       database.change(rules.no_caller(), (state, tx) => {
         tx.allow_when_full()
