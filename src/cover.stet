@@ -136,7 +136,7 @@ fn is_better(a: Offer, b: Offer) -> Bool { (-a.adds, a.index) < (-b.adds, b.inde
 
 // Repeatedly takes the run that adds the most, of those at `indexes`. Only the best offer is
 // brought up to date, since if it hasn't fallen then no other can beat it.
-fn greedy_order(runs: [Reach], indexes: [Size]) -> List<Size> {
+pub fn greedy_order(runs: [Reach], indexes: [Size]) -> List<Size> {
   var order = List<Size>(), covered = BitSet.new()
   first_offers = indexes.map(index => Offer { index, adds: runs[index].count_outside(covered) })
   var offers = Heap.of(first_offers, is_better)

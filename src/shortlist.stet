@@ -1,6 +1,7 @@
 // For each checkpoint seen, two good runs that reach it. The kept runs are chosen from these, so a
 // build with millions of runs has at most twice as many to choose from as it has checkpoints.
-// The saved shortlist goes by all that runs ever reached. If one on it varies, SEEDS makes a Draft.
+// The saved shortlist goes by all that runs ever reached. If one on it varies, or a ceiling
+// rules out one that would be kept, SEEDS makes a Draft.
 import bitset { BitSet }
 import server/store
 import ./run { RunId }

@@ -1,11 +1,13 @@
 // The runs to repeat daily. For each checkpoint seen on a build, one of them counts for it.
+part ceiling
+
 import bitset { BitSet }
 import ./cover
 import ./reach { Reach }
 import ./run { Run, RunId }
 import ./shortlist { Draft }
 import ./state { State }
-import ./terms { BuildId, Checkpoint }
+import ./terms { BuildId, Checkpoint, Cost }
 
 // `only` is a checkpoint that this run counts for, and no other run in the suite does.
 pub data KeptRun { id: RunId, only: Size }
@@ -36,13 +38,36 @@ pub fn kept_runs(state: State, build: BuildId) -> List<KeptRun> {
     }
   }
 
-  candidates = from_saved_shortlist(state, build) else from_all_runs(state, build)
-  cover.choose(candidates.counted)
-    .map(kept => KeptRun { id: candidates.ids[kept.index], only: kept.only })
+  usual = usual_runs(state, build)
+  ceiling = state.ceilings.get(build) else return usual
+  if usual.all(kept => saved_run(state, build, kept.id).cost <= ceiling) { return usual }
+  kept_under(state, build, ceiling)
+}
+
+// The runs that are kept if there's no ceiling.
+fn usual_runs(state: State, build: BuildId) -> List<KeptRun> {
+  candidates = from_saved_shortlist(state, build)
+    else from_all_runs(state, build, assured_checkpoints(state, build), Scope.whole())
+  candidates.choose()
+}
+
+// A choice is among the runs that cost up to `max_cost`, for the checkpoints that aren't ignored.
+data Scope { max_cost: Cost, ignored: BitSet }
+
+fn Scope.whole() -> Scope { Scope { max_cost: terms.max_cost, ignored: BitSet.new() } }
+
+fn Scope.counted_checkpoints(self, run: Run, assured: BitSet) -> BitSet {
+  var counted = run.counted_checkpoints(assured)
+  counted.remove_all(@ignored)
+  counted
 }
 
 // The runs to choose from, and the checkpoints that each counts for.
 data Candidates { ids: List<RunId>, counted: List<Reach> }
+
+fn Candidates.choose(self) -> List<KeptRun> {
+  cover.choose(@counted).map(kept => KeptRun { id: @ids[kept.index], only: kept.only })
+}
 
 // Each has just what it counts for.
 spec fn Candidates.are_true(self, state: State, build: BuildId) -> Bool {
@@ -94,18 +119,17 @@ fn shortlisted_runs(state: State, build: BuildId) -> List<RunId> {
   )
 }
 
-// Any run may have to take over from one that varies. Searching here, and not as the repeat is
-// saved, keeps other reports from waiting for it.
-fn from_all_runs(state: State, build: BuildId) -> Candidates {
+// Any run may have to take over from one that varies or is over the ceiling. Searching here, and
+// not as the repeat or the ceiling is saved, keeps other reports from waiting for it.
+fn from_all_runs(state: State, build: BuildId, assured: BitSet, scope: Scope) -> Candidates {
   claim result.are_true(state, build) and result.are_enough(state, build)
 
-  assured = assured_checkpoints(state, build)
-  ids = draft_shortlist(state, build, assured).runs()
+  ids = draft_shortlist(state, build, assured, scope).runs()
   var counted = List<Reach>()
   for done, id in ids {
     invariant Candidates { ids: ids[..done], counted }.are_true(state, build)
 
-    counted.push(reach.pack(saved_run(state, build, id).counted_checkpoints(assured)))
+    counted.push(reach.pack(scope.counted_checkpoints(saved_run(state, build, id), assured)))
   }
 
   Candidates { ids, counted }
@@ -141,8 +165,8 @@ fn assured_checkpoints(state: State, build: BuildId) -> BitSet {
   assured
 }
 
-// Offers each run with just the checkpoints that it counts for.
-fn draft_shortlist(state: State, build: BuildId, assured: BitSet) -> Draft {
+// Offers each run in the scope with just the checkpoints that it counts for.
+fn draft_shortlist(state: State, build: BuildId, assured: BitSet, scope: Scope) -> Draft {
   proved require every checkpoint: Int {
     assured.has(checkpoint) == state.is_assured(build, checkpoint)
   }
@@ -169,7 +193,8 @@ fn draft_shortlist(state: State, build: BuildId, assured: BitSet) -> Draft {
     }
 
     run = row.value()
-    draft.offer(row.key().1, run.cost, run.counted_checkpoints(assured))
+    if run.cost > scope.max_cost { continue }
+    draft.offer(row.key().1, run.cost, scope.counted_checkpoints(run, assured))
   }
 
   draft
