@@ -28,6 +28,7 @@ type Step =
   | report(BuildChoice, Sent)
   | list(BuildChoice, ListChoice)
   | carry(BuildChoice, earlier: BuildChoice)
+  | ceiling(BuildChoice, u8?)
   | drop(BuildChoice)
   | sweep
 
@@ -76,6 +77,7 @@ data Model {
   lists: List<ListChoice> = [],
   heard: List<Heard> = [],
   carried: Carried? = none,
+  ceiling: Int? = none,
 }
 
 fn Model.listed(self) -> List<Text> { Set.of(@lists.flat_map(list => list.names())).keys() }
@@ -93,6 +95,10 @@ fn Model.evidence(self) -> List<Heard> {
 }
 
 fn Model.has_heard(self, run: Str) -> Bool { @heard.any(report => report.run == run) }
+
+fn Model.cost_of(self, run: Str) -> Int {
+  @heard.first_where(report => report.run == run)?.cost else panic("it was reported")
+}
 
 fn count_reaching(reports: [Heard], name: Str) -> Int {
   reports.count(report => report.reached.has(name))
@@ -265,6 +271,33 @@ fn check_seeds(state: State, model: Model) {
   }
 
   check_order_of_seeds(kept.map(run => counted[run]))
+  if model.ceiling is some(ceiling) { check_slow_seeds(model, ceiling, counted, lines) }
+}
+
+// A run over the ceiling is only kept for a checkpoint that no run within it counts for, and a
+// list without any run that slow would have left out some checkpoint.
+fn check_slow_seeds(model: Model, ceiling: Int, counted: Map<Text, Set<Text>>, lines: [Text]) {
+  for line in lines {
+    cost = model.cost_of(run_of(line))
+    if cost <= ceiling { continue }
+    expect not counted_up_to(model, counted, ceiling).has(field(line, "only"))
+    quicker = counted_up_to(model, counted, cost - 1)
+    expect counted.any((_, names) => not quicker.has_all(names))
+  }
+}
+
+fn counted_up_to(model: Model, counted: Map<Text, Set<Text>>, cost: Int) -> Set<Text> {
+  var names = Set<Text>()
+  for run, own in counted {
+    if model.cost_of(run) <= cost { names.add_all(own) }
+  }
+
+  names
+}
+
+fn check_ceiling(state: State, model: Model) {
+  shown = model.ceiling.map(cost => "{cost}") else "-"
+  expect ask(state, "CEILING {model.name}") == ["OK ceiling={shown}"]
 }
 
 // No run adds more to those above a line than that line's run does.
@@ -328,7 +361,7 @@ fn check_replies(state: State, models: [Model]) {
   expect listing(state, "BUILDS") == in_use.map(model => "build={model.name}")
   for model in models {
     if model.lists.is_empty() {
-      for query in ["ESTIMATE", "SETTINGS", "RARE", "SEEDS", "DUE", "MISSING"] {
+      for query in ["ESTIMATE", "SETTINGS", "RARE", "SEEDS", "DUE", "MISSING", "CEILING"] {
         expect ask(state, "{query} {model.name}") fails :no_build
       }
     } else {
@@ -337,6 +370,7 @@ fn check_replies(state: State, models: [Model]) {
       check_rare(state, model)
       check_seeds(state, model)
       check_carry(state, model)
+      check_ceiling(state, model)
     }
   }
 }
@@ -404,12 +438,24 @@ fn send_carry(edit state: State, edit model: Model, earlier: Model) {
   }
 }
 
+fn send_ceiling(edit state: State, edit model: Model, ceiling: u8?) {
+  line = "CEILING {model.name} {ceiling.map(cost => "{cost}") else "-"}"
+  some(:set_ceiling(build, parsed)) = protocol.parse(line) else panic("it sets a ceiling")
+  if model.lists.is_empty() {
+    expect state.set_ceiling(build, parsed) fails :no_build
+  } else {
+    state.set_ceiling(build, parsed)
+    model.ceiling = ceiling.map(cost => Int(cost))
+  }
+}
+
 fn take_step(edit state: State, edit models: List<Model>, step: Step) {
   match step {
     :report(build, sent) => send_report(edit state, edit models[Int(build)], sent)
     :list(build, list) => send_list(edit state, edit models[Int(build)], list)
     :carry(build, earlier) =>
       send_carry(edit state, edit models[Int(build)], copy models[Int(earlier)])
+    :ceiling(build, ceiling) => send_ceiling(edit state, edit models[Int(build)], ceiling)
     :drop(build) => if models[Int(build)].lists.is_empty() {
       expect state.drop_build(protocol.parse_build(build.name)) fails :no_build
     } else {
@@ -470,6 +516,52 @@ test "the replies still agree as each build reruns what it carried from the othe
     take_step(edit state, edit models, step)
     state.sweep(20)
     if done % 20 == 0 { check_replies(state, models) }
+  }
+}
+
+// Generated steps seldom leave a ceiling with many runs on both sides of it.
+fn step_among_ceilings(edit rng: random.Rng, build: BuildChoice) -> Step {
+  match rng.below(20) {
+    0 => :ceiling(build, none)
+    1..=3 => :ceiling(build, u8(rng.below(10)))
+    else => :report(build, Sent { ..random_report(edit rng), cost: u8(rng.below(10)) })
+  }
+}
+
+test "the replies still agree as ceilings come and go, and a build carries under one" (seed: u64) {
+  var state = State.new(), models = empty_models(), rng = random.new(seed)
+  for done in 1..=80 {
+    step: Step = match done {
+      35 => :ceiling(:nightly, u8(rng.below(10)))
+      36 => :carry(:weekly, :nightly)
+      else => step_among_ceilings(edit rng, BuildChoice.all[rng.below(2)])
+    }
+
+    take_step(edit state, edit models, step)
+    if done % 20 == 0 { check_replies(state, models) }
+  }
+}
+
+test "a ceiling changes only SEEDS, if that's over it, and leaves no trace once it's removed" (
+  seed: u64,
+) {
+  var state = State.new(), models = empty_models(), rng = random.new(seed)
+  var plain = State.new(), plain_models = empty_models()
+  for _ in 0..40 {
+    step = step_among_ceilings(edit rng, :nightly)
+    take_step(edit state, edit models, step)
+    if step is not :ceiling(_, _) { take_step(edit plain, edit plain_models, step) }
+  }
+
+  for query in ["ESTIMATE", "SETTINGS", "RARE"] {
+    expect ask(state, "{query} nightly") == ask(plain, "{query} nightly")
+  }
+
+  usual = listing(plain, "SEEDS nightly")
+  slowest = usual.map(line => u8(models[0].cost_of(run_of(line)))).max()
+  for ceiling in [slowest, none] {
+    take_step(edit state, edit models, :ceiling(:nightly, ceiling))
+    expect listing(state, "SEEDS nightly") == usual
   }
 }
 

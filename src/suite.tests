@@ -44,9 +44,9 @@ fn empty_night() -> (State, Digest) {
   (state, list)
 }
 
-fn report(edit state: State, list: Digest, seed: Int, positions: [Size]) {
+fn report(edit state: State, list: Digest, seed: Int, positions: [Size], cost: Cost = 1) {
   settings = Settings.parse("-") else panic("these settings are valid")
-  _ = state.add_report("nightly", Report { list, seed: u64(seed), cost: 1, settings, positions })
+  _ = state.add_report("nightly", Report { list, seed: u64(seed), cost, settings, positions })
 }
 
 fn kept_seeds(state: State) -> List<Int> {
@@ -71,6 +71,32 @@ test "the list is at most three times as long as a plain choice from all the run
   for i, positions in runs { report(edit state, list, i, positions) }
 
   expect kept_seeds(state).size <= 3 * size_of_plain_choice(runs)
+}
+
+// A wider run tends to be slower. The slow runs that have to be kept are measured against a plain
+// choice too, for just the checkpoints that no quick run reaches.
+test "under a ceiling, the list is still short, and has few runs that are over it" (seed: u64) {
+  var rng = random.new(seed)
+  var (state, list) = empty_night()
+  runs = random_night(edit rng)
+  costs = runs.map(run => Cost(run.size * rng.between(1, 4)))
+  for i, positions in runs { report(edit state, list, i, positions, costs[i]) }
+
+  ceiling = costs[0]
+  state.set_ceiling("nightly", ceiling)
+  kept = kept_seeds(state)
+  slow = kept.filter(i => costs[i] > ceiling)
+  quick_runs = runs_up_to(runs, costs, ceiling)
+  expect kept.size - slow.size <= 3 * size_of_plain_choice(quick_runs)
+
+  within = Set.of(quick_runs.flat_map(run => run))
+  slow_runs = runs_up_to(runs, costs, slow.map(i => costs[i]).max() else ceiling)
+  beyond = slow_runs.map(run => run.filter(position => not within.has(position)))
+  expect slow.size <= 3 * size_of_plain_choice(beyond)
+}
+
+fn runs_up_to(runs: [List<Size>], costs: [Cost], limit: Cost) -> List<List<Size>> {
+  List.filled_by(runs.size, i => i).filter(i => costs[i] <= limit).map(i => runs[i])
 }
 
 // A run that depends on timing misses some of its usual checkpoints, and stumbles on others.
