@@ -1113,6 +1113,67 @@ test "where the ceiling can't be met, the slowest seed is as quick as it can be"
   })
 }
 
+test "whatever fails, a ceiling that was acknowledged is kept, and SEEDS agrees with it" {
+  set_time_limit(120s)
+  (before, after) = each(("-", "50"), ("50", "-"), ("100", "50"))
+  with_slow_seed(() => {
+    set_ceiling(before)
+    reply = simulate(() => send("w", "CEILING mon {after}"))
+
+    power_loss()
+    start([])
+    saved = send("team", "CEILING mon")
+    expect saved == "OK ceiling={after}"
+      or (saved == "OK ceiling={before}" and not reply.starts_with("OK"))
+    if saved == "OK ceiling=50" { expect_quick_seeds() } else { expect_slow_seed() }
+  })
+}
+
+// The second request finds nothing to change, but its OK still vouches for the first.
+test "a ceiling that's retried while it's still being saved isn't acknowledged until it's on disk" {
+  (before, after) = each(("-", "50"), ("50", "-"))
+  with_slow_seed(() => {
+    set_ceiling(before)
+    set_disk_fault(:slow(700ms))
+    expect write_bytes("w", "CEILING mon {after}\n", 100ms).bytes() == ""
+    expect send("retry", "CEILING mon {after}") == "OK ceiling={after}"
+
+    power_loss()
+    set_disk_fault(:ok)
+    start([])
+    expect send("team", "CEILING mon") == "OK ceiling={after}"
+  })
+}
+
+test "when ceilings race with each other, a report and a carry, each comes wholly before or after" {
+  delays = each([0ms, 0ms, 0ms, 0ms], [50ms, 0ms, 0ms, 25ms], [0ms, 50ms, 50ms, 25ms])
+  with_slow_seed(() => {
+    send_letters("tue", letters_of("mon"))
+    requests = [
+      "CEILING mon 50",
+      "CEILING mon 100",
+      reaching("mon", "5 101 -", "abc"),
+      "CARRY tue mon",
+    ]
+    replies = simulate(only: [], () => tasks.map_index(4, i => {
+      _ = tasks.sleep(delays[i])
+      send("c{i}", requests[i])
+    }))
+
+    expect replies[..3] == ["OK ceiling=50", "OK ceiling=100", "OK fresh"]
+    saved = send("team", "CEILING mon")
+    expect replies[..2].has(saved)
+    if saved == "OK ceiling=50" { expect_quick_seeds() } else { expect_slow_seed() }
+
+    due = send("team", "DUE tue")
+    if replies[3] == "OK carried=2" {
+      expect due == "OK 2\nseed=2 settings=- cost=10\nseed=3 settings=- cost=20"
+    } else {
+      expect replies[3] == "OK carried=1" and due == "OK 1\nseed=1 settings=- cost=100"
+    }
+  })
+}
+
 // ## Tokens
 
 test "with TOKENS set, nothing runs until the client has sent one" {
