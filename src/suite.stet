@@ -52,9 +52,9 @@ fn usual_runs(state: State, build: BuildId) -> List<KeptRun> {
 }
 
 // A choice is among the runs that cost up to `max_cost`, for the checkpoints that aren't ignored.
-data Scope { max_cost: Cost, ignored: BitSet }
+data Scope { max_cost: Int, ignored: BitSet }
 
-fn Scope.whole() -> Scope { Scope { max_cost: terms.max_cost, ignored: BitSet.new() } }
+fn Scope.whole() -> Scope { Scope { max_cost: Int.max_value(), ignored: BitSet.new() } }
 
 fn Scope.counted_checkpoints(self, run: Run, assured: BitSet) -> BitSet {
   var counted = run.counted_checkpoints(assured)

@@ -3,7 +3,6 @@
 
 pub const max_checkpoints = 100_000  // For one build, counting all of its lists.
 pub const max_name_size = 256
-pub const max_cost = 1_000_000_000_000_000
 
 pub type BuildName = Text where 1 <= it.size <= 128 and it.bytes.all(c => c is '!'..='~')
 pub type CheckpointName = Text where is_checkpoint_name(it)
@@ -16,8 +15,8 @@ pub type Checkpoint = u32 where it < max_checkpoints
 pub type BuildId = distinct Int
 
 pub type Seed = u64
-pub type Cost = Int where 0 <= it <= max_cost  // In any unit that the team chooses.
-pub type Digest = [u8; 32]                     // A SHA-256 hash.
+pub type Cost = Int where 0 <= it <= 1_000_000_000_000_000  // In any unit that the team chooses.
+pub type Digest = [u8; 32]                                  // A SHA-256 hash.
 
 // A name may have spaces inside it, as a function's signature does.
 fn is_checkpoint_name(text: Str) -> Bool {
