@@ -1,10 +1,7 @@
 #!/usr/bin/env python3
 """Drives the built server through carries: from an earlier release's data, while a worker reports,
 and of the largest build."""
-import time
-from concurrent.futures import ThreadPoolExecutor
-
-from client import MAX_CHECKPOINTS, Client, start_server, stream, unpack
+from client import MAX_CHECKPOINTS, Client, beside_a_worker, start_server, stream, unpack
 
 
 def check_a_carry_from_old_data():
@@ -28,17 +25,7 @@ def check_reports_during_a_carry():
     assert stream(requests) == ["OK fresh"] * len(requests)
     assert worker.ask(f"RUN flaky {list_id} 0 1 -") == "OK repeat"
 
-    list_id = worker.add_list("busy", ["a"])
-    with ThreadPoolExecutor(1) as pool:
-        began, seed, longest_wait = time.monotonic(), 0, 0
-        carry = pool.submit(Client().ask, "CARRY busy flaky")
-        while not carry.done():
-            sent = time.monotonic()
-            assert worker.ask(f"RUN busy {list_id} {seed} 1 own=1 0") == "OK fresh"
-            seed, longest_wait = seed + 1, max(longest_wait, time.monotonic() - sent)
-
-    assert carry.result() == f"OK carried={len(requests)}"
-    assert longest_wait < (time.monotonic() - began) / 2
+    assert beside_a_worker(lambda: Client().ask("CARRY busy flaky")) == f"OK carried={len(requests)}"
 
 
 def name_of(i):

@@ -2,6 +2,7 @@
 import os
 import socket
 import subprocess
+import time
 from concurrent.futures import ThreadPoolExecutor
 
 PORT = int(os.environ["PORT"])
@@ -56,6 +57,22 @@ def stream(requests, workers=50):
 
     with ThreadPoolExecutor(workers) as pool:
         return [reply for share in pool.map(send_share, range(workers)) for reply in share]
+
+
+def beside_a_worker(work):
+    """Returns what `work` does. Meanwhile a worker reports on the build "busy", and mustn't be held up."""
+    worker = Client()
+    list_id = worker.add_list("busy", ["a"])
+    with ThreadPoolExecutor(1) as pool:
+        began, seed, longest_wait = time.monotonic(), 0, 0
+        pending = pool.submit(work)
+        while not pending.done():
+            sent = time.monotonic()
+            assert worker.ask(f"RUN busy {list_id} {seed} 1 own=1 0") == "OK fresh"
+            seed, longest_wait = seed + 1, max(longest_wait, time.monotonic() - sent)
+
+    assert longest_wait < (time.monotonic() - began) / 2
+    return pending.result()
 
 
 def unpack(archive):
