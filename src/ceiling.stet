@@ -2,15 +2,39 @@
 // that counts for it, so a run that costs more is kept where none within the ceiling will do.
 part of suite
 
+// Why a run may be kept though it's over the ceiling. No run within the ceiling counts for its
+// `only`, and there's a checkpoint seen that no quicker run counts for.
+spec fn is_needed(state: State, build: BuildId, kept: KeptRun, ceiling: Int) -> Bool {
+  not is_counted_within(state, build, kept.only, ceiling)
+    and state.runs.row((build, kept.id)) is some(run)
+    and any id: RunId, checkpoint: Int {
+      state.run_reaches(build, id, checkpoint)
+        and not is_counted_within(state, build, checkpoint, run.cost - 1)
+    }
+}
+
+// Whether a run that costs no more than that counts for the checkpoint.
+spec fn is_counted_within(state: State, build: BuildId, checkpoint: Int, cost: Int) -> Bool {
+  any id: RunId {
+    state.run_counts_for(build, id, checkpoint) and state.run_is_within(build, id, cost)
+  }
+}
+
 // The slow runs are chosen first, since they're kept whatever else they reach, and may leave the
 // quick ones less to do.
 fn kept_under(state: State, build: BuildId, ceiling: Cost) -> List<KeptRun> {
+  claim is_complete(state, build, result)
+  claim has_none_redundant(state, build, result)
+  claim every kept in result {
+    state.run_is_within(build, kept.id, ceiling) or is_needed(state, build, kept, ceiling)
+  }
+
   assured = assured_checkpoints(state, build)
   prices = prices_of(state, build, assured)
   for_slow = Scope { max_cost: prices.highest(), ignored: prices.within(ceiling) }
-  slow = from_all_runs(state, build, assured, for_slow).choose()
+  slow = choose_in(state, build, assured, for_slow)
   for_quick = Scope { max_cost: ceiling, ignored: counted_by(state, build, assured, slow) }
-  quick = from_all_runs(state, build, assured, for_quick).choose()
+  quick = choose_in(state, build, assured, for_quick)
 
   var kept = slow + quick
   ranks = ranks_of(state, build, assured, kept)
@@ -18,8 +42,27 @@ fn kept_under(state: State, build: BuildId, ceiling: Cost) -> List<KeptRun> {
   kept
 }
 
+fn choose_in(state: State, build: BuildId, assured: BitSet, scope: Scope) -> List<KeptRun> {
+  proved require are_assured(state, build, assured)
+  claim every id: RunId, checkpoint: Checkpoint {
+    if scope.has(state, build, id, checkpoint) {
+      any kept in result { state.run_counts_for(build, kept.id, checkpoint) }
+    }
+  }
+
+  claim every kept in result { scope.has(state, build, kept.id, kept.only) }
+  claim has_none_redundant(state, build, result)
+
+  from_all_runs(state, build, assured, scope).choose()
+}
+
 // The checkpoints that any of these runs counts for.
 fn counted_by(state: State, build: BuildId, assured: BitSet, kept: [KeptRun]) -> BitSet {
+  proved require are_assured(state, build, assured)
+  claim every checkpoint: Int {
+    result.has(checkpoint) == any it in kept { state.run_counts_for(build, it.id, checkpoint) }
+  }
+
   var counted = BitSet.new()
   for it in kept {
     counted.add_all(saved_run(state, build, it.id).counted_checkpoints(assured))
@@ -45,21 +88,72 @@ fn ranks_of(state: State, build: BuildId, assured: BitSet, kept: [KeptRun]) -> M
 // A checkpoint's price is the cost of the cheapest run that counts for it.
 type Prices { by_checkpoint: List<Cost?> = [] }
 
+spec fn Prices.at(self, checkpoint: Int) -> Cost? { try @by_checkpoint.get(checkpoint) }
+
 fn prices_of(state: State, build: BuildId, assured: BitSet) -> Prices {
+  proved require are_assured(state, build, assured)
+  claim every checkpoint: Int {
+    if result.at(checkpoint) is some(price) { is_counted_within(state, build, checkpoint, price) }
+  }
+
+  claim every id: RunId, checkpoint: Int {
+    if state.run_counts_for(build, id, checkpoint) {
+      result.at(checkpoint) is some(price) and not state.run_is_within(build, id, price - 1)
+    }
+  }
+
   var prices = Prices {}
   for row in state.runs.all().under(build) {
+    invariant every checkpoint: Int {
+      if prices.at(checkpoint) is some(price) { is_counted_within(state, build, checkpoint, price) }
+    }
+
+    invariant every id: RunId, checkpoint: Int {
+      if state.run_counts_for(build, id, checkpoint) {
+        (prices.at(checkpoint) is some(price) and not state.run_is_within(build, id, price - 1))
+          or _rest.rows_left().has((build, id))
+      }
+    }
+
     run = row.value()
-    prices.offer(run.cost, run.counted_checkpoints(assured))
+    counted = run.counted_checkpoints(assured)
+    spec id = row.key().1
+    prove state.run_is_within(build, id, run.cost)
+    prove every checkpoint: Int {
+      counted.has(checkpoint) == state.run_counts_for(build, id, checkpoint)
+    }
+
+    prove every checkpoint: Int {
+      if counted.has(checkpoint) { is_counted_within(state, build, checkpoint, run.cost) }
+    }
+
+    prices.offer(run.cost, counted)
   }
 
   prices
 }
 
 fn Prices.offer(edit self, cost: Cost, checkpoints: BitSet) {
+  claim every checkpoint: Int {
+    before = (old self).at(checkpoint)
+    @at(checkpoint)
+      == if checkpoints.has(checkpoint) { min(cost, before else cost) } else { before }
+  }
+
   numbers = checkpoints.list()
   last = numbers.last() else return
   @by_checkpoint.grow_to(last + 1, none)
-  for number in numbers {
+  for done, number in numbers {
+    invariant every checkpoint: Int {
+      before = (old self).at(checkpoint)
+      @at(checkpoint)
+        == if numbers[..done].any(it => it == checkpoint) {
+          min(cost, before else cost)
+        } else {
+          before
+        }
+    }
+
     if @by_checkpoint[number] is some(price) and price <= cost { continue }
     @by_checkpoint[number] = cost
   }
@@ -67,6 +161,10 @@ fn Prices.offer(edit self, cost: Cost, checkpoints: BitSet) {
 
 // The checkpoints that a run within the ceiling counts for.
 fn Prices.within(self, ceiling: Cost) -> BitSet {
+  claim every checkpoint: Int {
+    result.has(checkpoint) == (@at(checkpoint) is some(price) and price <= ceiling)
+  }
+
   var checkpoints = BitSet.new()
   for number, price in @by_checkpoint {
     if price is some(cost) and cost <= ceiling { checkpoints.add(number) }
@@ -76,4 +174,12 @@ fn Prices.within(self, ceiling: Cost) -> BitSet {
 }
 
 // Any complete list has a run that costs this much, and none needs one that costs more.
-fn Prices.highest(self) -> Cost { @by_checkpoint.filter_map(price => price).max() else 0 }
+fn Prices.highest(self) -> Cost {
+  claim every checkpoint: Int {
+    if @at(checkpoint) is some(price) { price <= result }
+  }
+
+  claim result == 0 or any checkpoint: Int { @at(checkpoint) == result }
+
+  @by_checkpoint.filter_map(price => price).max() else 0
+}

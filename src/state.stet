@@ -50,6 +50,7 @@ pub State is saved_state.Stored {
       proved require if before.is_valid() { lists_keep_their_meaning(before, after) }
       proved require runs_lose_nothing(before, after)
       proved require carries_never_change(before, after)
+      proved require ceilings_change_alone(before, after)
       proved require only_new_runs_are_evidence(before, after)
     }
   }
@@ -123,6 +124,7 @@ pub fn State.add_list(edit self, name: BuildName, list: [CheckpointName]) -> Dig
       and (every id: Digest { id == result or @layouts.row((build, id)) is none })
       and (every id: RunId { @runs.row((build, id)) is none })
       and @carries.origins.row(build) is none
+      and @ceilings.row(build) is none
   }
 
   // It's only refused at a limit.
@@ -190,6 +192,10 @@ pub spec fn State.run_reaches(self, build: BuildId, id: RunId, checkpoint: Int) 
 
 pub spec fn State.run_is_sure_of(self, build: BuildId, id: RunId, checkpoint: Int) -> Bool {
   @runs.row((build, id)) is some(run) and run.is_sure_of(checkpoint)
+}
+
+pub spec fn State.run_is_within(self, build: BuildId, id: RunId, cost: Int) -> Bool {
+  @runs.row((build, id)) is some(run) and run.cost <= cost
 }
 
 pub spec fn State.is_assured(self, build: BuildId, checkpoint: Int) -> Bool {
@@ -426,6 +432,18 @@ pub fn State.add_carry(edit self, name: BuildName, builds: CarryBuilds, carry: C
 
 // Sets a build's ceiling, or removes it. Only SEEDS and CARRY act on it, as they choose their runs.
 pub fn State.set_ceiling(edit self, name: BuildName, ceiling: Cost?) {
+  claim succeeds == ((old @builds).row(name) is not none)
+
+  // The build that was named gets just that ceiling, and nothing else changes.
+  claim every build: BuildId {
+    if succeeds {
+      @ceilings.row(build)
+        == if @builds.row(name) == build { ceiling } else { (old @ceilings).row(build) }
+    }
+  }
+
+  claim identical(self, State { ..old self, ceilings: @ceilings })
+
   build = @build(name)
   match ceiling {
     some(cost) => @ceilings.put(build, cost)

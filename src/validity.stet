@@ -30,7 +30,8 @@ spec fn State.has_distinct_builds(self) -> Bool {
       Int(build) < @builds_ever
         or (@dropped.row(build) is none
           and @catalogs.row(build) is none
-          and @carries.origins.row(build) is none)
+          and @carries.origins.row(build) is none
+          and @ceilings.row(build) is none)
     }
 }
 
@@ -160,6 +161,14 @@ spec fn carries_never_change(before: State, after: State) -> Bool {
     if before.dropped.row(build) is none and before.carries.origins.row(build) is not none {
       after.carries.agrees_with(before.carries, build)
     }
+  }
+}
+
+// Until a build is dropped, its ceiling only moves in a change that touches nothing but ceilings.
+// So no report, list, carry or sweep can set or lose one.
+spec fn ceilings_change_alone(before: State, after: State) -> Bool {
+  identical(after, State { ..before, ceilings: after.ceilings }) or every build: BuildId {
+    before.dropped.row(build) is not none or after.ceilings.row(build) == before.ceilings.row(build)
   }
 }
 
