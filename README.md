@@ -2,8 +2,8 @@
 
 A TCP server that collects coverage reports from random tests. For each build, it estimates how much
 remains undiscovered, ranks the generator settings that still find new ground, and keeps a short
-list of seeds that reaches everything seen. It carries that list to the next build, and says what
-the new build no longer reaches.
+list of seeds that reaches everything seen, with quick runs in place of slow ones if you set a
+ceiling. It carries that list to the next build, and says what the new build no longer reaches.
 
 ## Run it
 
@@ -60,6 +60,8 @@ followed by n lines. Requests may be sent ahead, as long as the client reads the
 | `ESTIMATE build [more_runs]` | The figures below. `more_runs` defaults to as many runs again |
 | `SETTINGS build` | Each choice of settings, starting with the cheapest discoveries |
 | `SEEDS build` | The runs to repeat daily. `only` is a checkpoint that this run counts for and no other kept run does, and `varies` says that the run's reports disagreed |
+| `CEILING build cost` | `OK ceiling=n`, once it's on disk. SEEDS then leaves out the runs that cost more, wherever runs within it can take their place. A cost of `-` removes it, and answers `OK ceiling=-` |
+| `CEILING build` | The same form of reply, and nothing changes |
 | `RARE build` | The checkpoints that one to five fresh runs have reached and that aren't known, each with the first that did |
 | `CARRY build earlier` | `OK carried=n`, once the n runs of `SEEDS earlier` are on disk as this build's to rerun |
 | `DUE build` | The carried runs that have no report on this build, in the order that SEEDS had, with the earlier build's costs |
@@ -93,7 +95,9 @@ few large lists load faster than many small ones.
 3. Run what `DUE tue` lists, and report each with RUN. Its first report answers `OK carried`. Random
    runs can go on at the same time.
 4. Once DUE is empty, read `MISSING tue`. Use `ESTIMATE tue` to decide when to stop the random runs.
-5. Tomorrow, send `CARRY wed tue`. That takes SEEDS as it is then, so a run that's still due, and a
+5. To keep tomorrow's rerun quick, send `CEILING tue 4000`, and wait for its `OK` **before tomorrow's
+   CARRY**. Any time after step 1 will do. A ceiling isn't carried, so send one for each day's build.
+6. Tomorrow, send `CARRY wed tue`. That takes SEEDS as it is then, so a run that's still due, and a
    checkpoint that's still missing, aren't passed on.
 
 A build carries once. The same request again gets the same reply, so it's safe to resend, and naming
@@ -138,6 +142,21 @@ Once a run that SEEDS would consider varies, each SEEDS reads all of the build's
 runs, that adds about half a second if each reaches 200 checkpoints, and five if each reaches 2,000.
 Reports don't wait for it.
 
+## Under a ceiling
+
+SEEDS chooses from all of the build's runs that cost no more than the ceiling, whenever they were
+reported. A run's cost is that of its first report on the build. The list may get longer. Slower
+reports are still accepted and counted, and a carry that has been made doesn't change.
+
+**SEEDS can still list a run that costs more than the ceiling.** A ceiling never gives up a checkpoint,
+or trades a run that's sure of one for a run that isn't. So where no run within the ceiling counts for
+a checkpoint, a slower one is kept, and that's its `only`. The slowest seed is then as quick as it can
+be. To be rid of it, report a run within the ceiling that reaches the same.
+
+If the usual list has a run over the ceiling, each SEEDS or CARRY reads all of the build's runs. For
+100,000 runs, that adds about a second if each reaches 200 checkpoints, and ten if each reaches 2,000,
+or about three times that while workers report flat out. Reports don't wait for it.
+
 ## Reading an estimate
 
 | Field | Meaning |
@@ -164,6 +183,12 @@ had the same hash would count as one.
   redundant:** each counts for its `only`, and no other kept run does. That the list is short is only
   tested, and it isn't always the shortest. Runs that an earlier release marked as varying are taken
   to be sure of nothing.
+- **All of that holds under a ceiling, and a kept run only costs more if it has to.** No run within
+  the ceiling counts for its `only`, and some checkpoint seen has no quicker run that counts for it.
+  CEILING gives its build just the ceiling that was sent, and changes nothing else. A new build has
+  none, and until a build is dropped, no change that touches other data alters its ceiling. Only
+  tested: that ESTIMATE, SETTINGS and RARE ignore a ceiling, and that SEEDS is as it was once the
+  ceiling is removed.
 - **A repeat changes none of the counts** behind the estimates. A report is a repeat exactly when
   the build already has its seed and settings, and two accepted spellings are the same settings
   exactly when they have the same pairs, in any order.
@@ -206,18 +231,19 @@ can't be removed unless its build was dropped.
 The rest is only tested:
 
 - Parsing, and every figure, name and seed in a reply, are compared with a plain model. It has two
-  builds at once, lists of 4 and 260 checkpoints, carries and drops. It also checks the credit in
-  SETTINGS, and the order of every listing.
+  builds at once, lists of 4 and 260 checkpoints, carries, ceilings and drops. It also checks the
+  credit in SETTINGS, and the order of every listing.
 - On drawn nights of broad and focused runs, SEEDS is at most three times as long as a list made by
   always taking the run that adds the most. That's also checked as flaky runs are rerun, going by
-  what runs count for.
+  what runs count for, and under a ceiling, for the runs within it and those over it separately.
 - The estimates are compared with a simulated program whose true answers are known.
-- Simulations check that acknowledged reports, lists and carries survive crashes, power failures and
-  bad disks, and that none is half saved. They include workers that report at once, and requests that
-  race with a DROP or a CARRY.
+- Simulations check that acknowledged reports, lists, carries and ceilings survive crashes, power
+  failures and bad disks, and that none is half saved. They include workers that report at once, and
+  requests that race with a DROP, a CARRY or a CEILING.
 - A client with no valid token gets the same refusal whatever the tokens and builds are.
-- test/run.py and test/carry.py, which need Python 3, run the built server with the largest requests,
-  on data that earlier releases saved, and with a worker that reports during a CARRY.
+- The scripts in test/, which need Python 3, run the built server with the largest requests, on data
+  that earlier releases saved, and with a worker that reports during a CARRY, or a SEEDS under a
+  ceiling.
 
 ## The code
 
@@ -228,6 +254,7 @@ The rest is only tested:
 - **run** and **reach** hold a run, and **evidence** counts the fresh ones. **outlook** gathers a
   build's counts, and **estimate** has the formulas.
 - **shortlist** tracks two good runs for each checkpoint, and **suite** and **cover** choose among those.
-  If one of them varies, **suite** first drafts a new shortlist from all of the runs.
+  If one of them varies, **suite** first drafts a new shortlist from all of the runs. **ceiling** has it
+  draft one for the slow runs that must be kept, and another for the quick ones.
 - **carry** stores what a build has carried, and **handover** works out that, DUE and MISSING.
 - **queries** writes the replies to reads.
