@@ -174,33 +174,35 @@ low, and none of them can see what other settings would reach.
 
 ## What's proved
 
-The proofs take the store's word for how its tables behave. They start at a parsed request, and stop
-before a reply is written as text. Settings and lists are told apart by their SHA-256, so two that
-had the same hash would count as one.
+The proofs cover the code that changes the data and works out the answers. They take the store's word
+for how its tables behave. Settings and lists are told apart by their SHA-256, so two that had the same
+hash would count as one. For all of the rules below, these steps are only tested: reading a request,
+passing it to the proved code, getting a change onto disk before its `OK`, and writing the reply.
 
-- **If any run has reached a checkpoint on every one of its reports, so has a kept run.** Every other
-  checkpoint that a report on the build reached was reached by a kept run at least once. **None is
-  redundant:** each counts for its `only`, and no other kept run does. That the list is short is only
-  tested, and it isn't always the shortest. Runs that an earlier release marked as varying are taken
-  to be sure of nothing.
-- **All of that holds under a ceiling, and a kept run only costs more if it has to.** No run within
-  the ceiling counts for its `only`, and some checkpoint seen has no quicker run that counts for it.
-  CEILING gives its build just the ceiling that was sent, and changes nothing else. A new build has
-  none, and until a build is dropped, no change that touches other data alters its ceiling. Only
-  tested: that ESTIMATE, SETTINGS and RARE ignore a ceiling, and that SEEDS is as it was once the
-  ceiling is removed.
+- **SEEDS covers every checkpoint seen.** If any run has reached a checkpoint on every one of its
+  reports, so has a kept run. Any other checkpoint seen was reached by a kept run at least once. Runs
+  that an earlier release marked as varying are taken to be sure of nothing.
+- **No kept run is redundant.** Each counts for its `only`, and no other kept run does. That the list
+  is short is only tested, and it isn't always the shortest.
+- **Both of those hold under a ceiling.** A run over the ceiling is kept only if no run within it
+  counts for its `only`. It's never slower than the list's slowest seed has to be, but it may not be
+  the quickest run for its `only`. Only tested: that few such runs are kept, that ESTIMATE, SETTINGS
+  and RARE ignore a ceiling, and that SEEDS is as it was once the ceiling is removed.
+- **CEILING sets or removes its own build's ceiling, and changes nothing else.** A new build has none,
+  and no report, list or carry alters one.
 - **A repeat changes none of the counts** behind the estimates. A report is a repeat exactly when
-  the build already has its seed and settings, and two accepted spellings are the same settings
-  exactly when they have the same pairs, in any order.
+  the build already has its seed and settings. Settings are the same exactly when they have the same
+  pairs, in any order.
 - **A run that's first reported after it was carried is never fresh,** and any other new run is. Its
   report leaves the counts of fresh runs alone, and makes known just what it reached. No other
   report makes anything known. That the order of the reports makes no difference to ESTIMATE,
   SETTINGS or RARE is only tested.
-- **A carry has just the checkpoints that the earlier build had seen,** by name. **Each is either in
-  MISSING or has been reached on this build, and never both,** and nothing else is in MISSING. DUE is
-  the carried runs that have no report. A build's first carry is stored whole, and doesn't change
-  until the build is dropped. Only tested: that the carry which was worked out is the one that's
-  passed to the store, that its runs are those of SEEDS, and each MISSING line's state, run and place.
+- **A carry has just the checkpoints that the earlier build had seen,** by name. It's stored whole, and
+  doesn't change until the build is dropped. Only tested: that a valid CARRY goes on to store it, and
+  that its runs are those of SEEDS.
+- **Each carried checkpoint is either in MISSING or has been reached on this build, and never both.**
+  Nothing else is in MISSING, and DUE is the carried runs that have no report. Only tested: that
+  MISSING isn't refused after a carry, each line's state and run, and the order of the lines.
 - **A fresh report counts once.** It adds one run and its cost to its own settings' totals, and one
   to the count of each checkpoint that it reached, up to six. It adds nothing to other settings,
   checkpoints or builds.
@@ -208,25 +210,26 @@ had the same hash would count as one.
   sent at each position. A report reaches just the checkpoints that its own list names at its
   positions, and one name never gets two checkpoints.
 - **ESTIMATE uses the build's own counts** for `listed`, `reached`, `runs`, `cost`, `once` and
-  `twice`, with known checkpoints in `reached` alone. `undiscovered` is 0 exactly when there are fresh
-  runs and either `once` is 0 or everything is reached, and it's never more than `listed - reached`.
-  So it's above 0 whenever a fresh run is sure of a checkpoint that no other run has reached, and some
-  checkpoint is unreached. Its exact value, the rates and `expected_new` are only tested.
-- **Until a build is dropped, no change loses anything.** Its runs keep their costs and all that they
-  reached, its lists keep their meaning, and its counts only move when it gets a new run. A build in
-  use is never swept away, and a new one starts with no runs or lists from an earlier one. That a
-  change is on disk before its `OK` is only tested.
-- **The data accepts what's valid.** A report is accepted if its build and list exist, its positions
-  are in that list, and its settings are within the build's limit or it isn't fresh. So is a list, if
-  there's room for its build, for one more list and for all of its names. The store may still fail to
-  save either.
-- **With tokens, no request runs** until the library has accepted a token on that connection.
-  Reading TOKENS is only tested.
+  `twice`. A known checkpoint counts in `reached`, and not in `once` or `twice`.
+- **`undiscovered` is above 0 while there's new ground,** meaning that a fresh run is sure of a
+  checkpoint that no other run has reached, and some checkpoint is unreached. It's 0 exactly when there
+  are fresh runs and either `once` is 0 or everything is reached. It's never more than
+  `listed - reached`. Its exact value, the rates and `expected_new` are only tested.
+- **A build keeps its runs and lists until it's dropped.** Its runs keep their costs and all that they
+  reached, its lists keep their meaning, and its counts only move when it gets a new run. DROP drops
+  just the build that it names, and a new build starts with no runs or lists from an earlier one. That
+  nothing but DROP ever drops a build is only tested.
+- **A valid report is accepted.** Its build and list must exist, its positions must be in that list,
+  and a fresh one's settings must be within the build's limit. **So is a list,** if there's room for
+  its build, for one more list and for all of its names as if each were new. That names the build
+  already has take no more room is only tested. The store may still fail to save a report or a list.
+- **With tokens, no request runs** until a token has been accepted on that connection. Reading TOKENS
+  is only tested.
 
-Several of these rest on the tables' agreeing with each other, as src/validity.stet spells out. That's
-proved of an empty store and through every change, including any that's added later, but it isn't
-checked of the data found at startup. One rule is also checked on every change as it runs: a run
-can't be removed unless its build was dropped.
+Several of these assume that the stored tables agree with each other, as src/validity.stet spells out.
+It's proved that they do in an empty store, and that every change keeps them so, but the data found at
+startup isn't checked. One rule is also checked on every change as it runs: a run can't be removed
+unless its build was dropped.
 
 The rest is only tested:
 
