@@ -133,3 +133,63 @@ test "as the list is rerun, it keeps all that some run reaches every time, and s
     expect kept.size <= 3 * size_of_plain_choice(counted)
   }
 }
+
+// ## Runs that cut across each other
+
+// The checkpoints are a grid of 20 by 22. Each way of cutting it has parts that together reach
+// everything, so the list's length depends on which it takes, and a run's width says little.
+type Cut = rows | columns | last_column | first_row | diagonals
+
+fn Cut.part_of(self, position: Size) -> Int {
+  (row, column) = (position / 22, position % 22)
+  match self {
+    :rows => row
+    :columns => column
+    :last_column => Int(column == 21)
+    :first_row => Int(row == 0)
+    :diagonals => (row + column) % 22
+  }
+}
+
+// Each run aims at one part of one of the cuts, and reaches all or nearly all of it.
+fn night_on_a_grid(edit rng: random.Rng, cuts: [Cut]) -> List<List<Size>> {
+  hit_rate = [1.0, 0.97][rng.below(2)]
+  positions = List.filled_by(440, position => Size(position))
+  var runs = List<List<Size>>()
+  for cut in cuts {
+    for part in Set.of(positions.map(position => cut.part_of(position))) {
+      aim = positions.filter(position => cut.part_of(position) == part)
+      for _ in 0..rng.between(1, 3) { runs.push(aim.filter(_ => rng.chance(hit_rate))) }
+    }
+  }
+
+  if rng.chance(0.5) { rng.shuffle(edit runs) }
+  runs
+}
+
+test "however the runs overlap and arrive, and after a flaky rerun, the list is short" (seed: u64) {
+  var rng = random.new(seed)
+  var (state, list) = empty_night()
+  var runs = night_on_a_grid(edit rng, [each(Cut.all), each(Cut.all)])
+  for i, positions in runs { report(edit state, list, i, positions, Cost(rng.below(3))) }
+
+  kept = kept_seeds(state)
+  expect kept.size <= 3 * size_of_plain_choice(runs)
+
+  missed = runs[kept[0]].remove(0)
+  report(edit state, list, kept[0], runs[kept[0]])
+  if not runs.any(run => run.has(missed)) { runs[kept[0]].push(missed) }
+  expect kept_seeds(state).size <= 3 * size_of_plain_choice(runs)
+}
+
+test "however the runs overlap and arrive, the list is short under a ceiling" (seed: u64) {
+  var rng = random.new(seed)
+  var (state, list) = empty_night()
+  runs = night_on_a_grid(edit rng, [each(Cut.all), each(Cut.all)])
+  for i, positions in runs { report(edit state, list, i, positions) }
+
+  everything = Set.of(runs.flat_map(run => run)).keys()
+  report(edit state, list, runs.size, everything, 2)
+  state.set_ceiling("nightly", 1)
+  expect kept_seeds(state).size <= 3 * size_of_plain_choice(runs)
+}
