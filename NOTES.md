@@ -27,6 +27,8 @@
 11. A ceiling makes no difference to ESTIMATE, SETTINGS or RARE on its build.
 12. Once a ceiling is removed, SEEDS is what it would have been if there had never been one.
 13. A CEILING that was acknowledged is never lost.
+14. SEEDS is at most three times as long as the plain choice, which always takes the run that adds the
+    most. That holds in any order of reports, after flaky reruns and under a ceiling.
 
 ## Other rules
 - SEEDS aims for few runs. Without a ceiling, cost only breaks ties.

@@ -22,65 +22,35 @@ spec fn is_counted_within(state: State, build: BuildId, checkpoint: Int, cost: I
 
 // The slow runs are chosen first, since they're kept whatever else they reach, and may leave the
 // quick ones less to do.
-fn kept_under(state: State, build: BuildId, ceiling: Cost) -> List<KeptRun> {
+fn kept_under(state: State, build: BuildId, pool: Pool, ceiling: Cost) -> List<KeptRun> {
+  proved require pool.is_of(state, build)
   claim is_complete(state, build, result)
   claim has_none_redundant(state, build, result)
   claim every kept in result {
     state.run_is_within(build, kept.id, ceiling) or is_needed(state, build, kept, ceiling)
   }
 
-  assured = assured_checkpoints(state, build)
-  prices = prices_of(state, build, assured)
+  prices = prices_of(state, build, pool)
   for_slow = Scope { max_cost: prices.highest(), ignored: prices.within(ceiling) }
-  slow = choose_in(state, build, assured, for_slow)
-  for_quick = Scope { max_cost: ceiling, ignored: counted_by(state, build, assured, slow) }
-  quick = choose_in(state, build, assured, for_quick)
-
-  var kept = slow + quick
-  ranks = ranks_of(state, build, assured, kept)
-  kept.sort_by(it => ranks[it.id])
-  kept
-}
-
-fn choose_in(state: State, build: BuildId, assured: BitSet, scope: Scope) -> List<KeptRun> {
-  proved require are_assured(state, build, assured)
-  claim every id: RunId, checkpoint: Checkpoint {
-    if scope.has(state, build, id, checkpoint) {
-      any kept in result { state.run_counts_for(build, kept.id, checkpoint) }
-    }
-  }
-
-  claim every kept in result { scope.has(state, build, kept.id, kept.only) }
-  claim has_none_redundant(state, build, result)
-
-  from_all_runs(state, build, assured, scope).choose()
+  slow = choose_in(state, build, pool, for_slow)
+  for_quick = Scope { max_cost: ceiling, ignored: counted_by(state, build, pool, slow) }
+  quick = choose_in(state, build, pool, for_quick)
+  slow + quick
 }
 
 // The checkpoints that any of these runs counts for.
-fn counted_by(state: State, build: BuildId, assured: BitSet, kept: [KeptRun]) -> BitSet {
-  proved require are_assured(state, build, assured)
+fn counted_by(state: State, build: BuildId, pool: Pool, kept: [KeptRun]) -> BitSet {
+  proved require pool.is_of(state, build)
   claim every checkpoint: Int {
     result.has(checkpoint) == any it in kept { state.run_counts_for(build, it.id, checkpoint) }
   }
 
   var counted = BitSet.new()
   for it in kept {
-    counted.add_all(saved_run(state, build, it.id).counted_checkpoints(assured))
+    counted.add_all(state.saved_run(build, it.id).counted_checkpoints(pool.assured))
   }
 
   counted
-}
-
-// Each run's place in SEEDS, which goes by all that it counts for, and then by its cost.
-fn ranks_of(state: State, build: BuildId, assured: BitSet, kept: [KeptRun]) -> Map<RunId, Int> {
-  ids = kept.map(it => (saved_run(state, build, it.id).cost, it.id)).sorted().map(run => run.1)
-  counted = ids.map(id => reach.pack(saved_run(state, build, id).counted_checkpoints(assured)))
-  var ranks = Map<RunId, Int>()
-  for rank, index in cover.greedy_order(counted, List.filled_by(ids.size, index => Size(index))) {
-    ranks[ids[index]] = rank
-  }
-
-  ranks
 }
 
 // ## Prices
@@ -90,8 +60,8 @@ type Prices { by_checkpoint: List<Cost?> = [] }
 
 spec fn Prices.at(self, checkpoint: Int) -> Cost? { try @by_checkpoint.get(checkpoint) }
 
-fn prices_of(state: State, build: BuildId, assured: BitSet) -> Prices {
-  proved require are_assured(state, build, assured)
+fn prices_of(state: State, build: BuildId, pool: Pool) -> Prices {
+  proved require pool.is_of(state, build)
   claim every checkpoint: Int {
     if result.at(checkpoint) is some(price) { is_counted_within(state, build, checkpoint, price) }
   }
@@ -103,31 +73,26 @@ fn prices_of(state: State, build: BuildId, assured: BitSet) -> Prices {
   }
 
   var prices = Prices {}
-  for row in state.runs.all().under(build) {
+  for index, entry in pool.entries {
     invariant every checkpoint: Int {
       if prices.at(checkpoint) is some(price) { is_counted_within(state, build, checkpoint, price) }
     }
 
-    invariant every id: RunId, checkpoint: Int {
-      if state.run_counts_for(build, id, checkpoint) {
-        (prices.at(checkpoint) is some(price) and not state.run_is_within(build, id, price - 1))
-          or _rest.rows_left().has((build, id))
+    invariant every earlier in pool.entries[..index] {
+      every checkpoint: Int {
+        if state.run_counts_for(build, earlier.id, checkpoint) {
+          prices.at(checkpoint) is some(price) and price <= earlier.cost
+        }
       }
     }
 
-    run = row.value()
-    counted = run.counted_checkpoints(assured)
-    spec id = row.key().1
-    prove state.run_is_within(build, id, run.cost)
+    counted = pool.counted(state, build, index).unpack()
+    prove state.run_is_within(build, entry.id, entry.cost)
     prove every checkpoint: Int {
-      counted.has(checkpoint) == state.run_counts_for(build, id, checkpoint)
+      if counted.has(checkpoint) { is_counted_within(state, build, checkpoint, entry.cost) }
     }
 
-    prove every checkpoint: Int {
-      if counted.has(checkpoint) { is_counted_within(state, build, checkpoint, run.cost) }
-    }
-
-    prices.offer(run.cost, counted)
+    prices.offer(entry.cost, counted)
   }
 
   prices

@@ -1,4 +1,4 @@
-// Chooses a few runs that together reach all that a larger collection does.
+// Narrows some runs down to those that are needed to reach all that they do.
 import bitset { BitSet }
 import ./reach { Reach }
 
@@ -27,8 +27,7 @@ spec fn has_true_gains(runs: [Reach], picks: [Pick]) -> Bool {
   }
 }
 
-// Returns the runs to keep, starting with those that add the most. Between runs that add equally,
-// the earlier one is preferred.
+// Returns the runs to keep, in their order. Where either of two would do, the earlier is preferred.
 pub fn choose(runs: [Reach]) -> List<Kept> {
   // **Complete.** The kept runs reach every checkpoint that any run does.
   claim every run in runs {
@@ -42,16 +41,7 @@ pub fn choose(runs: [Reach]) -> List<Kept> {
   // **Not redundant.** Each kept run reaches a checkpoint that no other kept run does.
   claim has_none_redundant(runs, result)
 
-  // The search only proposes an order. Every run is tried after it, so the claims don't rest on it.
-  indexes = List.filled_by(runs.size, index => Size(index))
-  var kept = drop_redundant(runs, pick_in_order(runs, greedy_order(runs, indexes) + indexes))
-
-  // That order went by what each run added to some that have now been dropped.
-  var ranks = List.filled(runs.size, 0)
-  for rank, index in greedy_order(runs, kept.map(it => it.index)) { ranks[index] = rank }
-
-  kept.sort_by(it => ranks[it.index])
-  kept
+  drop_redundant(runs, pick_in_order(runs, List.filled_by(runs.size, index => Size(index))))
 }
 
 // Picks each run that adds something to those picked before it.
@@ -127,29 +117,4 @@ fn drop_redundant(runs: [Reach], picks: [Pick]) -> List<Kept> {
   }
 
   survivors.reversed()
-}
-
-// How many checkpoints a run would add, as last worked out. That can only fall as others are taken.
-data Offer { index: Size, adds: Int }
-
-fn is_better(a: Offer, b: Offer) -> Bool { (-a.adds, a.index) < (-b.adds, b.index) }
-
-// Repeatedly takes the run that adds the most, of those at `indexes`. Only the best offer is
-// brought up to date, since if it hasn't fallen then no other can beat it.
-pub fn greedy_order(runs: [Reach], indexes: [Size]) -> List<Size> {
-  var order = List<Size>(), covered = BitSet.new()
-  first_offers = indexes.map(index => Offer { index, adds: runs[index].count_outside(covered) })
-  var offers = Heap.of(first_offers, is_better)
-  while offers.pop(is_better) is some(offer) {
-    adds = runs[offer.index].count_outside(covered)
-    if adds == 0 { continue }
-    if adds < offer.adds {
-      offers.push(Offer { ..offer, adds }, is_better)
-    } else {
-      order.push(offer.index)
-      covered.add_all(runs[offer.index].unpack())
-    }
-  }
-
-  order
 }

@@ -1,9 +1,12 @@
-import random
+import ./greedy
+import ./terms { Cost }
 
-type Small = Size where it < 12
-
+// As in SEEDS, the plain choice comes first.
 fn kept_of(runs: [List<Size>]) -> List<(Size, Size)> {
-  choose(runs.map(run => reach.pack(BitSet.of(run)))).map(kept => (kept.index, kept.only))
+  packed = runs.map(run => reach.pack(BitSet.of(run)))
+  indexes = List.filled_by(runs.size, index => Size(index))
+  order = greedy.order(indexes, runs.map(_ => Cost(1)), BitSet.new(), index => packed[index])
+  choose(order.map(index => packed[index])).map(kept => (order[kept.index], kept.only))
 }
 
 expect kept_of([]) == []
@@ -21,31 +24,4 @@ test "the widest run is dropped if those that are needed anyway cover it" {
 
 test "of runs that cover for each other, just enough are dropped" {
   expect kept_of([[0, 1], [1, 2], [2, 0]]) == [(0, 0), (1, 2)]
-}
-
-test "the search takes the same runs as one that recounts at every step" (runs: List<List<Small>>) {
-  var expected = List<Size>(), covered = Set<Int>()
-  loop {
-    adds = runs.map(run => Set.of(run).count(checkpoint => not covered.has(checkpoint)))
-    best = adds.find(adds.max() else 0) else break
-    if adds[best] == 0 { break }
-    expected.push(best)
-    for checkpoint in runs[best] { covered.add(checkpoint) }
-  }
-
-  packed = runs.map(run => reach.pack(BitSet.of(run.map(it => Size(it)))))
-  expect greedy_order(packed, List.filled_by(runs.size, index => Size(index))) == expected
-}
-
-// The runs overlap enough that an early pick is often dropped.
-test "each kept run adds at least as much as any that comes after it would" (seed: u64) {
-  var rng = random.new(seed), covered = Set<Size>()
-  checkpoints = List.filled_by(60, checkpoint => Size(checkpoint))
-  runs = List.filled_by(12, _ => rng.sample(checkpoints, Size(rng.between(1, 30))))
-  kept = kept_of(runs).map(((index, _)) => runs[index])
-  for i, run in kept {
-    adds = kept[i..].map(later => later.count(checkpoint => not covered.has(checkpoint)))
-    expect adds[0] == adds.max()
-    covered.extend(run)
-  }
 }

@@ -11,9 +11,7 @@ pub type Plan = done(count: Size) | save(CarryBuilds, Carry)
 // This only reads, so reports go on while it chooses the seeds.
 pub fn plan(state: State, name: BuildName, earlier: BuildName) -> Plan {
   // What's carried comes from the build that was named.
-  claim before carry_from(source, _, build) {
-    source.builds.row(earlier) == build and if state.is_valid() { source.has_full_shortlist(build) }
-  }
+  claim before carry_from(source, _, build) { source.builds.row(earlier) == build }
 
   match state.check_carry(name, earlier) {
     :done(count) => :done(count)
@@ -23,11 +21,9 @@ pub fn plan(state: State, name: BuildName, earlier: BuildName) -> Plan {
 
 fn carry_from(state: State, name: BuildName, build: BuildId) -> Carry {
   // Every checkpoint seen on the build is carried.
-  claim if state.has_full_shortlist(build) {
-    every id: RunId, checkpoint: Checkpoint {
-      if state.run_reaches(build, id, checkpoint) {
-        any expected in result.checkpoints { state.listed(build).get(checkpoint) == expected.name }
-      }
+  claim every id: RunId, checkpoint: Checkpoint {
+    if state.run_reaches(build, id, checkpoint) {
+      any expected in result.checkpoints { state.listed(build).get(checkpoint) == expected.name }
     }
   }
 
@@ -44,7 +40,7 @@ fn carry_from(state: State, name: BuildName, build: BuildId) -> Carry {
   runs = ids.map(id => CarriedRun {
     id,
     settings: state.settings_of(build, id),
-    cost: suite.saved_run(state, build, id).cost,
+    cost: state.saved_run(build, id).cost,
   })
 
   Carry(name, runs, expected_checkpoints(state, build, ids))
@@ -83,9 +79,7 @@ fn sure_checkpoints(state: State, build: BuildId, ids: [RunId]) -> BitSet {
   }
 
   var sure = BitSet.new()
-  for id in ids {
-    sure.add_all(suite.saved_run(state, build, id).sure_checkpoints())
-  }
+  for id in ids { sure.add_all(state.saved_run(build, id).sure_checkpoints()) }
 
   sure
 }
@@ -134,7 +128,7 @@ fn first_to_count(
       }
     }
 
-    var gain = suite.saved_run(state, build, id).counted_checkpoints(assured)
+    var gain = state.saved_run(build, id).counted_checkpoints(assured)
     gain.remove_all(covered)
     firsts.append(gain.list().map(number => (number, index)))
     covered.add_all(gain)

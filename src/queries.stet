@@ -19,11 +19,9 @@ pub type Query =
   | ceiling(BuildName)
 
 pub fn answer(state: State, query: Query) -> Text {
-  // The seeds are chosen from the build that was asked for, and from a shortlist that's complete.
+  // The seeds are chosen from the build that was asked for.
   claim before suite.kept_runs(source, build) {
-    query is :seeds(name)
-      and source.builds.row(name) == build
-      and if state.is_valid() { source.has_full_shortlist(build) }
+    query is :seeds(name) and source.builds.row(name) == build
   }
 
   // An estimate is of the build that was asked for, whose counts agree with its runs.
@@ -121,7 +119,7 @@ fn figure(estimated: F64?) -> Text {
 fn seeds_to_rerun(state: State, build: BuildId) -> List<Text> {
   names = state.checkpoint_names(build)
   suite.kept_runs(state, build).map(kept => {
-    run = suite.saved_run(state, build, kept.id)
+    run = state.saved_run(build, kept.id)
     details = "cost={run.cost} varies={run.varies} only={names[kept.only]}"
     "{how_to_rerun(state, build, kept.id)} {details}"
   })

@@ -39,3 +39,14 @@ pub fn Reach.count_outside(self, covered: BitSet) -> Int {
     :bits(bits) => bits.count() - bits.count_shared(covered)
   }
 }
+
+pub fn Reach.is_within(self, covered: BitSet) -> Bool {
+  claim if result {
+    every checkpoint: Int { covered.has(checkpoint) or not @has(checkpoint) }
+  }
+
+  match self {
+    :numbers(numbers) => numbers.all(number => covered.has(number))
+    :bits(bits) => covered.has_all(bits)
+  }
+}

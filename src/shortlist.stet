@@ -1,7 +1,4 @@
-// For each checkpoint seen, two good runs that reach it. The kept runs are chosen from these, so a
-// build with millions of runs has at most twice as many to choose from as it has checkpoints.
-// The saved shortlist goes by all that runs ever reached. If one on it varies, or a ceiling
-// rules out one that would be kept, SEEDS makes a Draft.
+// For each checkpoint seen, two good runs that reach it.
 import bitset { BitSet }
 import server/store
 import ./run { RunId }
@@ -81,63 +78,4 @@ fn largest_group(sizes_to_win: [Int]) -> Size {
 pub fn Shortlist.remove_some(edit self, build: BuildId, limit: Size) -> Int {
   @leaders.remove_range(:under(build), limit).size
     + @specialists.remove_range(:under(build), limit).size
-}
-
-// The runs that lead or specialize, each once. The cheap ones come first, since of runs that add
-// equally, `cover.choose` prefers the earlier.
-pub fn cheapest_first(leaders: [Leader], specialists: [Specialist]) -> List<RunId> {
-  claim every leader in leaders { result.has(leader.run) }
-
-  var runs = leaders.map(it => (it.cost, it.run)) + specialists.map(it => (it.cost, it.run))
-  runs.sort()
-  var ids = runs.map(run => run.1)
-  ids.dedup()
-  ids
-}
-
-// ## Drafts
-
-// One build's shortlist, made for a single query by the same rules. It has lists by checkpoint in
-// place of tables, since it's offered every run at once.
-pub type Draft { leaders: List<Leader?> = [], specialists: List<Specialist?> = [] }
-
-pub fn Draft.new() -> Draft { Draft {} }
-
-pub spec fn Draft.leader(self, checkpoint: Int) -> RunId? { (try try @leaders.get(checkpoint)).run }
-
-pub fn Draft.offer(edit self, run: RunId, cost: Cost, checkpoints: BitSet) {
-  claim every checkpoint: Int {
-    if checkpoints.has(checkpoint) { @leader(checkpoint) is not none }
-  }
-
-  claim every checkpoint: Int {
-    @leader(checkpoint) == (old self).leader(checkpoint)
-      or (checkpoints.has(checkpoint) and @leader(checkpoint) == run)
-  }
-
-  numbers = checkpoints.list()
-  last = numbers.last() else return
-  @leaders.grow_to(last + 1, none)
-  @specialists.grow_to(last + 1, none)
-
-  challenger = Leader { run, width: numbers.size, cost }
-  for number in numbers {
-    if @leaders[number] is some(leader) and not challenger.beats(leader) { continue }
-    @leaders[number] = challenger
-  }
-
-  sizes_to_win = numbers.map(number => size_to_win(@specialists[number]))
-  group_size = largest_group(sizes_to_win)
-  for i, number in numbers {
-    if sizes_to_win[i] > group_size { continue }
-    @specialists[number] = Specialist { run, group_size, cost }
-  }
-}
-
-pub fn Draft.runs(self) -> List<RunId> {
-  claim every checkpoint: Int {
-    if @leader(checkpoint) is some(run) { result.has(run) }
-  }
-
-  cheapest_first(@leaders.filter_map(it => it), @specialists.filter_map(it => it))
 }

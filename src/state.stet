@@ -208,6 +208,10 @@ pub spec fn State.run_counts_for(self, build: BuildId, id: RunId, checkpoint: In
     or (@run_reaches(build, id, checkpoint) and not @is_assured(build, checkpoint))
 }
 
+pub fn State.saved_run(self, build: BuildId, id: RunId) -> Run {
+  @runs.get((build, id)) else panic("a chosen run is a recorded one")
+}
+
 // Returns the settings that a recorded run was made with.
 pub fn State.settings_of(self, build: BuildId, id: RunId) -> Settings {
   @evidence.tallies.get((build, id.settings))?.settings

@@ -4,8 +4,9 @@ part ceiling
 import bitset { BitSet }
 import ./cover
 import ./reach { Reach }
-import ./run { Run, RunId }
-import ./shortlist { Draft }
+import ./run { RunId }
+import ./pool { Pool }
+import ./greedy
 import ./state { State }
 import ./terms { BuildId, Checkpoint, Cost }
 
@@ -14,20 +15,16 @@ pub data KeptRun { id: RunId, only: Size }
 
 pub fn kept_runs(state: State, build: BuildId) -> List<KeptRun> {
   // **Reliable.** If any run has reached a checkpoint on every report, then so has a kept run.
-  claim if state.has_full_shortlist(build) {
-    every id: RunId, checkpoint: Checkpoint {
-      if state.run_is_sure_of(build, id, checkpoint) {
-        any kept in result { state.run_is_sure_of(build, kept.id, checkpoint) }
-      }
+  claim every id: RunId, checkpoint: Checkpoint {
+    if state.run_is_sure_of(build, id, checkpoint) {
+      any kept in result { state.run_is_sure_of(build, kept.id, checkpoint) }
     }
   }
 
   // **Complete.** A kept run reaches each checkpoint that any of the build's runs reached.
-  claim if state.has_full_shortlist(build) {
-    every id: RunId, checkpoint: Checkpoint {
-      if state.run_reaches(build, id, checkpoint) {
-        any kept in result { state.run_reaches(build, kept.id, checkpoint) }
-      }
+  claim every id: RunId, checkpoint: Checkpoint {
+    if state.run_reaches(build, id, checkpoint) {
+      any kept in result { state.run_reaches(build, kept.id, checkpoint) }
     }
   }
 
@@ -45,10 +42,16 @@ pub fn kept_runs(state: State, build: BuildId) -> List<KeptRun> {
     }
   }
 
-  usual = usual_runs(state, build)
-  ceiling = state.ceilings.get(build) else return usual
-  if usual.all(kept => saved_run(state, build, kept.id).cost <= ceiling) { return usual }
-  kept_under(state, build, ceiling)
+  pool = Pool(state, build)
+  var kept = choose_in(state, build, pool, Scope.whole())
+  if state.ceilings.get(build) is some(ceiling)
+      and kept.any(it => state.saved_run(build, it.id).cost > ceiling) {
+    kept = kept_under(state, build, pool, ceiling)
+  }
+
+  ranks = ranks_of(state, build, pool, kept)
+  kept.sort_by(it => ranks[it.id])
+  kept
 }
 
 // For each checkpoint seen, one of these runs counts for it.
@@ -68,15 +71,19 @@ spec fn has_none_redundant(state: State, build: BuildId, kept: [KeptRun]) -> Boo
   }
 }
 
-// The runs that are kept if there's no ceiling.
-fn usual_runs(state: State, build: BuildId) -> List<KeptRun> {
-  claim if state.has_full_shortlist(build) { is_complete(state, build, result) }
-  claim has_none_redundant(state, build, result)
+// Each run's place in SEEDS. The order that they were chosen in won't do, since that went by what
+// each added to some that have now been dropped, and by just the checkpoints in its scope.
+fn ranks_of(state: State, build: BuildId, pool: Pool, kept: [KeptRun]) -> Map<RunId, Int> {
+  ids = Set.of(kept.map(it => it.id))
+  indexes = pool.indexes_where(entry => ids.has(entry.id))
+  order = greedy.order(indexes, pool.costs(), BitSet.new(), i => pool.counted(state, build, i))
+  var ranks = Map<RunId, Int>()
+  for rank, index in order { ranks[pool.entries[index].id] = rank }
 
-  candidates = from_saved_shortlist(state, build)
-    else from_all_runs(state, build, assured_checkpoints(state, build), Scope.whole())
-  candidates.choose()
+  ranks
 }
+
+// ## Choosing
 
 // A choice is among the runs that cost up to `max_cost`, for the checkpoints that aren't ignored.
 data Scope { max_cost: Int, ignored: BitSet }
@@ -89,11 +96,24 @@ spec fn Scope.has(self, state: State, build: BuildId, id: RunId, checkpoint: Int
     and not @ignored.has(checkpoint)
 }
 
-fn Scope.counted_checkpoints(self, run: Run, assured: BitSet) -> BitSet {
-  if run.cost > @max_cost { return BitSet.new() }
-  var counted = run.counted_checkpoints(assured)
-  counted.remove_all(@ignored)
-  counted
+fn choose_in(state: State, build: BuildId, pool: Pool, scope: Scope) -> List<KeptRun> {
+  proved require pool.is_of(state, build)
+  claim every id: RunId, checkpoint: Checkpoint {
+    if scope.has(state, build, id, checkpoint) {
+      any kept in result { state.run_counts_for(build, kept.id, checkpoint) }
+    }
+  }
+
+  claim every kept in result { scope.has(state, build, kept.id, kept.only) }
+  claim has_none_redundant(state, build, result)
+
+  candidates_in(state, build, pool, scope, plain_choice(state, build, pool, scope)).choose()
+}
+
+// Returns indexes in the pool.
+fn plain_choice(state: State, build: BuildId, pool: Pool, scope: Scope) -> List<Size> {
+  indexes = pool.indexes_where(entry => entry.cost <= scope.max_cost)
+  greedy.order(indexes, pool.costs(), copy scope.ignored, i => pool.counted(state, build, i))
 }
 
 // The runs to choose from, and the checkpoints that each counts for.
@@ -121,118 +141,44 @@ spec fn Candidates.are_enough(self, state: State, build: BuildId, scope: Scope) 
   }
 }
 
-// The saved shortlist goes by all that runs ever reached, so it will only do if none on it varies.
-// Then every checkpoint's leader is sure of it.
-fn from_saved_shortlist(state: State, build: BuildId) -> Candidates? {
-  claim if result is some(candidates) {
-    candidates.are_true(state, build, Scope.whole())
-      and if state.has_full_shortlist(build) { candidates.are_enough(state, build, Scope.whole()) }
-  }
-
-  ids = shortlisted_runs(state, build)
-  var counted = List<Reach>()
-  for done, id in ids {
-    invariant Candidates { ids: ids[..done], counted }.are_true(state, build, Scope.whole())
-
-    run = saved_run(state, build, id)
-    if run.varies { return none }
-    counted.push(run.reached)
-  }
-
-  Candidates { ids, counted }
-}
-
-fn shortlisted_runs(state: State, build: BuildId) -> List<RunId> {
-  claim every checkpoint: Checkpoint {
-    if state.shortlist.leaders.row((build, checkpoint)) is some(leader) { result.has(leader.run) }
-  }
-
-  shortlist.cheapest_first(
-    state.shortlist.leaders.all().under(build).values(),
-    state.shortlist.specialists.all().under(build).values(),
-  )
-}
-
-// Any run may have to take over from one that varies or is over the ceiling. Searching here, and
-// not as the repeat or the ceiling is saved, keeps other reports from waiting for it.
-fn from_all_runs(state: State, build: BuildId, assured: BitSet, scope: Scope) -> Candidates {
-  proved require are_assured(state, build, assured)
+// The search only proposes some runs. All of the runs are tried after those, so the claims don't
+// rest on it.
+fn candidates_in(
+  state: State,
+  build: BuildId,
+  pool: Pool,
+  scope: Scope,
+  proposed: [Size],
+) -> Candidates {
+  proved require pool.is_of(state, build)
   claim result.are_true(state, build, scope) and result.are_enough(state, build, scope)
 
-  ids = draft_shortlist(state, build, assured, scope).runs()
-  var counted = List<Reach>()
-  for done, id in ids {
-    invariant Candidates { ids: ids[..done], counted }.are_true(state, build, scope)
+  order = proposed + List.filled_by(pool.entries.size, index => Size(index))
+  var ids = List<RunId>(), counted = List<Reach>(), covered = copy scope.ignored
+  for done, index in order {
+    invariant Candidates { ids, counted }.are_true(state, build, scope)
+    invariant every checkpoint: Int {
+      if covered.has(checkpoint) {
+        scope.ignored.has(checkpoint) or any id in ids { scope.has(state, build, id, checkpoint) }
+      }
+    }
 
-    counted.push(reach.pack(scope.counted_checkpoints(saved_run(state, build, id), assured)))
+    invariant every earlier in order[..done] {
+      earlier < pool.entries.size and every checkpoint: Int {
+        if scope.has(state, build, pool.entries[earlier].id, checkpoint) { covered.has(checkpoint) }
+      }
+    }
+
+    entry = pool.entries[index]
+    if entry.cost > scope.max_cost { continue }
+    own = pool.counted(state, build, index)
+    if own.is_within(covered) { continue }
+    var in_scope = own.unpack()
+    in_scope.remove_all(scope.ignored)
+    covered.add_all(in_scope)
+    ids.push(entry.id)
+    counted.push(reach.pack(in_scope))
   }
 
   Candidates { ids, counted }
-}
-
-spec fn are_assured(state: State, build: BuildId, checkpoints: BitSet) -> Bool {
-  every checkpoint: Int {
-    checkpoints.has(checkpoint) == state.is_assured(build, checkpoint)
-  }
-}
-
-// The checkpoints that some run is sure of.
-fn assured_checkpoints(state: State, build: BuildId) -> BitSet {
-  claim are_assured(state, build, result)
-
-  var assured = BitSet.new()
-  for row in state.runs.all().under(build) {
-    invariant every checkpoint: Int {
-      if assured.has(checkpoint) { state.is_assured(build, checkpoint) }
-    }
-
-    invariant every id: RunId, checkpoint: Int {
-      if state.run_is_sure_of(build, id, checkpoint) {
-        assured.has(checkpoint) or _rest.rows_left().has((build, id))
-      }
-    }
-
-    sure = row.value().sure_checkpoints()
-    spec id = row.key().1
-    prove every checkpoint: Int {
-      sure.has(checkpoint) == state.run_is_sure_of(build, id, checkpoint)
-    }
-
-    assured.add_all(sure)
-  }
-
-  assured
-}
-
-// Offers each run in the scope with just the checkpoints that it counts for.
-fn draft_shortlist(state: State, build: BuildId, assured: BitSet, scope: Scope) -> Draft {
-  proved require are_assured(state, build, assured)
-  claim every checkpoint: Int {
-    match result.leader(checkpoint) {
-      some(leader) => scope.has(state, build, leader, checkpoint)
-      none => every id: RunId { not scope.has(state, build, id, checkpoint) }
-    }
-  }
-
-  var draft = Draft()
-  for row in state.runs.all().under(build) {
-    invariant every checkpoint: Int {
-      if draft.leader(checkpoint) is some(leader) { scope.has(state, build, leader, checkpoint) }
-    }
-
-    invariant every id: RunId, checkpoint: Int {
-      if scope.has(state, build, id, checkpoint) {
-        draft.leader(checkpoint) is not none or _rest.rows_left().has((build, id))
-      }
-    }
-
-    run = row.value()
-    draft.offer(row.key().1, run.cost, scope.counted_checkpoints(run, assured))
-  }
-
-  draft
-}
-
-pub fn saved_run(state: State, build: BuildId, id: RunId) -> Run {
-  state.runs.get((build, id)) else panic("a shortlisted run is a recorded one")
 }

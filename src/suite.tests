@@ -53,8 +53,6 @@ fn kept_seeds(state: State) -> List<Int> {
   kept_runs(state, state.build("nightly")).map(kept => Int(kept.id.seed))
 }
 
-// The shortlist is made in one pass, so it can't always match that. On a rare night the list is
-// just over twice as long.
 test "the list is at most three times as long as a plain choice from all the runs" (
   seed: u64,
   arrival: Arrival,
@@ -192,4 +190,22 @@ test "however the runs overlap and arrive, the list is short under a ceiling" (s
   report(edit state, list, runs.size, everything, 2)
   state.set_ceiling("nightly", 1)
   expect kept_seeds(state).size <= 3 * size_of_plain_choice(runs)
+}
+
+// ## Order
+
+// The runs overlap enough that an early pick is often dropped.
+test "each kept run adds at least as much as any that comes after it would" (seed: u64) {
+  var rng = random.new(seed), covered = Set<Size>()
+  var (state, list) = empty_night()
+  checkpoints = List.filled_by(60, checkpoint => Size(checkpoint))
+  runs = List.filled_by(12, _ => rng.sample(checkpoints, Size(rng.between(1, 30))))
+  for i, positions in runs { report(edit state, list, i, positions) }
+
+  kept = kept_seeds(state).map(i => runs[i])
+  for i, run in kept {
+    adds = kept[i..].map(later => later.count(checkpoint => not covered.has(checkpoint)))
+    expect adds[0] == adds.max()
+    covered.extend(run)
+  }
 }

@@ -1,0 +1,105 @@
+// All of one build's runs, with the checkpoints that each counts for. Choosing the seeds goes
+// through them many times, so they're read from the disk once.
+import bitset { BitSet }
+import ./reach { Reach }
+import ./run { Run, RunId }
+import ./state { State }
+import ./terms { BuildId, Cost }
+
+// `counted` is none if it has to be read from the disk.
+pub data Entry { id: RunId, cost: Cost, counted: Reach? }
+
+// `assured` is the checkpoints that some run is sure of.
+pub data Pool { entries: List<Entry>, assured: BitSet }
+
+spec fn Entry.is_true(self, state: State, build: BuildId) -> Bool {
+  state.runs.row((build, @id)) is some(run)
+    and run.cost == @cost
+    and if @counted is some(counted) {
+      every checkpoint: Int {
+        counted.has(checkpoint) == state.run_counts_for(build, @id, checkpoint)
+      }
+    }
+}
+
+pub spec fn Pool.is_of(self, state: State, build: BuildId) -> Bool {
+  (every checkpoint: Int {
+    @assured.has(checkpoint) == state.is_assured(build, checkpoint)
+  })
+    and (every entry in @entries { entry.is_true(state, build) })
+    and every id: RunId {
+      state.runs.row((build, id)) is none or any entry in @entries { entry.id == id }
+    }
+}
+
+pub fn Pool.new(state: State, build: BuildId) -> Pool {
+  claim result.is_of(state, build)
+
+  var pool = read_steady_runs(state, build)
+  for index in 0..pool.entries.size {
+    invariant pool.is_of(state, build)
+
+    if pool.entries[index].counted is not none { continue }
+    pool.entries[index].counted = pool.counted(state, build, index)
+  }
+
+  pool
+}
+
+// What a run that varies counts for isn't known until all the others have been read.
+fn read_steady_runs(state: State, build: BuildId) -> Pool {
+  claim result.is_of(state, build)
+
+  var entries = List<Entry>(), assured = BitSet.new()
+  for row in state.runs.all().under(build) {
+    invariant every checkpoint: Int {
+      if assured.has(checkpoint) { state.is_assured(build, checkpoint) }
+    }
+
+    invariant every id: RunId, checkpoint: Int {
+      if state.run_is_sure_of(build, id, checkpoint) {
+        assured.has(checkpoint) or _rest.rows_left().has((build, id))
+      }
+    }
+
+    invariant every entry in entries { entry.is_true(state, build) }
+    invariant every id: RunId {
+      state.runs.row((build, id)) is none
+        or _rest.rows_left().has((build, id))
+        or any entry in entries { entry.id == id }
+    }
+
+    id = row.key().1
+    run = row.value()
+    sure = run.sure_checkpoints()
+    prove every checkpoint: Int {
+      sure.has(checkpoint) == state.run_is_sure_of(build, id, checkpoint)
+    }
+
+    assured.add_all(sure)
+    entries.push(Entry { id, cost: run.cost, counted: if run.varies { none } else { run.reached } })
+  }
+
+  Pool { entries, assured }
+}
+
+// The checkpoints that the run at `index` counts for.
+pub fn Pool.counted(self, state: State, build: BuildId, index: Size) -> Reach {
+  claim if @is_of(state, build) {
+    every checkpoint: Int {
+      result.has(checkpoint) == state.run_counts_for(build, @entries[index].id, checkpoint)
+    }
+  }
+
+  entry = @entries[index]
+  if entry.counted is some(counted) { return counted }
+  run = state.saved_run(build, entry.id)
+  if run.varies { reach.pack(run.counted_checkpoints(@assured)) } else { run.reached }
+}
+
+pub fn Pool.costs(self) -> List<Cost> { @entries.map(entry => entry.cost) }
+
+// The indexes of the runs that pass the test.
+pub fn Pool.indexes_where(self, test: fn(Entry) -> Bool) -> List<Size> {
+  List.filled_by(@entries.size, index => Size(index)).filter(index => test(@entries[index]))
+}
