@@ -13,11 +13,13 @@ fn is_better(a: Offer, b: Offer) -> Bool {
 }
 
 // Takes from the runs at `indexes` until none adds anything to `covered`. Only the best offer is
-// brought up to date, since if it hasn't fallen then no other can beat it.
+// brought up to date, since if it hasn't fallen then no other can beat it. Up to `room` bytes may
+// be used to make that quicker, which doesn't change the result.
 pub fn order(
   indexes: [Size],
   costs: [Cost],
   take covered: BitSet,
+  room: Int,
   reach_of: fn(Size) -> Reach,
 ) -> List<Size> {
   first_offers = indexes.map(index => {
@@ -25,17 +27,54 @@ pub fn order(
     Offer { index, cost: costs[index], width, adds: width }
   })
 
+  var on_offer = first_offers.sum(offer => offer.adds), recounts = 0, ledger: Ledger? = none
   var taken = List<Size>(), offers = Heap.of(first_offers, is_better)
-  while offers.pop(is_better) is some(offer) {
-    adds = reach_of(offer.index).count_outside(covered)
-    if adds == 0 { continue }
+  loop {
+    // The first few runs often cover most of what the others reach, and leave little for a ledger.
+    if ledger is none and recounts > 2 * indexes.size and on_offer * bytes_per_entry <= room {
+      ledger = Ledger(offers.unordered(), costs.size, covered, reach_of)
+    }
+
+    offer = offers.pop(is_better) else return taken
+    adds = match ledger {
+      some(open) => open.adds[offer.index]
+      none => reach_of(offer.index).count_outside(covered)
+    }
+
     if adds < offer.adds {
-      offers.push(Offer { ..offer, adds }, is_better)
-    } else {
+      recounts += 1
+      on_offer -= offer.adds - adds
+      if adds > 0 { offers.push(Offer { ..offer, adds }, is_better) }
+    } else if adds > 0 {
       taken.push(offer.index)
-      covered.add_all(reach_of(offer.index).unpack())
+      on_offer -= adds
+      for checkpoint in reach_of(offer.index).list_outside(covered) {
+        covered.add(checkpoint)
+        if edit ledger is some(open) { open.cover(checkpoint) }
+      }
     }
   }
+}
 
-  taken
+// Where runs overlap evenly, nearly all of them would be recounted for each one that's taken. A
+// ledger keeps their counts up to date instead, by listing the runs that reach each checkpoint.
+type Ledger { adds: List<Int>, reaching: List<List<u32>> = [] }
+
+const bytes_per_entry = 8  // A list that grows can have twice the room that it needs.
+
+fn Ledger.new(offers: [Offer], runs: Size, covered: BitSet, reach_of: fn(Size) -> Reach) -> Ledger {
+  var ledger = Ledger { adds: List.filled(runs, 0) }
+  for index in offers.map(offer => offer.index).sorted() {
+    checkpoints = reach_of(index).list_outside(covered)
+    last = checkpoints.last() else continue
+    ledger.reaching.grow_to(last + 1, [])
+    ledger.adds[index] = checkpoints.size
+    for checkpoint in checkpoints { ledger.reaching[checkpoint].push(u32(index)) }
+  }
+
+  ledger
+}
+
+fn Ledger.cover(edit self, checkpoint: Size) {
+  for index in @reaching[checkpoint] { @adds[index] -= 1 }
 }

@@ -1,11 +1,9 @@
+import random
+
 type Small = Size where it < 12
 
-test "the search takes the same runs as one that recounts at every step" (
-  runs: List<(List<Small>, Bool)>,
-) {
-  sets = runs.map(run => Set.of(run.0.map(it => Size(it))))
-  costs = runs.map(run => Cost(Int(run.1)))
-  indexes = List.filled_by(runs.size, index => Size(index))
+fn check_against_a_recount_at_every_step(sets: [Set<Size>], costs: [Cost]) {
+  indexes = List.filled_by(sets.size, index => Size(index))
   var expected = List<Size>(), covered = Set<Size>()
   loop {
     adds = sets.map(run => run.difference(covered).size)
@@ -16,5 +14,21 @@ test "the search takes the same runs as one that recounts at every step" (
   }
 
   packed = sets.map(run => reach.pack(BitSet.of(run.keys())))
-  expect order(indexes, costs, BitSet.new(), index => packed[index]) == expected
+  for room in [0, 2_000, 1 << 30] {
+    expect order(indexes, costs, BitSet.new(), room, index => packed[index]) == expected
+  }
+}
+
+test "the search takes the same runs as one that recounts at every step" (
+  runs: List<(List<Small>, Bool)>,
+) {
+  sets = runs.map(run => Set.of(run.0.map(it => Size(it))))
+  check_against_a_recount_at_every_step(sets, runs.map(run => Cost(Int(run.1))))
+}
+
+test "it still does where the runs overlap evenly enough to need a ledger" (seed: u64) {
+  var rng = random.new(seed)
+  checkpoints = List.filled_by(400, checkpoint => Size(checkpoint))
+  sets = List.filled_by(60, _ => Set.of(rng.sample(checkpoints, Size(rng.between(10, 30)))))
+  check_against_a_recount_at_every_step(sets, sets.map(_ => Cost(rng.below(3))))
 }

@@ -9,17 +9,17 @@ import ./terms { BuildId, BuildName, Checkpoint, CheckpointName }
 pub type Plan = done(count: Size) | save(CarryBuilds, Carry)
 
 // This only reads, so reports go on while it chooses the seeds.
-pub fn plan(state: State, name: BuildName, earlier: BuildName) -> Plan {
+pub fn plan(state: State, name: BuildName, earlier: BuildName, room: Int) -> Plan {
   // What's carried comes from the build that was named.
-  claim before carry_from(source, _, build) { source.builds.row(earlier) == build }
+  claim before carry_from(source, _, build, _) { source.builds.row(earlier) == build }
 
   match state.check_carry(name, earlier) {
     :done(count) => :done(count)
-    :allowed(builds) => :save(builds, carry_from(state, earlier, builds.earlier))
+    :allowed(builds) => :save(builds, carry_from(state, earlier, builds.earlier, room))
   }
 }
 
-fn carry_from(state: State, name: BuildName, build: BuildId) -> Carry {
+fn carry_from(state: State, name: BuildName, build: BuildId, room: Int) -> Carry {
   // Every checkpoint seen on the build is carried.
   claim every id: RunId, checkpoint: Checkpoint {
     if state.run_reaches(build, id, checkpoint) {
@@ -36,7 +36,7 @@ fn carry_from(state: State, name: BuildName, build: BuildId) -> Carry {
     }
   }
 
-  ids = suite.kept_runs(state, build).map(kept => kept.id)
+  ids = suite.kept_runs(state, build, room).map(kept => kept.id)
   runs = ids.map(id => CarriedRun {
     id,
     settings: state.settings_of(build, id),

@@ -7,6 +7,9 @@ import ./protocol
 import ./queries
 import ./state { State }
 
+// A wide list's runs don't all fit in this, so some are read again.
+const room = 200
+
 // There are few of each thing, so that reports often overlap.
 type SmallSeed = Int where 0 <= it < 5
 type BuildChoice = nightly | weekly
@@ -108,7 +111,7 @@ fn count_reaching(reports: [Heard], name: Str) -> Int {
 
 fn ask(state: State, request: Str) -> List<Text> {
   some(:query(query)) = protocol.parse(request) else panic("it's a query")
-  queries.answer(state, query).lines().map(line => copy line)
+  queries.answer(state, query, room).lines().map(line => copy line)
 }
 
 fn listing(state: State, request: Str) -> List<Text> {
@@ -418,7 +421,7 @@ fn send_report(edit state: State, edit model: Model, sent: Sent) {
 
 fn carry(edit state: State, name: Str, earlier: Str) -> Size {
   build = protocol.parse_build(name)
-  match handover.plan(state, build, protocol.parse_build(earlier)) {
+  match handover.plan(state, build, protocol.parse_build(earlier), room) {
     :done(count) => count
     :save(builds, made) => state.add_carry(build, builds, made)
   }

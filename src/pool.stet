@@ -1,6 +1,7 @@
 // All of one build's runs, with the checkpoints that each counts for. Choosing the seeds goes
-// through them many times, so they're read from the disk once.
+// through them many times, so it holds as many as it has room for, and reads the rest again.
 import bitset { BitSet }
+import ./greedy
 import ./reach { Reach }
 import ./run { Run, RunId }
 import ./state { State }
@@ -9,8 +10,9 @@ import ./terms { BuildId, Cost }
 // `counted` is none if it has to be read from the disk.
 pub data Entry { id: RunId, cost: Cost, counted: Reach? }
 
-// `assured` is the checkpoints that some run is sure of.
-pub data Pool { entries: List<Entry>, assured: BitSet }
+// `assured` is the checkpoints that some run is sure of. `room` is how many more bytes the choice
+// may use to save time.
+pub data Pool { entries: List<Entry>, assured: BitSet, room: Int }
 
 spec fn Entry.is_true(self, state: State, build: BuildId) -> Bool {
   state.runs.row((build, @id)) is some(run)
@@ -32,25 +34,28 @@ pub spec fn Pool.is_of(self, state: State, build: BuildId) -> Bool {
     }
 }
 
-pub fn Pool.new(state: State, build: BuildId) -> Pool {
+// It takes up to half of the room.
+pub fn Pool.new(state: State, build: BuildId, room: Int) -> Pool {
   claim result.is_of(state, build)
 
-  var pool = read_steady_runs(state, build)
+  var pool = read_steady_runs(state, build, room)
   for index in 0..pool.entries.size {
     invariant pool.is_of(state, build)
 
-    if pool.entries[index].counted is not none { continue }
-    pool.entries[index].counted = pool.counted(state, build, index)
+    if pool.entries[index].counted is not none or pool.room <= room / 2 { continue }
+    counted = pool.counted(state, build, index)
+    pool.room -= counted.bytes_used()
+    pool.entries[index].counted = counted
   }
 
   pool
 }
 
 // What a run that varies counts for isn't known until all the others have been read.
-fn read_steady_runs(state: State, build: BuildId) -> Pool {
+fn read_steady_runs(state: State, build: BuildId, room: Int) -> Pool {
   claim result.is_of(state, build)
 
-  var entries = List<Entry>(), assured = BitSet.new()
+  var entries = List<Entry>(), assured = BitSet.new(), left = room
   for row in state.runs.all().under(build) {
     invariant every checkpoint: Int {
       if assured.has(checkpoint) { state.is_assured(build, checkpoint) }
@@ -77,10 +82,12 @@ fn read_steady_runs(state: State, build: BuildId) -> Pool {
     }
 
     assured.add_all(sure)
-    entries.push(Entry { id, cost: run.cost, counted: if run.varies { none } else { run.reached } })
+    is_held = not run.varies and left > room / 2
+    if is_held { left -= run.reached.bytes_used() }
+    entries.push(Entry { id, cost: run.cost, counted: if is_held { run.reached } else { none } })
   }
 
-  Pool { entries, assured }
+  Pool { entries, assured, room: left }
 }
 
 // The checkpoints that the run at `index` counts for.
@@ -102,4 +109,14 @@ pub fn Pool.costs(self) -> List<Cost> { @entries.map(entry => entry.cost) }
 // The indexes of the runs that pass the test.
 pub fn Pool.indexes_where(self, test: fn(Entry) -> Bool) -> List<Size> {
   List.filled_by(@entries.size, index => Size(index)).filter(index => test(@entries[index]))
+}
+
+pub fn Pool.greedy_order(
+  self,
+  state: State,
+  build: BuildId,
+  indexes: [Size],
+  covered: BitSet,
+) -> List<Size> {
+  greedy.order(indexes, @costs(), copy covered, @room, index => @counted(state, build, index))
 }

@@ -18,9 +18,10 @@ pub type Query =
   | missing(BuildName)
   | ceiling(BuildName)
 
-pub fn answer(state: State, query: Query) -> Text {
+// `room` is the memory that choosing the seeds may use to save time.
+pub fn answer(state: State, query: Query, room: Int) -> Text {
   // The seeds are chosen from the build that was asked for.
-  claim before suite.kept_runs(source, build) {
+  claim before suite.kept_runs(source, build, _) {
     query is :seeds(name) and source.builds.row(name) == build
   }
 
@@ -42,7 +43,7 @@ pub fn answer(state: State, query: Query) -> Text {
     :builds => listing(state.builds.all().keys().map(name => "build={name}"))
     :estimate(name, more_runs) => estimate_build(state, state.build(name), more_runs)
     :settings(name) => listing(ranked_settings(state, state.build(name)))
-    :seeds(name) => listing(seeds_to_rerun(state, state.build(name)))
+    :seeds(name) => listing(seeds_to_rerun(state, state.build(name), room))
     :rare(name) => listing(rare_checkpoints(state, state.build(name)))
     :due(name) => listing(runs_still_due(state, state.build(name)))
     :missing(name) => listing(missing_checkpoints(state, state.build(name)))
@@ -116,9 +117,9 @@ fn figure(estimated: F64?) -> Text {
 }
 
 // Here and in the other listings, a checkpoint's name ends its line, since it may have spaces.
-fn seeds_to_rerun(state: State, build: BuildId) -> List<Text> {
+fn seeds_to_rerun(state: State, build: BuildId, room: Int) -> List<Text> {
   names = state.checkpoint_names(build)
-  suite.kept_runs(state, build).map(kept => {
+  suite.kept_runs(state, build, room).map(kept => {
     run = state.saved_run(build, kept.id)
     details = "cost={run.cost} varies={run.varies} only={names[kept.only]}"
     "{how_to_rerun(state, build, kept.id)} {details}"

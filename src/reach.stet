@@ -32,11 +32,29 @@ pub fn Reach.unpack(self) -> BitSet {
   }
 }
 
-// Choosing the seeds asks this many times of each run, so it doesn't unpack.
+pub fn Reach.bytes_used(self) -> Int {
+  match self {
+    :numbers(numbers) => 4 * numbers.size
+    :bits(bits) => 8 * bits.key().size
+  }
+}
+
+// Choosing the seeds asks these many times of each run, so they don't unpack.
 pub fn Reach.count_outside(self, covered: BitSet) -> Int {
   match self {
     :numbers(numbers) => numbers.count(number => not covered.has(number))
     :bits(bits) => bits.count() - bits.count_shared(covered)
+  }
+}
+
+pub fn Reach.list_outside(self, covered: BitSet) -> List<Size> {
+  match self {
+    :numbers(numbers) => numbers.filter(number => not covered.has(number)).map(it => Size(it))
+    :bits(bits) => {
+      var outside = copy bits
+      outside.remove_all(covered)
+      outside.list()
+    }
   }
 }
 

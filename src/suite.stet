@@ -6,14 +6,14 @@ import ./cover
 import ./reach { Reach }
 import ./run { RunId }
 import ./pool { Pool }
-import ./greedy
 import ./state { State }
 import ./terms { BuildId, Checkpoint, Cost }
 
 // `only` is a checkpoint that this run counts for, and no other run in the suite does.
 pub data KeptRun { id: RunId, only: Size }
 
-pub fn kept_runs(state: State, build: BuildId) -> List<KeptRun> {
+// Up to `room` bytes may be used to save time, which doesn't change the result.
+pub fn kept_runs(state: State, build: BuildId, room: Int) -> List<KeptRun> {
   // **Reliable.** If any run has reached a checkpoint on every report, then so has a kept run.
   claim every id: RunId, checkpoint: Checkpoint {
     if state.run_is_sure_of(build, id, checkpoint) {
@@ -42,7 +42,7 @@ pub fn kept_runs(state: State, build: BuildId) -> List<KeptRun> {
     }
   }
 
-  pool = Pool(state, build)
+  pool = Pool(state, build, room)
   var kept = choose_in(state, build, pool, Scope.whole())
   if state.ceilings.get(build) is some(ceiling)
       and kept.any(it => state.saved_run(build, it.id).cost > ceiling) {
@@ -76,7 +76,7 @@ spec fn has_none_redundant(state: State, build: BuildId, kept: [KeptRun]) -> Boo
 fn ranks_of(state: State, build: BuildId, pool: Pool, kept: [KeptRun]) -> Map<RunId, Int> {
   ids = Set.of(kept.map(it => it.id))
   indexes = pool.indexes_where(entry => ids.has(entry.id))
-  order = greedy.order(indexes, pool.costs(), BitSet.new(), i => pool.counted(state, build, i))
+  order = pool.greedy_order(state, build, indexes, BitSet.new())
   var ranks = Map<RunId, Int>()
   for rank, index in order { ranks[pool.entries[index].id] = rank }
 
@@ -113,7 +113,7 @@ fn choose_in(state: State, build: BuildId, pool: Pool, scope: Scope) -> List<Kep
 // Returns indexes in the pool.
 fn plain_choice(state: State, build: BuildId, pool: Pool, scope: Scope) -> List<Size> {
   indexes = pool.indexes_where(entry => entry.cost <= scope.max_cost)
-  greedy.order(indexes, pool.costs(), copy scope.ignored, i => pool.counted(state, build, i))
+  pool.greedy_order(state, build, indexes, scope.ignored)
 }
 
 // The runs to choose from, and the checkpoints that each counts for.

@@ -50,7 +50,7 @@ fn report(edit state: State, list: Digest, seed: Int, positions: [Size], cost: C
 }
 
 fn kept_seeds(state: State) -> List<Int> {
-  kept_runs(state, state.build("nightly")).map(kept => Int(kept.id.seed))
+  kept_runs(state, state.build("nightly"), 1 << 30).map(kept => Int(kept.id.seed))
 }
 
 test "the list is at most three times as long as a plain choice from all the runs" (
@@ -208,4 +208,21 @@ test "each kept run adds at least as much as any that comes after it would" (see
     expect adds[0] == adds.max()
     covered.extend(run)
   }
+}
+
+// ## Memory
+
+test "the list is the same however little memory there is to choose it in" (seed: u64) {
+  var rng = random.new(seed)
+  var (state, list) = empty_night()
+  runs = random_night(edit rng)
+  for i, positions in runs {
+    report(edit state, list, i, positions, Cost(rng.below(10)))
+    if rng.chance(0.2) { report(edit state, list, i, with_luck(edit rng, positions)) }
+  }
+
+  if rng.chance(0.5) { state.set_ceiling("nightly", Cost(rng.below(10))) }
+  build = state.build("nightly")
+  expected = kept_runs(state, build, 1 << 30)
+  for room in [0, 2_000, 20_000] { expect kept_runs(state, build, room) == expected }
 }

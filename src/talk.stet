@@ -2,6 +2,7 @@
 import codec
 import error
 import net
+import runtime
 import tasks
 import server/auth_throttle
 import server/config
@@ -121,7 +122,8 @@ fn respond(edit connection: listener.Connection, line: [u8]) {
       connection.send("OK\n")
     }
     :query(query) => {
-      reply = in_query_slot(() => read_latest(state => queries.answer(state, query)))
+      room = room_to_choose()
+      reply = in_query_slot(() => read_latest(state => queries.answer(state, query, room)))
       connection.send(reply)
     }
   }
@@ -129,6 +131,12 @@ fn respond(edit connection: listener.Connection, line: [u8]) {
 
 fn in_query_slot<T, E>(work: fn() -> T fails E) -> T {
   slots.run_when_free("queries", () => max_queries, query_wait, work) else fail Refusal.busy
+}
+
+// Two choices at once leave half of the free memory for everything else.
+fn room_to_choose() -> Int {
+  limit = runtime.read(:memory_limit) else return Size.max_items()
+  (limit - (runtime.read(:memory) else 0)) / 4
 }
 
 // When the store compacts its files, as it does a minute after a start, it can cut off a long read
@@ -144,7 +152,8 @@ fn read_latest<T: Copy + Owned>(
 
 // The seeds are chosen outside the change, since reports wait for a change.
 fn carry(name: BuildName, earlier: BuildName) -> Size {
-  match read_latest(state => handover.plan(state, name, earlier)) {
+  room = room_to_choose()
+  match read_latest(state => handover.plan(state, name, earlier, room)) {
     :done(count) => count
     :save(builds, made) =>
       database.change(rules.no_caller(), (state, _) => state.add_carry(name, builds, made))
