@@ -32,7 +32,8 @@
 
 ## Other rules
 - SEEDS aims for few runs. Without a ceiling, cost only breaks ties.
-- A ceiling that the usual list is already within leaves that list as it is.
+- A ceiling that the usual list is already within leaves that list as it is, unless that would break
+  rule 14.
 - Where runs over the ceiling have to be kept, the slowest is as quick as rule 1 allows, and then
   SEEDS aims for few of them. A run within the ceiling is left out if they make it redundant.
 - A CEILING with a bad cost is `bad_cost` even if the build doesn't exist, as a RUN is.

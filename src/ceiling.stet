@@ -21,8 +21,14 @@ spec fn is_counted_within(state: State, build: BuildId, checkpoint: Int, cost: I
 }
 
 // The slow runs are chosen first, since they're kept whatever else they reach, and may leave the
-// quick ones less to do.
-fn kept_under(state: State, build: BuildId, pool: Pool, ceiling: Cost) -> List<KeptRun> {
+// quick ones less to do. `plain_quick` is the plain choice from the quick runs alone.
+fn kept_under(
+  state: State,
+  build: BuildId,
+  pool: Pool,
+  ceiling: Cost,
+  plain_quick: [Size],
+) -> List<KeptRun> {
   proved require pool.is_of(state, build)
   claim is_complete(state, build, result)
   claim has_none_redundant(state, build, result)
@@ -32,10 +38,16 @@ fn kept_under(state: State, build: BuildId, pool: Pool, ceiling: Cost) -> List<K
 
   prices = prices_of(state, build, pool)
   for_slow = Scope { max_cost: prices.highest(), ignored: prices.within(ceiling) }
-  slow = choose_in(state, build, pool, for_slow)
+  slow = choose_in(state, build, pool, for_slow, plain_choice(state, build, pool, for_slow))
   for_quick = Scope { max_cost: ceiling, ignored: counted_by(state, build, pool, slow) }
-  quick = choose_in(state, build, pool, for_quick)
-  slow + quick
+  rest = if slow.is_empty() {
+    copy plain_quick
+  } else {
+    plain_choice(state, build, pool, for_quick)
+  }
+
+  shorter = if rest.size <= plain_quick.size { rest[..] } else { plain_quick }
+  slow + choose_in(state, build, pool, for_quick, shorter)
 }
 
 // The checkpoints that any of these runs counts for.

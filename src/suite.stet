@@ -43,10 +43,15 @@ pub fn kept_runs(state: State, build: BuildId, room: Int) -> List<KeptRun> {
   }
 
   pool = Pool(state, build, room)
-  var kept = choose_in(state, build, pool, Scope.whole())
-  if state.ceilings.get(build) is some(ceiling)
-      and kept.any(it => state.saved_run(build, it.id).cost > ceiling) {
-    kept = kept_under(state, build, pool, ceiling)
+  whole = Scope.whole()
+  var kept = choose_in(state, build, pool, whole, plain_choice(state, build, pool, whole))
+  if state.ceilings.get(build) is some(ceiling) {
+    // Slow runs can mislead the usual choice, even where none of them ends up in it.
+    plain_quick = plain_choice(state, build, pool, Scope { ..whole, max_cost: ceiling })
+    is_too_long = kept.size > 3 * plain_quick.size
+    if is_too_long or kept.any(it => state.saved_run(build, it.id).cost > ceiling) {
+      kept = kept_under(state, build, pool, ceiling, plain_quick)
+    }
   }
 
   ranks = ranks_of(state, build, pool, kept)
@@ -96,7 +101,14 @@ spec fn Scope.has(self, state: State, build: BuildId, id: RunId, checkpoint: Int
     and not @ignored.has(checkpoint)
 }
 
-fn choose_in(state: State, build: BuildId, pool: Pool, scope: Scope) -> List<KeptRun> {
+// `proposed` is the indexes of some runs that are likely to do.
+fn choose_in(
+  state: State,
+  build: BuildId,
+  pool: Pool,
+  scope: Scope,
+  proposed: [Size],
+) -> List<KeptRun> {
   proved require pool.is_of(state, build)
   claim every id: RunId, checkpoint: Checkpoint {
     if scope.has(state, build, id, checkpoint) {
@@ -107,7 +119,7 @@ fn choose_in(state: State, build: BuildId, pool: Pool, scope: Scope) -> List<Kep
   claim every kept in result { scope.has(state, build, kept.id, kept.only) }
   claim has_none_redundant(state, build, result)
 
-  candidates_in(state, build, pool, scope, plain_choice(state, build, pool, scope)).choose()
+  candidates_in(state, build, pool, scope, proposed).choose()
 }
 
 // Returns indexes in the pool.

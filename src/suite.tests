@@ -38,9 +38,9 @@ fn size_of_plain_choice(runs: [List<Size>]) -> Int {
 }
 
 // Returns a state with the build "nightly", and the id of its list.
-fn empty_night() -> (State, Digest) {
+fn empty_night(size: Size = 440) -> (State, Digest) {
   var state = State.new()
-  list = state.add_list("nightly", List.filled_by(440, i => CheckpointName("c{i}")))
+  list = state.add_list("nightly", List.filled_by(size, i => CheckpointName("c{i}")))
   (state, list)
 }
 
@@ -190,6 +190,27 @@ test "however the runs overlap and arrive, the list is short under a ceiling" (s
   report(edit state, list, runs.size, everything, 2)
   state.set_ceiling("nightly", 1)
   expect kept_seeds(state).size <= 3 * size_of_plain_choice(runs)
+}
+
+// Two quick runs reach half of everything each. Seven others cut across them, and are each twice
+// the size of the last, so they look better than those two once a slow run has taken the rest.
+test "under a ceiling, a slow run doesn't lead the choice of quick ones astray" {
+  is_slow_needed = each(false, true)
+  var (state, list) = empty_night(520)
+  shared = List.filled_by(254, position => Size(position))
+  rest = List.filled_by(260, i => Size(254 + i))
+  for half in 0..2 {
+    report(edit state, list, half, (shared + rest).filter(position => position % 2 == half))
+  }
+
+  for i in 0..7 {
+    own = shared[(2 << i) - 2..(4 << i) - 2] + rest.filter(position => position % 7 == i)
+    report(edit state, list, 10 + i, own)
+  }
+
+  report(edit state, list, 99, if is_slow_needed { rest + [519] } else { rest }, 2)
+  state.set_ceiling("nightly", 1)
+  expect kept_seeds(state).filter(seed => seed != 99).sorted() == [0, 1]
 }
 
 // ## Order
