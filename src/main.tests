@@ -1174,6 +1174,32 @@ test "when ceilings race with each other, a report and a carry, each comes wholl
   })
 }
 
+// ## Ties
+
+test "of runs that add equally the cheapest is kept, and few runs still come first" {
+  order = each([0, 1, 2], [0, 2, 1], [1, 0, 2], [1, 2, 0], [2, 0, 1], [2, 1, 0])
+  with_server(() => {
+    send_letters("mon", letters_of("mon"))
+    reports: [(Str, Str); 3] = [("1 10", "abc"), ("2 9000", "ad"), ("3 1", "d")]
+    report_on_mon(order.map(i => reports[i]), "fresh")
+    expect_seeds([(1, 10, "a"), (3, 1, "d")])
+
+    report_on_mon([("4 20000", "abcd")], "fresh")
+    expect_seeds([(4, 20_000, "a")])
+
+    set_ceiling("10000")
+    expect_seeds([(1, 10, "a"), (3, 1, "d")])
+  })
+}
+
+test "a slow run gives way to a quick one that adds the same to the rest of the list" {
+  with_server(() => {
+    send_letters("mon", letters_of("mon"))
+    report_on_mon([("1 9000", "abcd"), ("2 10", "def"), ("3 1", "abc")], "fresh")
+    expect_seeds([(3, 1, "a"), (2, 10, "d")])
+  })
+}
+
 // ## Tokens
 
 test "with TOKENS set, nothing runs until the client has sent one" {
