@@ -273,8 +273,23 @@ fn check_seeds(state: State, model: Model) {
     expect line == "{kept[i]} cost={own[0].cost} varies={varies} only={only}"
   }
 
+  check_no_cheaper_stand_in(model, counted, kept)
   check_order_of_seeds(kept.map(run => counted[run]))
   if model.ceiling is some(ceiling) { check_slow_seeds(model, ceiling, counted, lines) }
+}
+
+// No cheaper run counts for all that a kept one adds to the rest of the list.
+fn check_no_cheaper_stand_in(model: Model, counted: Map<Text, Set<Text>>, kept: [Text]) {
+  for run in kept {
+    var adds = copy counted[run]
+    for other in kept {
+      if other != run { adds = adds.difference(counted[other]) }
+    }
+
+    for other, names in counted {
+      expect not names.has_all(adds) or model.cost_of(other) >= model.cost_of(run)
+    }
+  }
 }
 
 // A run over the ceiling is only kept for a checkpoint that no run within it counts for, and a
