@@ -31,7 +31,9 @@
     most. That holds in any order of reports, after flaky reruns and under a ceiling.
 
 ## Other rules
-- SEEDS aims for few runs. Without a ceiling, cost only breaks ties.
+- SEEDS aims for few runs. Without a ceiling, cost only breaks ties. Of runs that add equally, the plain
+  choice takes the cheapest, and then the widest. A kept run then gives way to any cheaper one that
+  counts for all that it adds to the rest of the list. Those swaps stop after twenty rounds.
 - A ceiling that the usual list is already within leaves that list as it is, unless that would break
   rule 14.
 - Where runs over the ceiling have to be kept, the slowest is as quick as rule 1 allows, and then

@@ -7,6 +7,7 @@ import ./reach { Reach }
 import ./run { RunId }
 import ./pool { Pool }
 import ./state { State }
+import ./thrift
 import ./terms { BuildId, Checkpoint, Cost }
 
 // `only` is a checkpoint that this run counts for, and no other run in the suite does.
@@ -101,7 +102,7 @@ spec fn Scope.has(self, state: State, build: BuildId, id: RunId, checkpoint: Int
     and not @ignored.has(checkpoint)
 }
 
-// `proposed` is the indexes of some runs that are likely to do.
+// `proposed` is the indexes of some runs that are enough for the scope.
 fn choose_in(
   state: State,
   build: BuildId,
@@ -119,7 +120,12 @@ fn choose_in(
   claim every kept in result { scope.has(state, build, kept.id, kept.only) }
   claim has_none_redundant(state, build, result)
 
-  candidates_in(state, build, pool, scope, proposed).choose()
+  indexes = pool.indexes_where(entry => entry.cost <= scope.max_cost)
+  cheaper = thrift.cheapen(copy proposed, indexes, pool.costs(), scope.ignored, index => {
+    pool.counted(state, build, index)
+  })
+
+  candidates_in(state, build, pool, scope, cheaper else proposed).choose()
 }
 
 // Returns indexes in the pool.
