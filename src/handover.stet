@@ -163,7 +163,7 @@ pub data Missing { name: CheckpointName, absence: Absence, run: CarriedRun }
 // The checkpoints that were seen on the earlier build, and that no report on this one has reached.
 pub fn missing(state: State, build: BuildId) -> List<Missing> {
   // **Reached or missing.** Each carried checkpoint is one or the other, and never both.
-  claim if succeeds and state.has_full_shortlist(build) {
+  claim if succeeds and state.has_true_witnesses(build) {
     state.carries.checkpoints.row(build) is some(saved) and every expected in saved {
       (any row in result { row.name == expected.name }) != has_reached(state, build, expected.name)
     }
@@ -210,31 +210,31 @@ spec fn has_reached(state: State, build: BuildId, name: CheckpointName) -> Bool 
   }
 }
 
-// A checkpoint has a leader once any report has reached it, even a repeat.
+// A checkpoint has a witness once any report has reached it, even a repeat.
 fn reached_names(state: State, build: BuildId) -> Set<CheckpointName> {
-  claim if state.has_full_shortlist(build) {
+  claim if state.has_true_witnesses(build) {
     every name: CheckpointName { result.has(name) == has_reached(state, build, name) }
   }
 
   names = state.checkpoint_names(build)
-  led = state.shortlist.leaders.all().under(build).keys()
-  prove every key in led { state.shortlist.leaders.row((build, key.1)) is not none }
+  seen = state.seen.witnesses.all().under(build).keys()
+  prove every key in seen { state.seen.witnesses.row((build, key.1)) is not none }
   prove every checkpoint: Checkpoint {
-    if state.shortlist.leaders.row((build, checkpoint)) is not none {
-      any key in led { key.1 == checkpoint }
+    if state.seen.witnesses.row((build, checkpoint)) is not none {
+      any key in seen { key.1 == checkpoint }
     }
   }
 
-  reached = led.map(key => names[key.1])
-  prove every key in led {
+  reached = seen.map(key => names[key.1])
+  prove every key in seen {
     state.listed(build).get(key.1) is some(name) and reached.has(name)
   }
 
-  prove if state.has_full_shortlist(build) {
+  prove if state.has_true_witnesses(build) {
     every name in reached { has_reached(state, build, name) }
   }
 
-  prove if state.has_full_shortlist(build) {
+  prove if state.has_true_witnesses(build) {
     every name: CheckpointName {
       if has_reached(state, build, name) { reached.has(name) }
     }

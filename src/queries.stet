@@ -36,7 +36,7 @@ pub fn answer(state: State, query: Query, room: Int) -> Text {
   claim before handover.missing(source, build) {
     query is :missing(name)
       and source.builds.row(name) == build
-      and if state.is_valid() { source.has_full_shortlist(build) }
+      and if state.is_valid() { source.has_true_witnesses(build) }
   }
 
   match query {

@@ -12,7 +12,7 @@ import ./generator { Settings }
 import ./layout { Layout }
 import ./refusal { Refusal }
 import ./run { Run, RunId }
-import ./shortlist { Shortlist }
+import ./seen { Seen }
 import ./terms { BuildId, BuildName, Checkpoint, CheckpointName, Cost, Digest, Seed }
 
 const max_builds = 1_000
@@ -25,14 +25,14 @@ pub type State {
   layouts: store.Table<(BuildId, Digest), Layout> = store.Table(),
   pub readonly runs: store.Table<(BuildId, RunId), Run, store.OnDisk> = store.Table(),
   pub readonly evidence: Evidence = Evidence(),
-  pub readonly shortlist: Shortlist = Shortlist(),
+  pub readonly seen: Seen = Seen(),
   pub readonly carries: Carries = Carries(),
   pub readonly ceilings: store.Table<BuildId, Cost> = store.Table(),
   // The builds that have lost their names, and still have rows to be removed.
   pub readonly dropped: store.Table<BuildId, BuildName> = store.Table(),
 }
 
-pub State is store.Tables
+pub State is store.Tables { seen as "shortlist" }
 
 pub State is saved_state.Stored {
   // This runs after every change, and nothing is saved if a rule is broken.
@@ -311,7 +311,7 @@ pub fn State.add_report(edit self, name: BuildName, report: Report) -> Novelty {
   }
 
   claim every build: BuildId {
-    if succeeds and (old self).has_full_shortlist(build) { @has_full_shortlist(build) }
+    if succeeds and (old self).has_true_witnesses(build) { @has_true_witnesses(build) }
   }
 
   claim if succeeds and (old self).is_valid() { @is_valid() }
@@ -326,10 +326,8 @@ pub fn State.add_report(edit self, name: BuildName, report: Report) -> Novelty {
     var run = earlier
     if run.add_repeat(reached) { @runs.put((build, id), run) }
 
-    // What it reached is no evidence, but it has been seen, so the kept runs have to reach it.
-    if not earlier.reached.unpack().has_all(reached) {
-      @shortlist.offer(build, id, run.cost, run.reached.unpack())
-    }
+    // What it reached is no evidence, but it has been seen, so it's no longer missing.
+    if not earlier.reached.unpack().has_all(reached) { @seen.add(build, id, reached) }
 
     prove if (old self).is_valid() { @has_true_counts() } by {
       repeat_keeps_counts(old self, self, build, id)
@@ -345,7 +343,7 @@ pub fn State.add_report(edit self, name: BuildName, report: Report) -> Novelty {
   }
 
   @runs.insert((build, id), Run(report.cost, reached))
-  @shortlist.offer(build, id, report.cost, reached)
+  @seen.add(build, id, reached)
 
   // It was picked for reaching what's rare, so counting it would promise too many discoveries.
   if @carries.has_run(build, id) {
@@ -480,8 +478,8 @@ pub fn State.sweep(edit self, limit: Size) {
   require limit > 0
   claim if (old self).is_valid() { @is_valid() }
   claim every build: BuildId {
-    if (old @dropped).row(build) is none and (old self).has_full_shortlist(build) {
-      @has_full_shortlist(build)
+    if (old @dropped).row(build) is none and (old self).has_true_witnesses(build) {
+      @has_true_witnesses(build)
     }
   }
 
@@ -489,7 +487,7 @@ pub fn State.sweep(edit self, limit: Size) {
   removed = @layouts.remove_range(:under(build), limit).size
     + @runs.remove_range(:under(build), limit).size
     + @evidence.remove_some(build, limit)
-    + @shortlist.remove_some(build, limit)
+    + @seen.remove_some(build, limit)
     + @carries.remove_some(build, limit)
   if removed == 0 {
     @catalogs.remove(build)
@@ -530,7 +528,7 @@ pub fn State.sweep(edit self, limit: Size) {
   }
 
   prove every other: BuildId {
-    if other != build and (old self).has_full_shortlist(other) { @has_full_shortlist(other) }
+    if other != build and (old self).has_true_witnesses(other) { @has_true_witnesses(other) }
   }
 
   prove if (old self).has_distinct_builds() { @has_distinct_builds() }

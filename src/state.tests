@@ -58,8 +58,7 @@ fn row_counts(state: State) -> List<Size> {
     state.runs.size(),
     state.evidence.sightings.size(),
     state.evidence.tallies.size(),
-    state.shortlist.leaders.size(),
-    state.shortlist.specialists.size(),
+    state.seen.witnesses.size(),
     state.carries.origins.size(),
     state.carries.runs.size(),
     state.carries.checkpoints.size(),

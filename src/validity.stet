@@ -12,7 +12,7 @@ pub spec fn State.is_valid_build(self, build: BuildId) -> Bool {
     and @has_true_tallies(build)
     and @has_true_sightings(build)
     and @has_true_reruns(build)
-    and @has_full_shortlist(build)
+    and @has_true_witnesses(build)
 }
 
 // No two names share a build, a build that has a name isn't being swept away, and the id that the
@@ -107,20 +107,14 @@ pub spec fn State.has_true_reruns(self, build: BuildId) -> Bool {
     }
 }
 
-// Whatever any of the build's runs reached has a leader, and each leader and specialist reaches its
-// checkpoint.
-pub spec fn State.has_full_shortlist(self, build: BuildId) -> Bool {
-  (every checkpoint: Checkpoint {
-    match @shortlist.leaders.row((build, checkpoint)) {
-      some(leader) => @run_reaches(build, leader.run, checkpoint)
+// Whatever any of the build's runs reached has a witness, and each witness reaches its checkpoint.
+pub spec fn State.has_true_witnesses(self, build: BuildId) -> Bool {
+  every checkpoint: Checkpoint {
+    match @seen.witnesses.row((build, checkpoint)) {
+      some(witness) => @run_reaches(build, witness.run, checkpoint)
       none => every id: RunId { not @run_reaches(build, id, checkpoint) }
     }
-  })
-    and every checkpoint: Checkpoint {
-      if @shortlist.specialists.row((build, checkpoint)) is some(specialist) {
-        @run_reaches(build, specialist.run, checkpoint)
-      }
-    }
+  }
 }
 
 // ## Changes
