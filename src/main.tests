@@ -1200,6 +1200,32 @@ test "a slow run gives way to a quick one that adds the same to the rest of the 
   })
 }
 
+// ## Waiting for a choice
+
+// Work takes no time in a scene, so a slow disk keeps the carries busy.
+fn with_carries_under_way(count: Int, scenario: fn()) {
+  with_two_days(() => {
+    expect send("setup", "CARRY tue mon") == "OK carried=2"
+    close("setup")
+    for i in 0..count { send_letters("next{i}", "a") }
+
+    set_disk_fault(:slow(3s))
+    for i in 0..count {
+      expect write_bytes("c{i}", "CARRY next{i} mon\n", 10ms).bytes() == ""
+    }
+
+    scenario()
+  })
+}
+
+fn is_answered_at_once(request: Str) -> Bool {
+  write_bytes("team", "{request}\n", 200ms).bytes().starts_with("OK")
+}
+
+test "an estimate doesn't wait for two carries" {
+  with_carries_under_way(2, () => { expect is_answered_at_once("ESTIMATE tue") })
+}
+
 // ## Tokens
 
 test "with TOKENS set, nothing runs until the client has sent one" {
