@@ -1226,6 +1226,23 @@ test "an estimate doesn't wait for two carries" {
   with_carries_under_way(2, () => { expect is_answered_at_once("ESTIMATE tue") })
 }
 
+test "no other query waits for the choices, however many there are and whoever has hung up" {
+  count = each(1, 8)
+  with_carries_under_way(count, () => {
+    for i in 2..max(count, 2) { close("c{i}") }
+
+    expect is_answered_at_once("BUILDS")
+    for query in ["CEILING", "ESTIMATE", "SETTINGS", "RARE", "DUE", "MISSING"] {
+      expect is_answered_at_once("{query} tue")
+    }
+  })
+}
+
+test "a reply isn't held back by a choice that was sent ahead on the same connection" {
+  choice = each("SEEDS mon", "CARRY mon tue")
+  with_carries_under_way(2, () => { expect is_answered_at_once("ESTIMATE tue\n{choice}") })
+}
+
 // ## Tokens
 
 test "with TOKENS set, nothing runs until the client has sent one" {
