@@ -29,6 +29,7 @@
 13. A CEILING that was acknowledged is never lost.
 14. SEEDS is at most three times as long as the plain choice, which always takes the run that adds the
     most. That holds in any order of reports, after flaky reruns and under a ceiling.
+15. Choosing seeds never holds up a report, or any query but SEEDS.
 
 ## Other rules
 - SEEDS aims for few runs. Without a ceiling, cost only breaks ties. Of runs that add equally, the plain

@@ -110,8 +110,13 @@ fn count_reaching(reports: [Heard], name: Str) -> Int {
 // ## Checking the replies
 
 fn ask(state: State, request: Str) -> List<Text> {
-  some(:query(query)) = protocol.parse(request) else panic("it's a query")
-  queries.answer(state, query, room).lines().map(line => copy line)
+  reply = match protocol.parse(request) {
+    some(:query(query)) => queries.answer(state, query)
+    some(:seeds(build)) => queries.seeds(state, build, room)
+    else => panic("it's a query")
+  }
+
+  reply.lines().map(line => copy line)
 }
 
 fn listing(state: State, request: Str) -> List<Text> {

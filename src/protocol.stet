@@ -13,6 +13,7 @@ pub type Request =
   // checked afterward.
   | list(build: Text, size: ListSize)
   | run(BuildName, Report)
+  | seeds(BuildName)
   | carry(BuildName, earlier: BuildName)
   | set_ceiling(BuildName, Cost?)
   | drop(BuildName)
@@ -41,7 +42,7 @@ pub fn parse(line: [u8]) -> Request? {
     ["ESTIMATE", build, runs] =>
       :query(:estimate(parse_build(build), parse_size(runs) else fail Refusal.bad_runs))
     ["SETTINGS", build] => :query(:settings(parse_build(build)))
-    ["SEEDS", build] => :query(:seeds(parse_build(build)))
+    ["SEEDS", build] => :seeds(parse_build(build))
     ["RARE", build] => :query(:rare(parse_build(build)))
     ["DUE", build] => :query(:due(parse_build(build)))
     ["MISSING", build] => :query(:missing(parse_build(build)))

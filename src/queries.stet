@@ -8,22 +8,19 @@ import ./state { State }
 import ./suite
 import ./terms { BuildId, BuildName, Cost, Digest }
 
+// These are the quick ones, which are all but SEEDS.
 pub type Query =
   | builds
   | estimate(BuildName, more_runs: Size?)
   | settings(BuildName)
-  | seeds(BuildName)
   | rare(BuildName)
   | due(BuildName)
   | missing(BuildName)
   | ceiling(BuildName)
 
-// `room` is the memory that choosing the seeds may use to save time.
-pub fn answer(state: State, query: Query, room: Int) -> Text {
-  // The seeds are chosen from the build that was asked for.
-  claim before suite.kept_runs(source, build, _) {
-    query is :seeds(name) and source.builds.row(name) == build
-  }
+pub fn answer(state: State, query: Query) -> Text {
+  // Queries wait for each other, so none of them may choose seeds.
+  claim suite.kept_runs never called
 
   // An estimate is of the build that was asked for, whose counts agree with its runs.
   claim before outlook.of(source, build) {
@@ -43,12 +40,19 @@ pub fn answer(state: State, query: Query, room: Int) -> Text {
     :builds => listing(state.builds.all().keys().map(name => "build={name}"))
     :estimate(name, more_runs) => estimate_build(state, state.build(name), more_runs)
     :settings(name) => listing(ranked_settings(state, state.build(name)))
-    :seeds(name) => listing(seeds_to_rerun(state, state.build(name), room))
     :rare(name) => listing(rare_checkpoints(state, state.build(name)))
     :due(name) => listing(runs_still_due(state, state.build(name)))
     :missing(name) => listing(missing_checkpoints(state, state.build(name)))
     :ceiling(name) => ceiling_reply(state.ceilings.get(state.build(name)))
   }
+}
+
+// `room` is the memory that the choice may use to save time.
+pub fn seeds(state: State, name: BuildName, room: Int) -> Text {
+  // The seeds are chosen from the build that was asked for.
+  claim before suite.kept_runs(source, build, _) { source.builds.row(name) == build }
+
+  listing(seeds_to_rerun(state, state.build(name), room))
 }
 
 pub fn ceiling_reply(ceiling: Cost?) -> Text {

@@ -25,8 +25,10 @@ const max_auth_size = 1_024
 const max_uploads = 4
 const transfer_timeout = 2m
 
-// A query or a carry goes through a whole build, so only a few run at once.
+// A query goes through a whole build, so only a few run at once. Choosing seeds can take minutes,
+// so it has slots of its own.
 const max_queries = 2
+const max_choices = 2
 const query_wait = 2m
 
 pub const options: listener.Options = listener.Options {
@@ -105,8 +107,12 @@ fn respond(edit connection: listener.Connection, line: [u8]) {
       novelty = database.change(rules.no_caller(), (state, _) => state.add_report(build, report))
       connection.send("OK {novelty.name}\n")
     }
+    :seeds(build) => {
+      reply = in_choice_slot(edit connection, () => seeds(build))
+      connection.send(reply)
+    }
     :carry(build, earlier) => {
-      count = in_query_slot(() => carry(build, earlier))
+      count = in_choice_slot(edit connection, () => carry(build, earlier))
       connection.send("OK carried={count}\n")
     }
     :set_ceiling(build, ceiling) => {
@@ -122,8 +128,7 @@ fn respond(edit connection: listener.Connection, line: [u8]) {
       connection.send("OK\n")
     }
     :query(query) => {
-      room = room_to_choose()
-      reply = in_query_slot(() => read_latest(state => queries.answer(state, query, room)))
+      reply = in_query_slot(() => read_latest(state => queries.answer(state, query)))
       connection.send(reply)
     }
   }
@@ -131,6 +136,11 @@ fn respond(edit connection: listener.Connection, line: [u8]) {
 
 fn in_query_slot<T, E>(work: fn() -> T fails E) -> T {
   slots.run_when_free("queries", () => max_queries, query_wait, work) else fail Refusal.busy
+}
+
+fn in_choice_slot<T, E>(edit connection: listener.Connection, work: fn() -> T fails E) -> T {
+  connection.flush()  // The replies to earlier requests mustn't wait for the choice.
+  slots.run_when_free("choices", () => max_choices, query_wait, work) else fail Refusal.busy
 }
 
 // Two choices at once leave half of the free memory for everything else.
@@ -148,6 +158,11 @@ fn read_latest<T: Copy + Owned>(
     Log.line("reading again, since the store failed: {failure}")
     store.read_state(database.state(), work)
   }
+}
+
+fn seeds(name: BuildName) -> Text {
+  room = room_to_choose()
+  read_latest(state => queries.seeds(state, name, room))
 }
 
 // The seeds are chosen outside the change, since reports wait for a change.
