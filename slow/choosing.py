@@ -5,6 +5,7 @@ import math
 import os
 import random
 import sys
+import threading
 import time
 from concurrent.futures import ProcessPoolExecutor, ThreadPoolExecutor
 
@@ -31,6 +32,14 @@ def long_tail(rng, _seed):
             reached.append(position)
         position += 1
     return f"{CORE_POSITIONS} {joined(reached)}"
+
+
+def overlapping(rng, seed):
+    return joined([*rng.sample(range(50_000), 1_500), 50_000 + seed])
+
+
+def narrow(rng, _seed):
+    return joined(rng.sample(range(MAX_CHECKPOINTS), 200))
 
 
 def draw(shape, seed):
@@ -71,6 +80,55 @@ def seeds_of(build):
     return team.listing(f"SEEDS {build}")
 
 
+def beside_workers(work, size, with_lists=False):
+    """Returns what `work` does. Meanwhile 50 workers report runs of that size, flat out."""
+    list_id, done = Client().add_list("busy", NAMES), threading.Event()
+    runs = [joined(random.sample(range(MAX_CHECKPOINTS), size)) for _ in range(200)]
+
+    def report():
+        worker, longest_wait = Client(), 0
+        while not done.is_set():
+            request = f"RUN busy {list_id} {random.getrandbits(64)} 1 - {random.choice(runs)}"
+            reply, wait = timed(lambda: worker.ask(request))
+            assert reply == "OK fresh"
+            longest_wait = max(longest_wait, wait)
+        return longest_wait
+
+    def send_lists():
+        worker = Client()
+        worker.add_list("listed", [f"{i:0200}" for i in range(99_000)])
+        while not done.wait(1):
+            worker.add_list("listed", [f"n{random.getrandbits(64)}"])
+        return 0
+
+    with ThreadPoolExecutor(51) as pool:
+        others = [pool.submit(task) for task in [report] * 50 + [send_lists] * with_lists]
+        try:
+            result = work()
+        finally:
+            done.set()
+    assert max(task.result() for task in others) < 1
+    return result
+
+
+def check_the_slowdown(build, size):
+    """Returns the list, and how long it takes on an idle server."""
+    expected, idle = timed(lambda: seeds_of(build))
+    kept, busy = beside_workers(lambda: timed(lambda: seeds_of(build)), size)
+    print(f"{build}: {len(expected)} seeds in {idle:.1f} s, and {busy:.1f} s beside workers", flush=True)
+    assert kept == expected and busy < 3 * idle
+    return expected, idle
+
+
+def check_just_after_a_restart(build, expected):
+    """The store compacts its files a minute after it starts, so this goes on until well after that."""
+    began = time.monotonic()
+    while time.monotonic() - began < 100:
+        kept, took = timed(lambda: seeds_of(build))
+        print(f"{build}: {took:.1f} s after a restart, beside workers and lists", flush=True)
+        assert kept == expected
+
+
 def check_other_queries(build):
     team = Client()
     for name in ("sun", "tue"):
@@ -102,6 +160,18 @@ def check_other_queries(build):
 server = start_server()
 try:
     make_build(long_tail, 30_000)
+    seeds, _ = check_the_slowdown("long_tail", 2_000)
+    server.terminate()
+    server.wait()
+    server = start_server()
+    beside_workers(lambda: check_just_after_a_restart("long_tail", seeds), 500, with_lists=True)
     check_other_queries("long_tail")
+
+    make_build(overlapping, 50_000)
+    check_the_slowdown("overlapping", 1_500)
+
+    make_build(narrow, 100_000)
+    _, idle = check_the_slowdown("narrow", 200)
+    assert idle < 6
 finally:
     server.kill()
