@@ -16,6 +16,7 @@ import ./protocol { ListSize }
 import ./queries
 import ./refusal { Refusal }
 import ./state { State, database }
+import ./suite
 import ./terms { BuildName, max_name_size }
 
 const max_line_size = 1 << 20
@@ -48,6 +49,9 @@ pub fn handle_connection(edit connection: listener.Connection, tokens: config.To
   claim before respond(_, _) {
     tokens is none or auth_throttle.verify_token_text returned :valid(_)
   }
+
+  // The connections share a core, so none of them may choose seeds on it.
+  claim suite.kept_runs never called
 
   if tokens is some(known) {
     if not is_admitted(edit connection, known) {
