@@ -1,13 +1,16 @@
 // A server that collects coverage reports from random tests. README.md describes its protocol.
 import cli
+import cores
 import net
 import settings
 import system
 import tasks
 import server/config
 import server/listener
+import server/mailbox
 import server/saved_state
 import server/saved_state_disk
+import ./chooser
 import ./state { database }
 import ./sweeper
 import ./talk
@@ -35,6 +38,17 @@ fn serve(address: net.Address, tokens: config.Tokens?) {
   if not has_listened { tasks.quit(1) }
 }
 
+// One core has all the connections, and another chooses seeds.
+fn run_cores(address: net.Address, tokens: config.Tokens?) {
+  with chooser.Jobs = mailbox.new() {
+    cores.each(2, core => {
+      if core == 1 { return chooser.run() }
+      serve(address, tokens)
+      chooser.Jobs.close()
+    })
+  }
+}
+
 // An empty TOKENS counts as unset, so without `is_required` a secret that goes missing would let
 // everyone in.
 fn read_tokens(is_required: Bool) -> config.Tokens? {
@@ -47,6 +61,6 @@ fn main() {
   tokens = read_tokens(options.require_token)
   data: Path = options.data?.path() else "data"
   with saved_state.Store = saved_state_disk.open_in(database, data, store_options) {
-    database.upkeep().run(() => serve(options.listen, tokens))
+    database.upkeep().run(() => run_cores(options.listen, tokens))
   }
 }

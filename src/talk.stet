@@ -2,20 +2,18 @@
 import codec
 import error
 import net
-import runtime
 import tasks
 import server/auth_throttle
 import server/config
 import server/listener
-import server/marks
 import server/rules
 import server/slots
-import server/store
-import ./handover
+import ./chooser
 import ./protocol { ListSize }
 import ./queries
+import ./reading
 import ./refusal { Refusal }
-import ./state { State, database }
+import ./state { database }
 import ./suite
 import ./terms { BuildName, max_name_size }
 
@@ -112,7 +110,7 @@ fn respond(edit connection: listener.Connection, line: [u8]) {
       connection.send("OK {novelty.name}\n")
     }
     :seeds(build) => {
-      reply = in_choice_slot(edit connection, () => seeds(build))
+      reply = in_choice_slot(edit connection, () => chooser.seeds(build))
       connection.send(reply)
     }
     :carry(build, earlier) => {
@@ -132,7 +130,7 @@ fn respond(edit connection: listener.Connection, line: [u8]) {
       connection.send("OK\n")
     }
     :query(query) => {
-      reply = in_query_slot(() => read_latest(state => queries.answer(state, query)))
+      reply = in_query_slot(() => reading.read_latest(state => queries.answer(state, query)))
       connection.send(reply)
     }
   }
@@ -147,32 +145,9 @@ fn in_choice_slot<T, E>(edit connection: listener.Connection, work: fn() -> T fa
   slots.run_when_free("choices", () => max_choices, query_wait, work) else fail Refusal.busy
 }
 
-// Two choices at once leave half of the free memory for everything else.
-fn room_to_choose() -> Int {
-  limit = runtime.read(:memory_limit) else return Size.max_items()
-  (limit - (runtime.read(:memory) else 0)) / 4
-}
-
-// When the store compacts its files, as it does a minute after a start, it can cut off a long read
-// of the old ones. That's rare, so one more try is enough.
-fn read_latest<T: Copy + Owned>(
-  work: pure fn(State) -> T fails Refusal | error.Error allowing marks.Rows,
-) -> T {
-  store.read_state(database.state(), work) catch error.Error(failure) {
-    Log.line("reading again, since the store failed: {failure}")
-    store.read_state(database.state(), work)
-  }
-}
-
-fn seeds(name: BuildName) -> Text {
-  room = room_to_choose()
-  read_latest(state => queries.seeds(state, name, room))
-}
-
 // The seeds are chosen outside the change, since reports wait for a change.
 fn carry(name: BuildName, earlier: BuildName) -> Size {
-  room = room_to_choose()
-  match read_latest(state => handover.plan(state, name, earlier, room)) {
+  match chooser.plan_carry(name, earlier) {
     :done(count) => count
     :save(builds, made) =>
       database.change(rules.no_caller(), (state, _) => state.add_carry(name, builds, made))
