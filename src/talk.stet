@@ -34,6 +34,8 @@ pub const options: listener.Options = listener.Options {
   idle_timeout: 1h,  // A worker is silent for as long as its test runs.
   request_read_timeout: transfer_timeout,
   shutdown_timeout: 4s,
+  // Heavy requests wait for slots anyway, and a worker that has just connected shouldn't wait too.
+  queues_new_callers: false,
   files_per_connection: 0,
   memory_per_connection: max_line_size,
 }
