@@ -1,5 +1,6 @@
 // These tests run the real main on a simulated network, disk and clock.
 import codec
+import runtime
 import sha256
 import tasks
 import server/scenarios { close, kill, power_loss, set_disk_fault, start, wait, write_bytes }
@@ -1241,6 +1242,23 @@ test "no other query waits for the choices, however many there are and whoever h
 test "a reply isn't held back by a choice that was sent ahead on the same connection" {
   choice = each("SEEDS mon", "CARRY mon tue")
   with_carries_under_way(2, () => { expect is_answered_at_once("ESTIMATE tue\n{choice}") })
+}
+
+// ## A full server
+
+test "a report that there's no memory for answers ERR full, and is accepted once there's room" {
+  with_two_days(() => {
+    report = reaching("tue", "1 1 -", "abc")
+    before = send("w", "BUILDS\nESTIMATE tue")
+    runtime.simulate_memory_shortage(true)
+    reply = send("w", report)
+    expect is_refused(reply, "full") and reply.contains("drop old builds")
+    expect send("w", "BUILDS\nESTIMATE tue") == before
+    expect send("w", "DROP mon") == "OK"
+
+    runtime.simulate_memory_shortage(false)
+    expect send("w", report) == "OK fresh"
+  })
 }
 
 // ## Tokens

@@ -1,0 +1,54 @@
+#!/usr/bin/env python3
+"""Fills a server that has 2 GB, and then makes room. It takes about three minutes. Run it as README.md
+says."""
+import itertools
+import os
+import sys
+import time
+
+sys.path.append(os.path.join(os.path.dirname(os.path.abspath(__file__)), "..", "test"))
+from client import MAX_CHECKPOINTS, Client, joined, start_server
+
+NAMES = "\n".join(f"c{i}" for i in range(MAX_CHECKPOINTS))
+
+
+def answers(team, build):
+    return team.listing("BUILDS"), team.ask(f"ESTIMATE {build}")
+
+
+def fill(team):
+    """Returns the first request that's refused."""
+    for number in itertools.count():
+        build, reply = f"b{number}", None
+        for step in ("list", "run"):
+            if step == "list":
+                request = f"LIST {build} {MAX_CHECKPOINTS}\n{NAMES}"
+            else:
+                request = f"RUN {build} {reply.removeprefix('OK ')} 1 10 - {joined(range(80_000))}"
+            before = answers(team, build)
+            reply = team.ask(request)
+            if not reply.startswith("OK"):
+                print(f"full after {number} builds", flush=True)
+                assert reply.startswith("ERR full ") and "drop old builds" in reply, reply
+                assert answers(team, build) == before
+                return request
+
+
+os.environ["STET_MEMORY"] = "2G"
+server = start_server()
+try:
+    team = Client()
+    refused = fill(team)
+    assert team.estimate("b0")["reached"] == "80000"
+    assert len(team.listing("SEEDS b0")) == 1
+
+    for number in range(20):
+        assert team.ask(f"DROP b{number}") == "OK"
+    dropped = time.monotonic()
+    while (reply := team.ask(refused)).startswith("ERR full "):
+        assert time.monotonic() - dropped < 60
+        time.sleep(1)
+    assert reply.startswith("OK")
+    print(f"accepted {time.monotonic() - dropped:.0f} s after the drops")
+finally:
+    server.kill()
