@@ -1261,6 +1261,70 @@ test "a report that there's no memory for answers ERR full, and is accepted once
   })
 }
 
+type Shortage = memory | disk
+
+fn Shortage.set(self, is_on: Bool) {
+  match self {
+    :memory => runtime.simulate_memory_shortage(is_on)
+    :disk => set_disk_fault(if is_on { :full } else { :ok })
+  }
+}
+
+// One of each kind of request that adds data.
+fn additions() -> List<Text> {
+  [
+    "LIST wed 1\na",
+    "LIST mon 1\nz",
+    reaching("mon", "4 1 x=1", "ef"),
+    reaching("mon", "1 1 -", "af"),
+    "CARRY tue mon",
+    "CEILING mon 0",
+  ]
+}
+
+fn all_answers(connection: Str) -> Text {
+  var requests: List<Text> = ["BUILDS", "DUE tue", "MISSING tue"]
+  for query in ["ESTIMATE", "SETTINGS", "RARE", "SEEDS", "CEILING"] { requests.push("{query} mon") }
+
+  send(connection, requests.join("\n"))
+}
+
+test "whatever there's no room for answers ERR full, changes nothing, and leaves the connection open" {
+  (shortage, request) = (each(Shortage.all), each(additions()))
+  with_two_days(() => {
+    before = all_answers("w")
+    shortage.set(true)
+    for _ in 0..2 { expect is_refused(send("w", request), "full") }
+
+    expect all_answers("w") == before
+
+    shortage.set(false)
+    wait(1m)
+    kill()
+    start([])
+    expect all_answers("team") == before
+    expect send("team", request).starts_with("OK")
+    expect all_answers("team") != before
+  })
+}
+
+test "whatever fails, a request that answers ERR full has changed nothing" {
+  set_time_limit(120s)
+  request = each(additions())
+  with_two_days(() => {
+    before = all_answers("setup")
+    close("setup")
+    reply = simulate(() => send("w", request))
+    if not reply.starts_with("ERR full") { return }
+    expect all_answers("team") == before
+
+    wait(10s)
+    kill()
+    start([])
+    expect all_answers("after") == before
+  })
+}
+
 // ## Tokens
 
 test "with TOKENS set, nothing runs until the client has sent one" {
