@@ -30,6 +30,7 @@
 14. SEEDS is at most three times as long as the plain choice, which always takes the run that adds the
     most. That holds in any order of reports, after flaky reruns and under a ceiling.
 15. Choosing seeds never holds up a report, or any query but SEEDS.
+16. A request that answers `ERR full` has changed nothing.
 
 ## Other rules
 - SEEDS aims for few runs. Without a ceiling, cost only breaks ties. Of runs that add equally, the plain

@@ -153,10 +153,10 @@ test "when workers report the same run at once, it's fresh for just one" {
   })
 }
 
-test "a report that can't be saved closes the connection, and isn't counted" {
+test "a report that a bad disk can't save closes the connection, and isn't counted" {
   with_server(() => {
     run = run_on(["a"])
-    set_disk_fault(:full)
+    set_disk_fault(:error)
     reply = write_bytes("w", "{run} 1 5 - 0\n", 10s)
     expect is_refused(reply.bytes().utf8_lossy(), "down") and reply.is_closed()
     expect send("team", "SEEDS nightly") == "OK 0"

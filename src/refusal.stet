@@ -18,6 +18,7 @@ pub table Refusal      | explanation: Str {
   too_many_lists       | "a build may have 1000 lists"
   too_many_settings    | "a build may have 100000 choices of settings"
   too_many_builds      | "the server may have 1000 builds"
+  full                 | "the server is out of memory or disk, so drop old builds"
   busy                 | "try again later"
 }
 

@@ -71,11 +71,22 @@ pub fn handle_connection(edit connection: listener.Connection, tokens: config.To
         listener.EndReason(reason) => fail reason
         error.Error(failure) => {
           Log.line("the store failed: {failure}")
-          return connection.send("ERR down the request may or may not have taken effect\n")
+          if not is_full(failure) {
+            return connection.send("ERR down the request may or may not have taken effect\n")
+          }
+
+          connection.send(Refusal.full.reply())
         }
       }
     }
   }
+}
+
+fn is_full(failure: error.Error) -> Bool {
+  // A request that may have taken effect is never told that it changed nothing.
+  claim if result { failure.effect is :not_applied }
+
+  failure.had_no_effect() and failure.cause is :full | :no_memory
 }
 
 fn is_admitted(edit connection: listener.Connection, tokens: config.Tokens) -> Bool {
