@@ -6,10 +6,16 @@ import server/store
 import ./refusal { Refusal }
 import ./state { State, database }
 
+// A read that runs out of memory is refused as `full`.
 pub fn read_latest<T: Copy + Owned>(
   work: pure fn(State) -> T fails Refusal | error.Error allowing marks.Rows,
 ) -> T {
-  until_not_cut_off(() => store.read_state(database.state(), work))
+  tasks.isolated(
+    () => until_not_cut_off(() => store.read_state(database.state(), work))
+  ) catch tasks.StopReport(report) {
+    if report.reason is :memory { fail Refusal.full }
+    fail error.other("the read was stopped: {report.reason}")
+  }
 }
 
 // When the store compacts or merges its files, it can cut off a long read of the old ones. Nothing

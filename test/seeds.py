@@ -1,9 +1,10 @@
 #!/usr/bin/env python3
-"""Checks that the built server's SEEDS is short, on a program that has many features. The last
-checkpoint of each feature is its error path."""
+"""Checks that the built server's SEEDS is short, on a program that has many features, and what it
+says when memory runs out. The last checkpoint of each feature is its error path."""
+import os
 import random
 
-from client import Client, joined, start_server, stream, unpack
+from client import MAX_CHECKPOINTS, Client, joined, start_server, stream, unpack
 
 FEATURES = [range(start, start + 200) for start in range(0, 20_000, 200)]
 ERROR_PATHS = [feature[-1] for feature in FEATURES]
@@ -90,6 +91,22 @@ def check_a_drawn_night(night):
     assert len(seeds_of(build.name)) <= 3 * size_of_plain_choice(runs.values())
 
 
+def report_more_than_fits():
+    """Every run is needed, and takes 12 KB to hold."""
+    list_id = Client().add_list("wide", [f"c{i}" for i in range(MAX_CHECKPOINTS)])
+    shared = joined(range(MAX_CHECKPOINTS - 3_200, MAX_CHECKPOINTS))
+    requests = [f"RUN wide {list_id} {i} 1 - {i} {shared}" for i in range(8_000)]
+    assert stream(requests) == ["OK fresh"] * len(requests)
+
+
+def check_with_little_memory():
+    team = Client()
+    for request in ("SEEDS wide", "CARRY flaky wide"):
+        assert team.ask(request).startswith("ERR full ")
+    assert team.ask("DUE flaky").startswith("ERR not_carried")
+    assert seeds_of("mon") == [101, 102]
+
+
 unpack("before_plain_choice.tar.gz")
 server = start_server()
 try:
@@ -103,5 +120,12 @@ try:
     check_a_ceiling()
     for night in range(6):
         check_a_drawn_night(night)
+
+    report_more_than_fits()
+    server.kill()
+    server.wait()
+    os.environ["STET_MEMORY"] = "120M"
+    server = start_server()
+    check_with_little_memory()
 finally:
     server.kill()
