@@ -40,14 +40,13 @@ fn kept_under(
   for_slow = Scope { max_cost: prices.highest(), ignored: prices.within(ceiling) }
   slow = choose_in(state, build, pool, for_slow, plain_choice(state, build, pool, for_slow))
   for_quick = Scope { max_cost: ceiling, ignored: counted_by(state, build, pool, slow) }
-  rest = if slow.is_empty() {
-    copy plain_quick
-  } else {
-    plain_choice(state, build, pool, for_quick)
+  var proposed = copy plain_quick
+  if not slow.is_empty() {
+    for_the_rest = plain_choice(state, build, pool, for_quick)
+    if for_the_rest.size <= proposed.size { proposed = for_the_rest }
   }
 
-  shorter = if rest.size <= plain_quick.size { rest[..] } else { plain_quick }
-  slow + choose_in(state, build, pool, for_quick, shorter)
+  slow + choose_in(state, build, pool, for_quick, proposed)
 }
 
 // The checkpoints that any of these runs counts for.

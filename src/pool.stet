@@ -3,7 +3,7 @@
 import bitset { BitSet }
 import ./greedy
 import ./reach { Reach }
-import ./run { Run, RunId }
+import ./run { RunId }
 import ./state { State }
 import ./terms { BuildId, Cost }
 

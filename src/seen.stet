@@ -34,7 +34,12 @@ pub fn Seen.add(edit self, build: BuildId, run: RunId, reached: BitSet) {
       or (key.0 == build and reached.has(key.1) and @witnesses.row(key)?.run == run)
   }
 
-  for number in reached.list() {
+  numbers = reached.list()
+  for done, number in numbers {
+    invariant every checkpoint: Checkpoint {
+      if numbers[..done].has(checkpoint) { @witnesses.row((build, checkpoint)) is not none }
+    }
+
     key = (build, Checkpoint(u32(number)))
     if not @witnesses.has(key) { @witnesses.put(key, Witness { run }) }
   }

@@ -3,12 +3,12 @@ part ceiling
 
 import bitset { BitSet }
 import ./cover
+import ./pool { Pool }
 import ./reach { Reach }
 import ./run { RunId }
-import ./pool { Pool }
 import ./state { State }
-import ./thrift
 import ./terms { BuildId, Checkpoint, Cost }
+import ./thrift
 
 // `only` is a checkpoint that this run counts for, and no other run in the suite does.
 pub data KeptRun { id: RunId, only: Size }
@@ -44,17 +44,7 @@ pub fn kept_runs(state: State, build: BuildId, room: Int) -> List<KeptRun> {
   }
 
   pool = Pool(state, build, room)
-  whole = Scope.whole()
-  var kept = choose_in(state, build, pool, whole, plain_choice(state, build, pool, whole))
-  if state.ceilings.get(build) is some(ceiling) {
-    // Slow runs can mislead the usual choice, even where none of them ends up in it.
-    plain_quick = plain_choice(state, build, pool, Scope { ..whole, max_cost: ceiling })
-    is_too_long = kept.size > 3 * plain_quick.size
-    if is_too_long or kept.any(it => state.saved_run(build, it.id).cost > ceiling) {
-      kept = kept_under(state, build, pool, ceiling, plain_quick)
-    }
-  }
-
+  var kept = choose_runs(state, build, pool)
   ranks = ranks_of(state, build, pool, kept)
   kept.sort_by(it => ranks[it.id])
   kept
@@ -90,6 +80,38 @@ fn ranks_of(state: State, build: BuildId, pool: Pool, kept: [KeptRun]) -> Map<Ru
 }
 
 // ## Choosing
+
+fn choose_runs(state: State, build: BuildId, pool: Pool) -> List<KeptRun> {
+  proved require pool.is_of(state, build)
+  claim is_complete(state, build, result)
+  claim has_none_redundant(state, build, result)
+  claim if state.ceilings.row(build) is some(limit) {
+    every kept in result {
+      state.run_is_within(build, kept.id, limit) or is_needed(state, build, kept, limit)
+    }
+  }
+
+  whole = Scope.whole()
+  usual = choose_in(state, build, pool, whole, plain_choice(state, build, pool, whole))
+  ceiling = state.ceilings.get(build) else return usual
+
+  // Slow runs can mislead the usual choice, even where none of them ends up in it.
+  plain_quick = plain_choice(state, build, pool, Scope { ..whole, max_cost: ceiling })
+  is_short = usual.size <= 3 * plain_quick.size
+  if is_short and are_within(state, build, usual, ceiling) { return usual }
+
+  kept_under(state, build, pool, ceiling, plain_quick)
+}
+
+fn are_within(state: State, build: BuildId, kept: [KeptRun], ceiling: Cost) -> Bool {
+  claim result == every it in kept { state.run_is_within(build, it.id, ceiling) }
+
+  for it in kept {
+    if state.saved_run(build, it.id).cost > ceiling { return false }
+  }
+
+  true
+}
 
 // A choice is among the runs that cost up to `max_cost`, for the checkpoints that aren't ignored.
 data Scope { max_cost: Int, ignored: BitSet }
