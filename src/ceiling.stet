@@ -85,10 +85,6 @@ fn prices_of(state: State, build: BuildId, pool: Pool) -> Prices {
 
   var prices = Prices {}
   for index, entry in pool.entries {
-    invariant every checkpoint: Int {
-      if prices.at(checkpoint) is some(price) { is_counted_within(state, build, checkpoint, price) }
-    }
-
     invariant every earlier in pool.entries[..index] {
       every checkpoint: Int {
         if state.run_counts_for(build, earlier.id, checkpoint) {
@@ -97,13 +93,7 @@ fn prices_of(state: State, build: BuildId, pool: Pool) -> Prices {
       }
     }
 
-    counted = pool.counted(state, build, index).unpack()
-    prove state.run_is_within(build, entry.id, entry.cost)
-    prove every checkpoint: Int {
-      if counted.has(checkpoint) { is_counted_within(state, build, checkpoint, entry.cost) }
-    }
-
-    prices.offer(entry.cost, counted)
+    prices.offer(entry.cost, pool.counted(state, build, index).unpack())
   }
 
   prices

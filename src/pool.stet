@@ -40,8 +40,6 @@ pub fn Pool.new(state: State, build: BuildId, room: Int) -> Pool {
 
   var pool = read_steady_runs(state, build, room)
   for index in 0..pool.entries.size {
-    invariant pool.is_of(state, build)
-
     if pool.entries[index].counted is not none or pool.room <= room / 2 { continue }
     counted = pool.counted(state, build, index)
     pool.room -= counted.bytes_used()

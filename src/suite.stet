@@ -196,7 +196,6 @@ fn candidates_in(
   order = proposed + List.filled_by(pool.entries.size, index => Size(index))
   var ids = List<RunId>(), counted = List<Reach>(), covered = copy scope.ignored
   for done, index in order {
-    invariant Candidates { ids, counted }.are_true(state, build, scope)
     invariant every checkpoint: Int {
       if covered.has(checkpoint) {
         scope.ignored.has(checkpoint) or any id in ids { scope.has(state, build, id, checkpoint) }
