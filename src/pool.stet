@@ -109,6 +109,22 @@ pub fn Pool.indexes_where(self, test: fn(Entry) -> Bool) -> List<Size> {
   List.filled_by(@entries.size, index => Size(index)).filter(index => test(@entries[index]))
 }
 
+// Whether the runs at `indexes` count for all that any run does.
+pub fn Pool.is_covered_by(self, state: State, build: BuildId, indexes: [Size]) -> Bool {
+  var covered = BitSet.new()
+  for index in indexes {
+    for checkpoint in @counted(state, build, index).list_outside(covered) {
+      covered.add(checkpoint)
+    }
+  }
+
+  for index in 0..@entries.size {
+    if not @counted(state, build, index).is_within(covered) { return false }
+  }
+
+  true
+}
+
 pub fn Pool.greedy_order(
   self,
   state: State,

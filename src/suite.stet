@@ -91,16 +91,29 @@ fn choose_runs(state: State, build: BuildId, pool: Pool) -> List<KeptRun> {
     }
   }
 
-  whole = Scope.whole()
-  usual = choose_in(state, build, pool, whole, plain_choice(state, build, pool, whole))
-  ceiling = state.ceilings.get(build) else return usual
+  ceiling = state.ceilings.get(build) else return usual_runs(state, build, pool)
+  plain_quick = plain_choice(state, build, pool, Scope { ..Scope.whole(), max_cost: ceiling })
 
-  // Slow runs can mislead the usual choice, even where none of them ends up in it.
-  plain_quick = plain_choice(state, build, pool, Scope { ..whole, max_cost: ceiling })
-  is_short = usual.size <= 3 * plain_quick.size
-  if is_short and are_within(state, build, usual, ceiling) { return usual }
+  // The usual list is only worth making if some list is within the ceiling.
+  if pool.is_covered_by(state, build, plain_quick) {
+    usual = usual_runs(state, build, pool)
+
+    // Slow runs can mislead the usual choice, even where none of them ends up in it.
+    is_short = usual.size <= 3 * plain_quick.size
+    if is_short and are_within(state, build, usual, ceiling) { return usual }
+  }
 
   kept_under(state, build, pool, ceiling, plain_quick)
+}
+
+// The runs that are kept if there's no ceiling.
+fn usual_runs(state: State, build: BuildId, pool: Pool) -> List<KeptRun> {
+  proved require pool.is_of(state, build)
+  claim is_complete(state, build, result)
+  claim has_none_redundant(state, build, result)
+
+  whole = Scope.whole()
+  choose_in(state, build, pool, whole, plain_choice(state, build, pool, whole))
 }
 
 fn are_within(state: State, build: BuildId, kept: [KeptRun], ceiling: Cost) -> Bool {
