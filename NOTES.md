@@ -1,11 +1,7 @@
 # Notes
 
 ## Open questions
-- **Should a ceiling ever cost coverage?** The ticket for CEILING has SEEDS leave out the runs that
-  cost more, but sometimes only such a run has reached a checkpoint, or only such a run is sure of it.
-  Leaving it out would break rule 1 and SPEC.md, and a CARRY would then break rule 7. So those rules
-  win, and **SEEDS can list a run that costs more than the ceiling**, as rule 10 says. A hard limit
-  would need them changed, and a way to say which checkpoints were given up.
+None.
 
 ## Rules that must always hold
 1. If any run has reached a checkpoint on every one of its reports, then so has a kept run. Every
@@ -36,6 +32,8 @@
 - SEEDS aims for few runs. Without a ceiling, cost only breaks ties. Of runs that add equally, the plain
   choice takes the cheapest, and then the widest. A kept run then gives way to any cheaper one that
   counts for all that it adds to the rest of the list. Those swaps stop after twenty rounds.
+- Rule 14's plain choice breaks ties in that way. Under a ceiling, it's made separately for the runs
+  within it, and for the slower runs on the checkpoints that only they count for.
 - A ceiling that the usual list is already within leaves that list as it is, unless that would break
   rule 14.
 - Where runs over the ceiling have to be kept, the slowest is as quick as rule 1 allows, and then
@@ -75,4 +73,7 @@
 - A figure is `unknown`, and not 0, when there are no runs. So is `cost_per_new` when `once` is 0.
 - Each run in SEEDS adds at least as much to those above it as any later one would, going by what
   they count for. The list stays the same until another report arrives or the ceiling changes.
+- A query or a CARRY whose read the store cuts off, or finds too slow, starts again until it's answered.
+  It then takes the build as it is at that new start.
+- A query that runs out of memory answers `ERR full`, as a change does.
 - A silent connection is closed after an hour, and a request has two minutes to arrive.

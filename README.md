@@ -80,12 +80,22 @@ After `ERR down` or a lost connection, send the report again, since it can't cou
 closes the connection after `down`, `unknown`, `too_long` and `denied`, and after `busy` unless it
 answers a query or CARRY. [src/refusal.stet](src/refusal.stet) has the other codes.
 
-The server holds 1,000 builds. Each may have 100,000 checkpoints, 1,000 lists, 100,000 choices of
+`ERR full` means that the server had no memory or disk for the request. Nothing has changed, and the
+connection stays open, but sending it again won't help until there's room. **DROP old builds,** which
+works on a full server, and then send it again. The memory comes back in seconds. Or restart the server
+with a higher `STET_MEMORY`, or free some disk, if its log says that the disk is what's full.
+
+A build holds about 100 bytes of memory for each checkpoint that it has reached, so **about 8 MB for
+80,000**, and up to 70 MB more for the most and longest settings. Its runs are on disk. Changes are
+refused once three quarters of the memory is used, so `STET_MEMORY=2G` holds about 190 such builds.
+
+If memory allows, the server holds 1,000 builds. Each may have 100,000 checkpoints, 1,000 lists, 100,000 choices of
 settings and any number of runs. A fresh report with one choice of settings too many is refused whole,
 so what it reached isn't in SEEDS. A line may have 1 MiB, a checkpoint's name 256 bytes, and settings 512.
-On a build of that size, SEEDS needs up to 15 KB of memory for each run that it considers, and the
-connection is reset if there isn't enough. Each new list saves all of its build's names again, so a
-few large lists load faster than many small ones.
+Each new list saves all of its build's names again, so a few large lists load faster than many small
+ones.
+
+Data from earlier releases opens as it is, but they can't open it again afterward.
 
 ## The daily routine
 
@@ -124,7 +134,7 @@ SEEDS that counted for the checkpoint, and its state is the first of these that 
 
 Lines go `lost`, `flaky`, `due`, `gone`, and then by the bytes of the name.
 
-CARRY chooses the seeds as SEEDS does, takes as long, and counts as one of the two queries that may run
+CARRY chooses the seeds as SEEDS does, takes as long, and counts as one of the two choices that may run
 at once. Reports don't wait for that, but they do wait while the carry is saved. That's under a
 second for 100,000 seeds with the longest settings and names, when the server needs about 700 MB.
 Three of those at once held a report up for as long as three seconds.
@@ -138,9 +148,27 @@ and where no run on the build is sure of one, every run that ever reached it cou
 For each checkpoint seen, SEEDS keeps a run that counts for it. So report the daily reruns too: when
 one misses a checkpoint, a run that's sure of it takes over. If there's none, a rerun may miss it.
 
-Once a run that SEEDS would consider varies, each SEEDS reads all of the build's runs. For 100,000
-runs, that adds about half a second if each reaches 200 checkpoints, and five if each reaches 2,000.
-Reports don't wait for it.
+SEEDS starts from the **plain choice**, which always takes the run that adds the most, and of those the
+cheapest. It then leaves out any that turn out redundant, and swaps a run for a cheaper one that adds
+the same to the rest. It's at most three times as long as the plain choice, and seldom longer at all.
+
+Each SEEDS or CARRY reads all of the build's runs, on a core of its own, so no report or other query
+waits for it. Two may run at once, and another waits up to two minutes before it gets `ERR busy`. These
+times are from four cores, for builds of 100,000 checkpoints with a flaky seed and a ceiling:
+
+| Runs | Each reaches | Seeds kept | Idle | Beside 50 workers, flat out |
+|-|-|-|-|-|
+| 100,000 | 200 | 1,600 | 3.4 s | 4 s |
+| 30,000 | 18,000 | 12,400 | 4.7 s | 5.2 s |
+| 50,000 | 1,500 | 50,000 | 10 s | 10 s |
+| 100,000 | 2,000 | 240 | 17 s | 18 s |
+
+A choice starts again if the store compacts its files meanwhile, as it does a minute after a restart.
+That took the second row to 12 s.
+
+A choice needs about 150 bytes of memory for each run, and up to 15 KB for each that it keeps, or it
+answers `ERR full`. It also uses up to a quarter of the free memory to save time. With less, it gives
+the same list more slowly: the last row takes 42 s with `STET_MEMORY=2G`.
 
 ## Under a ceiling
 
@@ -152,10 +180,6 @@ reports are still accepted and counted, and a carry that has been made doesn't c
 or trades a run that's sure of one for a run that isn't. So where no run within the ceiling counts for
 a checkpoint, a slower one is kept, and that's its `only`. The slowest seed is then as quick as it can
 be. To be rid of it, report a run within the ceiling that reaches the same.
-
-If the usual list has a run over the ceiling, each SEEDS or CARRY reads all of the build's runs. For
-100,000 runs, that adds about a second if each reaches 200 checkpoints, and ten if each reaches 2,000,
-or about three times that while workers report flat out. Reports don't wait for it.
 
 ## Reading an estimate
 
@@ -183,7 +207,7 @@ passing it to the proved code, getting a change onto disk before its `OK`, and w
   reports, so has a kept run. Any other checkpoint seen was reached by a kept run at least once. Runs
   that an earlier release marked as varying are taken to be sure of nothing.
 - **No kept run is redundant.** Each counts for its `only`, and no other kept run does. That the list
-  is short is only tested, and it isn't always the shortest.
+  is short and cheap is only tested, and it isn't always the shortest or the cheapest.
 - **Both of those hold under a ceiling.** A run over the ceiling is kept only if no run within it
   counts for its `only`. It's never slower than the list's slowest seed has to be, but it may not be
   the quickest run for its `only`. Only tested: that few such runs are kept, that ESTIMATE, SETTINGS
@@ -223,6 +247,8 @@ passing it to the proved code, getting a change onto disk before its `OK`, and w
   and a fresh one's settings must be within the build's limit. **So is a list,** if there's room for
   its build, for one more list and for all of its names as if each were new. That names the build
   already has take no more room is only tested. The store may still fail to save a report or a list.
+- **Seeds are never chosen by the task that serves a connection.** That the choice is on another core,
+  and that no report or other query waits for it, is only tested.
 - **With tokens, no request runs** until a token has been accepted on that connection. Reading TOKENS
   is only tested.
 
@@ -235,10 +261,12 @@ The rest is only tested:
 
 - Parsing, and every figure, name and seed in a reply, are compared with a plain model. It has two
   builds at once, lists of 4 and 260 checkpoints, carries, ceilings and drops. It also checks the
-  credit in SETTINGS, and the order of every listing.
-- On drawn nights of broad and focused runs, SEEDS is at most three times as long as a list made by
-  always taking the run that adds the most. That's also checked as flaky runs are rerun, going by
+  credit in SETTINGS, the order of every listing, and that no seed has a cheaper stand-in.
+- On drawn nights of broad and focused runs, and of runs that cut across each other, SEEDS is at most
+  three times as long as the plain choice. That's also checked as flaky runs are rerun, going by
   what runs count for, and under a ceiling, for the runs within it and those over it separately.
+- Each kind of change answers `ERR full` with no memory and with no disk, and whatever fails, a request
+  that gets that answer has changed nothing.
 - The estimates are compared with a simulated program whose true answers are known.
 - Simulations check that acknowledged reports, lists, carries and ceilings survive crashes, power
   failures and bad disks, and that none is half saved. They include workers that report at once, and
@@ -247,6 +275,9 @@ The rest is only tested:
 - The scripts in test/, which need Python 3, run the built server with the largest requests, on data
   that earlier releases saved, and with a worker that reports during a CARRY, or a SEEDS under a
   ceiling.
+- The scripts in slow/ time SEEDS beside 50 workers and other queries, and fill 2 GB. They take about
+  ten minutes, so `stet test` leaves them out. Run each in an empty folder, with `PROGRAM` set to the
+  built server's full path and `PORT` to a free port.
 
 ## The code
 
@@ -256,8 +287,10 @@ The rest is only tested:
 - **catalog** and **layout** turn positions into checkpoints, and **generator** spells settings.
 - **run** and **reach** hold a run, and **evidence** counts the fresh ones. **outlook** gathers a
   build's counts, and **estimate** has the formulas.
-- **shortlist** tracks two good runs for each checkpoint, and **suite** and **cover** choose among those.
-  If one of them varies, **suite** first drafts a new shortlist from all of the runs. **ceiling** has it
-  draft one for the slow runs that must be kept, and another for the quick ones.
+- **suite** chooses the seeds from a **pool** of all the build's runs. **greedy** makes the plain choice,
+  **thrift** makes it cheaper, and **cover** is the proved step that decides what's kept. **ceiling** has
+  them choose once for the slow runs that must be kept, and again for the quick ones.
+- **chooser** does that on its own core, and **reading** sees a long read through.
+- **seen** records the checkpoints that any report has reached.
 - **carry** stores what a build has carried, and **handover** works out that, DUE and MISSING.
 - **queries** writes the replies to reads.

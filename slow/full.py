@@ -1,5 +1,5 @@
 #!/usr/bin/env python3
-"""Fills a server that has 2 GB, and then makes room. It takes about three minutes. Run it as README.md
+"""Fills a server that has 2 GB, and then makes room. It takes about a minute. Run it as README.md
 says."""
 import itertools
 import os
