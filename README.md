@@ -78,7 +78,7 @@ build name.
 
 After `ERR down` or a lost connection, send the report again, since it can't count twice. The server
 closes the connection after `down`, `unknown`, `too_long` and `denied`, and after `busy` unless it
-answers a query or CARRY. [src/refusal.stet](src/refusal.stet) has the other codes.
+answers a query, SEEDS or CARRY. [src/refusal.stet](src/refusal.stet) has the other codes.
 
 `ERR full` means that the server had no memory or disk for the request. Nothing has changed, and the
 connection stays open, but sending it again won't help until there's room. **DROP old builds,** which
@@ -86,8 +86,9 @@ works on a full server, and then send it again. The memory comes back in seconds
 with a higher `STET_MEMORY`, or free some disk, if its log says that the disk is what's full.
 
 A build holds about 100 bytes of memory for each checkpoint that it has reached, so **about 8 MB for
-80,000**, and up to 70 MB more for the most and longest settings. Its runs are on disk. Changes are
-refused once three quarters of the memory is used, so `STET_MEMORY=2G` holds about 190 such builds.
+80,000**. Add 4 bytes for each line of each list, and up to 70 MB for the most and longest settings.
+Its runs are on disk. Changes are refused once three quarters of the memory is used, so
+`STET_MEMORY=2G` holds about 190 such builds.
 
 If memory allows, the server holds 1,000 builds. Each may have 100,000 checkpoints, 1,000 lists, 100,000 choices of
 settings and any number of runs. A fresh report with one choice of settings too many is refused whole,
@@ -167,8 +168,9 @@ A choice starts again if the store compacts its files meanwhile, as it does a mi
 That took the second row to 12 s.
 
 A choice needs about 150 bytes of memory for each run, and up to 15 KB for each that it keeps, or it
-answers `ERR full`. It also uses up to a quarter of the free memory to save time. With less, it gives
-the same list more slowly: the last row takes 42 s with `STET_MEMORY=2G`.
+answers `ERR full`. It also uses up to a quarter of the memory limit to save time, and less as the
+server fills. With less, it gives the same list more slowly: the last row takes 42 s with
+`STET_MEMORY=2G`.
 
 ## Under a ceiling
 

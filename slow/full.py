@@ -7,13 +7,21 @@ import sys
 import time
 
 sys.path.append(os.path.join(os.path.dirname(os.path.abspath(__file__)), "..", "test"))
-from client import MAX_CHECKPOINTS, Client, joined, start_server
+from client import MAX_CHECKPOINTS, Client, joined, start_server, stream
 
 NAMES = "\n".join(f"c{i}" for i in range(MAX_CHECKPOINTS))
 
 
 def answers(team, build):
     return team.listing("BUILDS"), team.ask(f"ESTIMATE {build}")
+
+
+def report_wide_runs(team):
+    """One of them will do for SEEDS, and a full server has no room to hold them all."""
+    list_id = team.add_list("wide", NAMES.split())
+    positions = joined(range(MAX_CHECKPOINTS - 3_200, MAX_CHECKPOINTS))
+    requests = [f"RUN wide {list_id} {seed} 1 - {positions}" for seed in range(8_000)]
+    assert stream(requests) == ["OK fresh"] * len(requests)
 
 
 def fill(team):
@@ -38,9 +46,10 @@ os.environ["STET_MEMORY"] = "2G"
 server = start_server()
 try:
     team = Client()
+    report_wide_runs(team)
     refused = fill(team)
     assert team.estimate("b0")["reached"] == "80000"
-    assert len(team.listing("SEEDS b0")) == 1
+    assert len(team.listing("SEEDS wide")) == 1
 
     for number in range(20):
         assert team.ask(f"DROP b{number}") == "OK"

@@ -52,8 +52,9 @@ fn work(job: Job) -> Outcome {
   })
 }
 
-// Two choices at once leave half of the free memory for everything else.
+// Past three quarters of the limit, a request that holds much is stopped. Two choices at once stay
+// well short of that, and on a full server they do without.
 fn room_to_choose() -> Int {
   limit = runtime.read(:memory_limit) else return Size.max_items()
-  (limit - (runtime.read(:memory) else 0)) / 4
+  (limit / 4 * 3 - (runtime.read(:memory) else 0)) / 3
 }
