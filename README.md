@@ -169,7 +169,7 @@ That took the second row to 12 s.
 
 A choice needs about 150 bytes of memory for each run, and up to 15 KB for each that it keeps, or it
 answers `ERR full`. It also uses up to a quarter of the memory limit to save time, and less as the
-server fills. With less, it gives the same list more slowly: the last row takes 42 s with
+server fills. With less, it gives the same list more slowly: the last row takes about 50 s with
 `STET_MEMORY=2G`.
 
 ## Under a ceiling
