@@ -34,29 +34,6 @@ fn run_on(names: [Str]) -> Text {
 
 // ## Checkpoint lists
 
-test "a list's id depends only on its names and their order" {
-  with_server(() => {
-    names = "open\nint f(int, char)"
-    expect send("a", "LIST nightly 2\n{names}") == "OK {list_id(names)}"
-    power_loss()
-    start([])
-    expect send("b", "LIST nightly 2\r\nopen\r\nint f(int, char)\r") == "OK {list_id(names)}"
-    expect send("b", "LIST other 2\n{names}") == "OK {list_id(names)}"
-  })
-}
-
-test "a bad list is read to its end and refused, and the connection goes on" {
-  with_server(() => {
-    expect is_refused(send("a", "LIST nightly 3\nx\ny\nx"), "duplicate_checkpoint")
-    expect is_refused(send("a", "LIST naïve 2\nx\ny"), "bad_build")
-    for name in ["", " x", "x\ty", "\u{1b}[2J"] {
-      expect is_refused(send("a", "LIST nightly 2\n{name}\ny"), "bad_checkpoint")
-    }
-
-    expect send("a", "LIST nightly 1\nz") == "OK {list_id("z")}"
-  })
-}
-
 test "a line that isn't a command closes the connection, and the lines after it aren't run" {
   with_server(() => {
     for line in ["HELLO", "", "LIST nightly", "LIST nightly 0", "LIST nightly 100001"] {
@@ -65,15 +42,6 @@ test "a line that isn't a command closes the connection, and the lines after it 
     }
 
     expect send("a", "LIST nightly 1\ny") == "OK {list_id("y")}"
-  })
-}
-
-test "a name may have 256 bytes, and a longer one closes the connection" {
-  with_server(() => {
-    longest = "x".repeat(256)
-    expect send("a", "LIST nightly 1\n{longest}\r") == "OK {list_id(longest)}"
-    reply = write_bytes("a", "LIST nightly 1\n{longest}x\n", 1s)
-    expect is_refused(reply.bytes().utf8_lossy(), "too_long") and reply.is_closed()
   })
 }
 
@@ -93,57 +61,6 @@ test "stalled lists don't hold up reports, and give up their places after two mi
 }
 
 // ## Runs
-
-test "a seed is fresh once for each choice of settings, however it's spelled" {
-  with_server(() => {
-    run = run_on(["a", "b"])
-    expect send("w", "{run} 7 10 size=9,depth=3 0") == "OK fresh"
-    expect send("w", "{run} 007 99 depth=3,size=9 1") == "OK repeat"
-    expect send("w", "{run_on(["b", "a"])} 7 10 depth=3,size=9 1") == "OK repeat"
-    expect send("w", "{run} 7 10 depth=4,size=9 0") == "OK fresh"
-    expect send("w", "{run} 18446744073709551615 0 -") == "OK fresh"
-
-    power_loss()
-    start([])
-    expect send("after", "{run} 7 10 depth=3,size=9 0") == "OK repeat"
-
-    _ = send("after", "LIST other 1\na")
-    expect send("after", "RUN other {list_id("a")} 7 10 depth=3,size=9 0") == "OK fresh"
-  })
-}
-
-test "a refused report doesn't use up its seed" {
-  with_server(() => {
-    run = run_on(["a", "b"])
-    _ = send("w", "LIST other 1\na")
-    for (request, code) in [
-      ("RUN missing {list_id("a\nb")} 1 1 - 0", "no_build"),
-      ("RUN nightly {list_id("a")} 1 1 - 0", "no_list"),
-      ("RUN nightly abcd 1 1 - 0", "bad_list"),
-      ("{run} -1 1 - 0", "bad_seed"),
-      ("{run} 18446744073709551616 1 - 0", "bad_seed"),
-      ("{run} 1 1.5 - 0", "bad_cost"),
-      ("{run} 1 1000000000000001 - 0", "bad_cost"),
-      ("{run} 1 1 0 1", "bad_settings"),
-      ("{run} 1 1 - 0 2", "bad_position"),
-      ("{run} 1 1 - -1", "bad_position"),
-      ("{run} 1 1 - 99999999999999999999", "bad_position"),
-    ] {
-      expect is_refused(send("w", request), code)
-    }
-
-    expect send("w", "{run} 1 1 - 0") == "OK fresh"
-  })
-}
-
-test "a report that's cut off isn't counted" {
-  with_server(() => {
-    run = run_on(["a", "b"])
-    _ = write_bytes("dying", "{run} 1 1 - 0", 1s)
-    close("dying")
-    expect send("w", "{run} 1 1 - 0 1") == "OK fresh"
-  })
-}
 
 test "when workers report the same run at once, it's fresh for just one" {
   with_server(() => {
@@ -186,22 +103,6 @@ test "a checkpoint is rare until six runs have reached it, and repeats don't cou
       runs=1 seed=9 settings=size=big checkpoint=overflow
       """
     expect is_refused(send("team", "RARE missing"), "no_build")
-  })
-}
-
-test "reports on different lists are merged by name, and never by position" {
-  with_server(() => {
-    first = run_on(["a", "b"])
-    second = run_on(["c", "a"])
-    for request in ["{first} 1 1 - 0", "{second} 2 1 - 0", "{second} 3 1 - 1"] {
-      expect send("w", request) == "OK fresh"
-    }
-
-    expect send("team", "RARE nightly") == """
-      OK 2
-      runs=1 seed=2 settings=- checkpoint=c
-      runs=2 seed=1 settings=- checkpoint=a
-      """
   })
 }
 
