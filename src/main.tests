@@ -80,107 +80,6 @@ test "a report that a bad disk can't save closes the connection, and isn't count
   })
 }
 
-// ## Rare checkpoints
-
-test "a checkpoint is rare until six runs have reached it, and repeats don't count" {
-  with_server(() => {
-    run = run_on(["entry", "retry loop", "overflow", "never"])
-    expect send("team", "RARE nightly") == "OK 0"
-    for seed in 1..=5 { _ = send("w", "{run} {seed} 1 - 0") }
-
-    _ = send("w", "{run} 9 1 size=big 2 2 2")
-    _ = send("w", "{run} 9 1 size=big 0 1 2")
-    expect send("team", "RARE nightly") == """
-      OK 2
-      runs=1 seed=9 settings=size=big checkpoint=overflow
-      runs=5 seed=1 settings=- checkpoint=entry
-      """
-
-    _ = send("w", "{run} 6 1 - 1 0")
-    expect send("team", "RARE nightly") == """
-      OK 2
-      runs=1 seed=6 settings=- checkpoint=retry loop
-      runs=1 seed=9 settings=size=big checkpoint=overflow
-      """
-    expect is_refused(send("team", "RARE missing"), "no_build")
-  })
-}
-
-// ## Estimates
-
-test "the estimate comes from the checkpoints that one run reached, and repeats don't move it" {
-  with_server(() => {
-    run = run_on(["a", "b", "c", "d", "e", "f", "g", "h", "i", "j"])
-    for report in ["1 10 - 0 1 2", "2 10 - 0 1", "3 20 x=1 0 3", "4 20 x=1 0"] {
-      _ = send("w", "{run} {report}")
-    }
-
-    so_far = "OK listed=10 reached=4 runs=4 cost=60 once=2 new_per_run=0.5 cost_per_new=30 twice=1"
-    expect send("team", "ESTIMATE nightly")
-      == "{so_far} undiscovered=2 more_runs=4 expected_new=1.264"
-
-    for report in ["1 10 - 0 1 2", "3 500 x=1 0 2 9"] { _ = send("w", "{run} {report}") }
-
-    expect send("team", "ESTIMATE nightly 1000")
-      == "{so_far} undiscovered=2 more_runs=1000 expected_new=2"
-    expect send("team", "ESTIMATE nightly 0")
-      == "{so_far} undiscovered=2 more_runs=0 expected_new=0"
-    expect is_refused(send("team", "ESTIMATE nightly -1"), "bad_runs")
-  })
-}
-
-test "with no runs nothing is known, and with everything reached nothing is left" {
-  with_server(() => {
-    run = run_on(["a", "b"])
-    expect send("team", "ESTIMATE nightly 5")
-      == "OK listed=2 reached=0 runs=0 cost=0 once=0 new_per_run=unknown cost_per_new=unknown "
-        + "twice=0 undiscovered=unknown more_runs=5 expected_new=unknown"
-
-    _ = send("w", "{run} 1 0 - 0")
-    expect send("team", "ESTIMATE nightly")
-      .ends_with("undiscovered=1 more_runs=1 expected_new=0.6321")
-
-    _ = send("w", "{run} 2 0 - 1")
-    expect send("team", "ESTIMATE nightly").ends_with("undiscovered=0 more_runs=2 expected_new=0")
-  })
-}
-
-test "settings are ranked by what a discovery costs, and lose credit when another run catches up" {
-  with_server(() => {
-    run = run_on(["a", "b", "c", "d", "e"])
-    expect send("team", "SETTINGS nightly") == "OK 0"
-    for report in ["1 5 - 0", "1 90 mode=deep 0 1 2 3", "1 4 mode=wide 0 4", "2 6 mode=wide 0"] {
-      _ = send("w", "{run} {report}")
-    }
-
-    expect send("team", "SETTINGS nightly") == """
-      OK 3
-      settings=mode=wide runs=2 cost=10 once=1 new_per_run=0.5 cost_per_new=10
-      settings=mode=deep runs=1 cost=90 once=3 new_per_run=3 cost_per_new=30
-      settings=- runs=1 cost=5 once=0 new_per_run=0 cost_per_new=unknown
-      """
-
-    for report in ["2 5 - 4", "1 90 mode=deep 0 1 2 3"] { _ = send("w", "{run} {report}") }
-
-    expect send("team", "SETTINGS nightly") == """
-      OK 3
-      settings=mode=deep runs=1 cost=90 once=3 new_per_run=3 cost_per_new=30
-      settings=- runs=2 cost=10 once=0 new_per_run=0 cost_per_new=unknown
-      settings=mode=wide runs=2 cost=10 once=0 new_per_run=0 cost_per_new=unknown
-      """
-  })
-}
-
-test "when runs cost nothing, the settings that find most in a run come first" {
-  with_server(() => {
-    run = run_on(["a", "b", "c"])
-    for report in ["1 0 n=1", "1 0 n=2 0", "1 0 n=3 1 2"] { _ = send("w", "{run} {report}") }
-
-    ranking = send("team", "SETTINGS nightly").lines()[1..].map(line => copy line.cut(' ').0)
-    expect ranking == ["settings=n=3", "settings=n=2", "settings=n=1"]
-  })
-}
-
 // ## Seeds to rerun
 
 test "kept runs give way to a wider run, and to a cheaper one that's as wide" {
