@@ -80,74 +80,6 @@ test "a report that a bad disk can't save closes the connection, and isn't count
   })
 }
 
-// ## Seeds to rerun
-
-test "kept runs give way to a wider run, and to a cheaper one that's as wide" {
-  with_server(() => {
-    run = run_on(["a", "b", "c", "d"])
-    _ = send("w", "{run} 0 1 -")
-    expect send("team", "SEEDS nightly") == "OK 0"
-
-    for report in ["1 5 - 0", "2 5 - 1", "3 5 x=1 3"] { _ = send("w", "{run} {report}") }
-
-    expect send("team", "SEEDS nightly").starts_with("OK 3\n")
-
-    for report in ["4 50 - 0 1 2", "5 40 - 0 1 2", "6 40 - 0 1 2"] {
-      _ = send("w", "{run} {report}")
-    }
-
-    expect send("team", "SEEDS nightly") == """
-      OK 2
-      seed=5 settings=- cost=40 varies=false only=a
-      seed=3 settings=x=1 cost=5 varies=false only=d
-      """
-  })
-}
-
-test "a narrow run is kept in place of many wider ones that each add one of its checkpoints" {
-  is_narrow_first = each(false, true)
-  with_server(() => {
-    run = run_on(["a", "b", "c", "d", "e", "w", "x", "y", "z"])
-    var reports = List.filled_by(4, i => "{i} 5 mode=broad 0 1 2 3 4 {5 + i}")
-    reports.insert(if is_narrow_first { 0 } else { reports.size }, "9 5 mode=errors 5 6 7 8")
-    for report in reports { expect send("w", "{run} {report}") == "OK fresh" }
-
-    expect send("team", "SEEDS nightly") == """
-      OK 2
-      seed=0 settings=mode=broad cost=5 varies=false only=a
-      seed=9 settings=mode=errors cost=5 varies=false only=x
-      """
-  })
-}
-
-test "the seeds start with the run that adds the most, even once the widest run is left out" {
-  with_server(() => {
-    run = run_on(["a", "b", "c", "d", "e", "f", "x", "y", "z"])
-    for report in ["1 5 - 0 1 2 3 4 5", "2 5 - 0 1 2 3 6", "3 5 - 4 5 7 8"] {
-      expect send("w", "{run} {report}") == "OK fresh"
-    }
-
-    expect send("team", "SEEDS nightly") == """
-      OK 2
-      seed=2 settings=- cost=5 varies=false only=x
-      seed=3 settings=- cost=5 varies=false only=y
-      """
-  })
-}
-
-test "a checkpoint that only a repeat reached is kept, and that run is marked" {
-  with_server(() => {
-    run = run_on(["a", "b", "c"])
-    for report in ["1 5 - 0", "2 5 - 0 1", "1 9 - 2"] { _ = send("w", "{run} {report}") }
-
-    expect send("team", "SEEDS nightly") == """
-      OK 2
-      seed=2 settings=- cost=5 varies=false only=a
-      seed=1 settings=- cost=5 varies=true only=c
-      """
-  })
-}
-
 // ## Runs that vary
 
 // Sends reports that each have a seed and its positions.
@@ -162,74 +94,6 @@ fn seeds_in_brief() -> List<Text> {
   lines = send("team", "SEEDS nightly").lines().map(line => line.replace(" settings=- cost=1", ""))
   expect lines[0] == "OK {lines.size - 1}"
   lines[1..]
-}
-
-test "steady runs are kept in place of one that reaches their checkpoints by turns" {
-  with_server(() => {
-    report_all(run_on(["a", "b", "c", "d"]), [(1, "0 1"), (2, "0 2"), (3, "0 1"), (3, "0 2")])
-    expect seeds_in_brief().sorted() == ["seed=1 varies=false only=b", "seed=2 varies=false only=c"]
-  })
-}
-
-test "a run that's sure of what a repeat missed takes over, and if none is, any that reached it" {
-  with_server(() => {
-    run = run_on(["a", "b", "c", "d"])
-    report_all(run, [(1, "0"), (2, "1"), (3, "0 1 2")])
-    expect seeds_in_brief() == ["seed=3 varies=false only=a"]
-
-    estimate = send("team", "ESTIMATE nightly")
-    report_all(run, [(3, "0 2")])
-    expect seeds_in_brief() == ["seed=3 varies=true only=a", "seed=2 varies=false only=b"]
-
-    kill()
-    start([])
-    for connection in ["w", "team"] { close(connection) }
-
-    expect seeds_in_brief() == ["seed=3 varies=true only=a", "seed=2 varies=false only=b"]
-    expect send("team", "ESTIMATE nightly") == estimate
-
-    report_all(run, [(2, "")])
-    expect seeds_in_brief() == ["seed=3 varies=true only=a"]
-
-    report_all(run, [(4, "1")])
-    expect seeds_in_brief() == ["seed=3 varies=true only=a", "seed=4 varies=false only=b"]
-  })
-}
-
-test "a run that varies is ranked by what it counts for, and not by all that it reached" {
-  with_server(() => {
-    report_all(run_on(["a", "b", "c", "d"]), [(1, "0 1 2 3"), (1, "3"), (2, "0 1 2")])
-    expect seeds_in_brief() == ["seed=2 varies=false only=a", "seed=1 varies=true only=d"]
-  })
-}
-
-test "a run that's sure of nothing is kept for what no other has reached" {
-  with_server(() => {
-    report_all(run_on(["a", "b", "c", "d"]), [(1, "0"), (1, "1")])
-    expect seeds_in_brief() == ["seed=1 varies=true only=a"]
-  })
-}
-
-test "a repeat on a list that doesn't name a checkpoint has missed it" {
-  with_server(() => {
-    report_all(run_on(["a", "b"]), [(1, "0 1"), (2, "1")])
-    report_all(run_on(["b", "a"]), [(1, "0 1")])
-    expect seeds_in_brief() == ["seed=1 varies=false only=a"]
-
-    report_all(run_on(["a"]), [(1, "0")])
-    expect seeds_in_brief().sorted() == ["seed=1 varies=true only=a", "seed=2 varies=false only=b"]
-  })
-}
-
-test "the one steady run among a thousand is found, though it was never kept" {
-  set_time_limit(120s)
-  with_server(() => {
-    run = run_on(["a", "b", "c", "d"])
-    seeds = List.filled_by(1_000, i => i + 1)
-    report_all(run, seeds.map(seed => (seed, "0")))
-    report_all(run, seeds.filter(seed => seed != 500).map(seed => (seed, "")))
-    expect seeds_in_brief() == ["seed=500 varies=false only=a"]
-  })
 }
 
 // ## Failures while saving
@@ -972,32 +836,6 @@ test "when ceilings race with each other, a report and a carry, each comes wholl
     } else {
       expect replies[3] == "OK carried=1" and due == "OK 1\nseed=1 settings=- cost=100"
     }
-  })
-}
-
-// ## Ties
-
-test "of runs that add equally the cheapest is kept, and few runs still come first" {
-  order = each([0, 1, 2], [0, 2, 1], [1, 0, 2], [1, 2, 0], [2, 0, 1], [2, 1, 0])
-  with_server(() => {
-    send_letters("mon", letters_of("mon"))
-    reports: [(Str, Str); 3] = [("1 10", "abc"), ("2 9000", "ad"), ("3 1", "d")]
-    report_on_mon(order.map(i => reports[i]), "fresh")
-    expect_seeds([(1, 10, "a"), (3, 1, "d")])
-
-    report_on_mon([("4 20000", "abcd")], "fresh")
-    expect_seeds([(4, 20_000, "a")])
-
-    set_ceiling("10000")
-    expect_seeds([(1, 10, "a"), (3, 1, "d")])
-  })
-}
-
-test "a slow run gives way to a quick one that adds the same to the rest of the list" {
-  with_server(() => {
-    send_letters("mon", letters_of("mon"))
-    report_on_mon([("1 9000", "abcd"), ("2 10", "def"), ("3 1", "abc")], "fresh")
-    expect_seeds([(3, 1, "a"), (2, 10, "d")])
   })
 }
 

@@ -69,3 +69,23 @@ pub fn Build.run_spelled(self, words: Str) -> Text { "RUN {@name} {@list_id()} {
 pub fn expect_fresh(report: Str) { expect_reply(report, "OK fresh") }
 
 pub fn expect_repeat(report: Str) { expect_reply(report, "OK repeat") }
+
+// ## Reading the seeds
+
+// Returns the lines of SEEDS.
+pub fn seeds(build: Str) -> List<Text> {
+  lines = send("team", "SEEDS {build}").lines().map(line => copy line)
+  expect lines[0] == "OK {lines.size - 1}"
+  lines[1..]
+}
+
+// Returns a line of SEEDS, with the same defaults as `Build.run`.
+pub fn kept(
+  seed: Int,
+  only: Str,
+  cost: Int = 1,
+  settings: Str = "-",
+  varies: Bool = false,
+) -> Text {
+  "seed={seed} settings={settings} cost={cost} varies={varies} only={only}"
+}
