@@ -297,173 +297,6 @@ fn expect_nothing_rerun() {
   expect send("team", "SEEDS tue") == "OK 0"
 }
 
-test "carried runs are due, and aren't in SEEDS until they're reported" {
-  with_two_days(() => {
-    expect send("team", "CARRY tue mon") == "OK carried=2"
-    expect_nothing_rerun()
-  })
-}
-
-test "a carried run's report makes what it reached known, and isn't evidence" {
-  with_two_days(() => {
-    expect send("team", "CARRY tue mon") == "OK carried=2"
-    expect send("w", reaching("tue", "1 9 -", "ab")) == "OK carried"
-    expect send("team", "DUE tue") == "OK 1\nseed=2 settings=- cost=1"
-    expect_missing("tue", [("lost", 1, "c"), ("due", 2, "d")])
-    expect send("team", "SEEDS tue") == "OK 1\nseed=1 settings=- cost=9 varies=false only=b"
-    for query in ["SETTINGS", "RARE"] { expect send("team", "{query} tue") == "OK 0" }
-
-    expect send("team", "ESTIMATE tue")
-      == "OK listed=6 reached=2 runs=0 cost=0 once=0 new_per_run=unknown cost_per_new=unknown "
-        + "twice=0 undiscovered=unknown more_runs=0 expected_new=unknown"
-  })
-}
-
-fn expect_only_e_discovered() {
-  expect send("team", "DUE tue") == "OK 0"
-  expect send("team", "RARE tue") == "OK 1\nruns=1 seed=3 settings=- checkpoint=e"
-  expect send("team", "SETTINGS tue")
-    == "OK 1\nsettings=- runs=1 cost=1 once=1 new_per_run=1 cost_per_new=1"
-  expect send("team", "ESTIMATE tue")
-    == "OK listed=6 reached=4 runs=1 cost=1 once=1 new_per_run=1 cost_per_new=1 twice=0 "
-      + "undiscovered=1 more_runs=1 expected_new=0.6321"
-}
-
-test "what's known is no discovery, whichever report comes first, and repeats make nothing known" {
-  is_fresh_first = each(false, true)
-  with_two_days(() => {
-    expect send("team", "CARRY tue mon") == "OK carried=2"
-    expect send("w", reaching("tue", "1 9 -", "ab")) == "OK carried"
-    fresh = reaching("tue", "3 1 -", "ade")
-    if is_fresh_first {
-      expect send("w", fresh) == "OK fresh"
-      expect send("team", "ESTIMATE tue").contains(" reached=4 runs=1 cost=1 once=2 ")
-      expect_missing("tue", [("lost", 1, "c")])
-      expect send("team", "DUE tue") == "OK 1\nseed=2 settings=- cost=1"
-    }
-
-    expect send("w", reaching("tue", "2 1 -", "ad")) == "OK carried"
-    if not is_fresh_first { expect send("w", fresh) == "OK fresh" }
-    expect_only_e_discovered()
-
-    expect send("w", reaching("tue", "1 1 -", "abce")) == "OK repeat"
-    expect_missing("tue", [])
-    expect_only_e_discovered()
-  })
-}
-
-test "a missing checkpoint is lost, flaky, due or gone, and a new list can bring it back" {
-  with_two_days(() => {
-    expect send("w", reaching("mon", "1 1 -", "ac")) == "OK repeat"
-    send_letters("wed", letters_of("wed"))
-    expect send("team", "CARRY wed mon") == "OK carried=2"
-    expect send("w", reaching("wed", "1 1 -", "")) == "OK carried"
-    expect_missing("wed", [("lost", 1, "a"), ("flaky", 1, "b"), ("due", 2, "d"), ("gone", 1, "c")])
-
-    send_letters("wed", "c")
-    expect_missing("wed", [("lost", 1, "a"), ("lost", 1, "c"), ("flaky", 1, "b"), ("due", 2, "d")])
-  })
-}
-
-test "a missing checkpoint's run counted for it, though one above it in SEEDS once reached it" {
-  with_two_days(() => {
-    expect send("w", reaching("mon", "1 1 -", "abcdf")) == "OK repeat"
-    expect send("team", "CARRY tue mon") == "OK carried=2"
-    expect send("w", reaching("tue", "1 1 -", "abc")) == "OK carried"
-    expect_missing("tue", [("flaky", 1, "f"), ("due", 2, "d")])
-  })
-}
-
-test "missing checkpoints go by the bytes of their names" {
-  with_server(() => {
-    expect send("w", "{run_on(["é", "z", "a b", "a", "Z", "9", "10"])} 1 1 - 0 1 2 3 4 5 6")
-      == "OK fresh"
-    send_letters("next", "x")
-    expect send("team", "CARRY next nightly") == "OK carried=1"
-    in_order: List<Str> = ["10", "9", "Z", "a", "a b", "z", "é"]
-    expect_missing("next", in_order.map(name => ("gone", 1, name)))
-  })
-}
-
-test "a run that was carried can be carried again, with settings that no fresh run has used" {
-  with_two_days(() => {
-    expect send("w", reaching("mon", "4 5 y=2,x=1", "abcde")) == "OK fresh"
-    expect send("team", "CARRY tue mon") == "OK carried=1"
-    expect send("w", reaching("tue", "004 7 x=1,y=2", "ab")) == "OK carried"
-    send_letters("wed", letters_of("wed"))
-    expect send("team", "CARRY wed tue") == "OK carried=1"
-    expect send("team", "DUE wed") == "OK 1\nseed=4 settings=x=1,y=2 cost=7"
-  })
-}
-
-test "a build carries once, and keeps what it carried whatever happens to the earlier one" {
-  with_two_days(() => {
-    expect send("w", "CARRY tue mon") == "OK carried=2"
-    expect send("w", reaching("mon", "4 1 -", "f")) == "OK fresh"
-    expect send("w", "CARRY tue mon") == "OK carried=2"
-    expect send("w", "DROP mon") == "OK"
-    wait(each(0s, 6s))  // Long enough, or not, for its rows to be removed.
-    kill()
-    start([])
-    expect_nothing_rerun()
-    expect send("team", "CARRY tue mon") == "OK carried=2"
-
-    for build in ["sun", "mon"] { send_letters(build, "a") }
-
-    expect is_refused(send("team", "CARRY tue sun"), "already_carried")
-    expect is_refused(send("team", "CARRY tue nope"), "no_build")
-    expect is_refused(send("team", "CARRY tue tue"), "same_build")
-    expect send("team", "CARRY tue mon") == "OK carried=2"
-    expect_nothing_rerun()
-  })
-}
-
-test "a run that the build had before it carried stays fresh evidence, and isn't due" {
-  with_two_days(() => {
-    expect send("w", reaching("tue", "1 1 -", "abc")) == "OK fresh"
-    expect send("team", "CARRY tue mon") == "OK carried=2"
-    expect send("w", reaching("tue", "2 1 x=1", "")) == "OK fresh"
-    expect send("w", reaching("tue", "1 1 -", "abc")) == "OK repeat"
-    expect send("team", "DUE tue") == "OK 1\nseed=2 settings=- cost=1"
-    expect_missing("tue", [("due", 2, "d")])
-    expect send("team", "ESTIMATE tue").contains(" reached=3 runs=2 cost=2 once=3 ")
-  })
-}
-
-test "a carry needs two builds, and is forgotten when its build is dropped" {
-  with_two_days(() => {
-    for (request, code) in [
-      ("CARRY tue nope", "no_build"),
-      ("CARRY nope mon", "no_build"),
-      ("CARRY nope nope", "no_build"),
-      ("CARRY tue naïve", "bad_build"),
-      ("CARRY tue tue", "same_build"),
-      ("DUE tue", "not_carried"),
-      ("MISSING tue", "not_carried"),
-      ("DUE nope", "no_build"),
-      ("MISSING nope", "no_build"),
-    ] {
-      expect is_refused(send("team", request), code)
-    }
-
-    expect send("team", "CARRY tue mon") == "OK carried=2"
-    expect send("team", "DROP tue") == "OK"
-    send_letters("tue", letters_of("tue"))
-    expect is_refused(send("team", "DUE tue"), "not_carried")
-    expect send("w", reaching("tue", "1 1 -", "abc")) == "OK fresh"
-  })
-}
-
-test "carrying no runs is still the build's one carry" {
-  with_two_days(() => {
-    expect send("team", "CARRY mon tue") == "OK carried=0"
-    for query in ["DUE", "MISSING"] { expect send("team", "{query} mon") == "OK 0" }
-
-    send_letters("sun", "a")
-    expect is_refused(send("team", "CARRY mon sun"), "already_carried")
-  })
-}
-
 test "whatever fails, a carry is saved whole or not at all, and a retry finishes it" {
   set_time_limit(120s)
   with_two_days(() => {

@@ -68,6 +68,8 @@ pub fn Build.run_spelled(self, words: Str) -> Text { "RUN {@name} {@list_id()} {
 
 pub fn expect_fresh(report: Str) { expect_reply(report, "OK fresh") }
 
+pub fn expect_carried(report: Str) { expect_reply(report, "OK carried") }
+
 pub fn expect_repeat(report: Str) { expect_reply(report, "OK repeat") }
 
 // ## Reading the seeds
