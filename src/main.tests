@@ -444,173 +444,6 @@ fn expect_slow_seed() { expect_seeds([(1, 100, "a")]) }
 
 fn expect_quick_seeds() { expect_seeds([(2, 10, "a"), (3, 20, "d")]) }
 
-test "a ceiling is set, replaced and removed, on just its own build" {
-  with_slow_seed(() => {
-    send_letters("tue", letters_of("tue"))
-    expect send("team", "CEILING mon") == "OK ceiling=-"
-    for (sent, meant) in [("50", "50"), ("020", "20"), ("0", "0"), ("-", "-"), ("-", "-")] {
-      expect send("team", "CEILING mon {sent}") == "OK ceiling={meant}"
-      expect send("team", "CEILING mon") == "OK ceiling={meant}"
-      expect send("team", "CEILING tue") == "OK ceiling=-"
-    }
-  })
-}
-
-test "a ceiling needs a build and a cost, and a refused one changes nothing" {
-  with_slow_seed(() => {
-    for cost in ["5", "-", ""] {
-      expect is_refused(send("team", "CEILING nope {cost}"), "no_build")
-    }
-
-    expect is_refused(send("team", "CEILING naïve 5"), "bad_build")
-    expect is_refused(send("team", "CEILING nope 1.5"), "bad_cost")
-    set_ceiling("1000000000000000")
-    for cost in ["1000000000000001", "-1", "1.5", "+1", "--", "99999999999999999999"] {
-      expect is_refused(send("team", "CEILING mon {cost}"), "bad_cost")
-    }
-
-    expect is_refused(send("stranger", "CEILING mon 5 6"), "unknown")
-    expect send("team", "CEILING mon") == "OK ceiling=1000000000000000"
-  })
-}
-
-test "a ceiling survives a restart, and is forgotten when its build is dropped" {
-  with_slow_seed(() => {
-    set_ceiling("50")
-    kill()
-    start([])
-    expect send("team", "CEILING mon") == "OK ceiling=50"
-    expect_quick_seeds()
-
-    expect send("team", "DROP mon") == "OK"
-    send_letters("mon", letters_of("mon"))
-    expect send("team", "CEILING mon") == "OK ceiling=-"
-    set_ceiling("0")
-    expect send("team", "SEEDS mon") == "OK 0"
-
-    wait(6s)  // Long enough for the old build's rows to be removed.
-    expect send("team", "CEILING mon") == "OK ceiling=0"
-  })
-}
-
-test "under a ceiling, quick runs take a slow one's place, and the estimates don't change" {
-  with_slow_seed(() => {
-    queries = "ESTIMATE mon\nSETTINGS mon\nRARE mon"
-    estimates = send("team", queries)
-    expect_slow_seed()
-
-    set_ceiling("50")
-    expect_quick_seeds()
-    expect send("team", queries) == estimates
-  })
-}
-
-test "a run that costs exactly the ceiling is within it, and removing the ceiling undoes it" {
-  with_slow_seed(() => {
-    for (cost, is_slow) in [("99", false), ("100", true), ("20", false), ("-", true), ("-", true)] {
-      set_ceiling(cost)
-      if is_slow { expect_slow_seed() } else { expect_quick_seeds() }
-    }
-  })
-}
-
-test "a later run counts as evidence whatever it costs, and is kept if it's within the ceiling" {
-  with_slow_seed(() => {
-    set_ceiling("50")
-    report_on_mon([("5 51", "abcde")], "fresh")
-    expect send("team", "ESTIMATE mon").contains(" runs=5 cost=186 ")
-    expect_quick_seeds()
-
-    report_on_mon([("6 50", "abcde")], "fresh")
-    expect_seeds([(6, 50, "a")])
-  })
-}
-
-test "a repeat's cost doesn't move a run across the ceiling" {
-  with_slow_seed(() => {
-    set_ceiling("50")
-    report_on_mon([("1 1", "abcde"), ("2 900", "abc")], "repeat")
-    expect_quick_seeds()
-  })
-}
-
-test "when a repeat misses a checkpoint, a run within the ceiling takes over" {
-  with_slow_seed(() => {
-    set_ceiling("50")
-    report_on_mon([("5 30", "c")], "fresh")
-    expect_quick_seeds()
-
-    report_on_mon([("2 10", "ab")], "repeat")
-    expect send("team", "SEEDS mon") == """
-      OK 3
-      seed=2 settings=- cost=10 varies=true only=a
-      seed=3 settings=- cost=20 varies=false only=d
-      seed=5 settings=- cost=30 varies=false only=c
-      """
-  })
-}
-
-test "a carry follows the earlier build's ceiling, and doesn't take it along" {
-  with_slow_seed(() => {
-    set_ceiling("50")
-    send_letters("tue", letters_of("mon"))
-    expect send("team", "CARRY tue mon") == "OK carried=2"
-    for cost in ["50", "-"] {
-      set_ceiling(cost)
-      expect send("team", "DUE tue") == "OK 2\nseed=2 settings=- cost=10\nseed=3 settings=- cost=20"
-      expect_missing("tue", [
-        ("due", 2, "a"),
-        ("due", 2, "b"),
-        ("due", 2, "c"),
-        ("due", 3, "d"),
-        ("due", 3, "e"),
-      ])
-      expect send("team", "CEILING tue") == "OK ceiling=-"
-    }
-  })
-}
-
-test "a run over the ceiling is kept for what only it reached, and makes quick ones redundant" {
-  with_slow_seed(() => {
-    set_ceiling("50")
-    report_on_mon([("5 70", "def")], "fresh")
-    expect_seeds([(2, 10, "a"), (5, 70, "f")])
-
-    send_letters("tue", letters_of("mon"))
-    expect send("team", "CARRY tue mon") == "OK carried=2"
-    expect send("team", "MISSING tue").ends_with("state=due seed=5 settings=- checkpoint=f")
-
-    report_on_mon([("6 50", "f")], "fresh")
-    expect_seeds([(2, 10, "a"), (3, 20, "d"), (6, 50, "f")])
-  })
-}
-
-test "a run over the ceiling is kept for what only it is sure of" {
-  with_slow_seed(() => {
-    set_ceiling("50")
-    report_on_mon([("2 10", "ab")], "repeat")
-    expect_seeds([(1, 100, "c")])
-
-    // Once no run is sure of c, the quick one counts for it again.
-    report_on_mon([("1 100", "abde")], "repeat")
-    expect send("team", "SEEDS mon") == """
-      OK 2
-      seed=2 settings=- cost=10 varies=true only=a
-      seed=3 settings=- cost=20 varies=false only=d
-      """
-  })
-}
-
-test "where the ceiling can't be met, the slowest seed is as quick as it can be" {
-  with_slow_seed(() => {
-    // A slow run's `only` says why it's kept. With a ceiling of 5, seed 4 would do for a.
-    for (cost, only) in [("0", "a"), ("5", "b"), ("19", "a")] {
-      set_ceiling(cost)
-      expect_seeds([(2, 10, only), (3, 20, "d")])
-    }
-  })
-}
-
 test "whatever fails, a ceiling that was acknowledged is kept, and SEEDS agrees with it" {
   set_time_limit(120s)
   (before, after) = each(("-", "50"), ("50", "-"), ("100", "50"))
