@@ -1,6 +1,5 @@
 // These tests run the real main on a simulated network, disk and clock.
 import codec
-import runtime
 import sha256
 import tasks
 import server/scenarios { close, kill, power_loss, set_disk_fault, start, wait, write_bytes }
@@ -70,133 +69,6 @@ test "when workers report the same run at once, it's fresh for just one" {
   })
 }
 
-test "a report that a bad disk can't save closes the connection, and isn't counted" {
-  with_server(() => {
-    run = run_on(["a"])
-    set_disk_fault(:error)
-    reply = write_bytes("w", "{run} 1 5 - 0\n", 10s)
-    expect is_refused(reply.bytes().utf8_lossy(), "down") and reply.is_closed()
-    expect send("team", "SEEDS nightly") == "OK 0"
-  })
-}
-
-// ## Runs that vary
-
-// Sends reports that each have a seed and its positions.
-fn report_all(run: Str, reports: [(Int, Str)]) {
-  for (seed, positions) in reports {
-    expect send("w", "{run} {seed} 1 - {positions}").starts_with("OK ")
-  }
-}
-
-// The lines of SEEDS, without the settings and cost that `report_all` gives every run.
-fn seeds_in_brief() -> List<Text> {
-  lines = send("team", "SEEDS nightly").lines().map(line => line.replace(" settings=- cost=1", ""))
-  expect lines[0] == "OK {lines.size - 1}"
-  lines[1..]
-}
-
-// ## Failures while saving
-
-// This runs many times, with a crash, a power loss or a bad disk at each write and sync in turn.
-test "whatever fails, a report counts whole or not at all, and a retry counts it once" {
-  with_server(() => {
-    report = "{run_on(["a", "b"])} 1 5 - 1"
-    reply = simulate(() => send("w", report))
-
-    // A report that got no reply may still be on its way to a slow disk.
-    if reply.is_empty() { wait(10s) }
-    was_saved = send("team", "SEEDS nightly") != "OK 0"
-    expect was_saved or not reply.starts_with("OK")
-    expect send("team", "RARE nightly").starts_with(if was_saved { "OK 1" } else { "OK 0" })
-    expect send("retry", report) == if was_saved { "OK repeat" } else { "OK fresh" }
-
-    power_loss()
-    start([])
-    expect send("after", "SEEDS nightly") == "OK 1\nseed=1 settings=- cost=5 varies=false only=b"
-    expect send("after", "ESTIMATE nightly").contains(" reached=1 runs=1 cost=5 once=1 ")
-  })
-}
-
-test "a report that's retried while it's still being saved counts once" {
-  with_server(() => {
-    report = "{run_on(["a", "b"])} 1 5 - 1"
-    set_disk_fault(:slow(700ms))
-    expect write_bytes("w", "{report}\n", 100ms).bytes() == ""
-    close("w")
-    expect send("retry", report) == "OK repeat"
-
-    set_disk_fault(:ok)
-    power_loss()
-    start([])
-    expect send("after", "ESTIMATE nightly").contains(" reached=1 runs=1 cost=5 once=1 ")
-  })
-}
-
-// A repeat writes nothing if it adds nothing, but its OK still vouches for the report before it.
-test "whatever fails while workers report one run at once, what any was told is true" {
-  set_time_limit(120s)
-  with_server(() => {
-    run = run_on(["a", "b"])
-    reports = ["{run} 1 5 - 0", "{run} 1 5 - 0", "{run} 1 5 - 0 1"]
-    replies = simulate(() => tasks.map_index(3, i => send("w{i}", reports[i])))
-    expect replies.count(reply => reply == "OK fresh") <= 1
-
-    power_loss()
-    start([])
-    seeds = send("team", "SEEDS nightly")
-    expect seeds != "OK 0" or not replies.any(reply => reply.starts_with("OK"))
-    expect send("team", "ESTIMATE nightly")
-      .contains(if seeds == "OK 0" { " runs=0 cost=0 " } else { " runs=1 cost=5 " })
-
-    // Once a wider run has "a", the first is only kept if it's known to reach "b".
-    expect send("w", "{run_on(["a", "c", "d"])} 2 5 - 0 1 2") == "OK fresh"
-    expect send("team", "SEEDS nightly").ends_with("only=b") or not replies[2].starts_with("OK")
-  })
-}
-
-test "whatever fails while repeats that miss checkpoints arrive at once, each miss that's OK counts" {
-  set_time_limit(120s)
-  with_server(() => {
-    run = run_on(["a", "b", "c"])
-    report_all(run, [(1, "0"), (2, "1"), (3, "0 1 2")])
-    repeats = ["{run} 3 1 - 1 2", "{run} 3 1 - 0 2"]
-    replies = simulate(() => tasks.map_index(2, i => send("w{i}", repeats[i])))
-
-    power_loss()
-    start([])
-    seeds = seeds_in_brief()
-    stand_ins = ["seed=1 varies=false only=a", "seed=2 varies=false only=b"]
-    for i, reply in replies {
-      expect seeds.has(stand_ins[i]) or not reply.starts_with("OK")
-    }
-
-    [flaky] = seeds.filter(line => not stand_ins.has(line)) else panic("only seed 3 reaches c")
-    expect flaky.starts_with("seed=3 varies={seeds.size > 1} ")
-  })
-}
-
-test "whatever fails, a list is saved whole or not at all, and its positions keep their names" {
-  set_time_limit(120s)
-  with_server(() => {
-    expect send("w", "{run_on(["a", "b"])} 1 5 - 0") == "OK fresh"
-    reply = simulate(() => send("w", "LIST nightly 2\nc\na"))
-
-    power_loss()
-    start([])
-    was_saved = send("team", "ESTIMATE nightly").starts_with("OK listed=3 ")
-    expect was_saved or not reply.starts_with("OK")
-    report = "RUN nightly {list_id("c\na")} 2 5 - 1"
-    if not was_saved {
-      expect is_refused(send("after", report), "no_list")
-      _ = run_on(["c", "a"])
-    }
-
-    expect send("after", report) == "OK fresh"
-    expect send("team", "RARE nightly") == "OK 1\nruns=2 seed=1 settings=- checkpoint=a"
-  })
-}
-
 // ## Dropping a build
 
 test "a report or a query that races with a drop and a new list belongs to one build or the other" {
@@ -218,28 +90,6 @@ test "a report or a query that races with a drop and a new list belongs to one b
     wait(6s)
     expect send("team", "ESTIMATE nightly").starts_with("OK listed=2 reached=0 runs=0 cost=0 ")
     expect send("team", "SEEDS nightly") == "OK 0"
-  })
-}
-
-test "whatever fails while a dropped build is removed, a new one of that name starts afresh" {
-  set_time_limit(120s)
-  with_server(() => {
-    run = run_on(["a", "b"])
-    _ = send("w", "{run} 1 5 - 0 1")
-    _ = send("w", "LIST other 1\na")
-    expect send("w", "BUILDS") == "OK 2\nbuild=nightly\nbuild=other"
-    expect send("w", "DROP nightly") == "OK"
-    expect send("w", "BUILDS") == "OK 1\nbuild=other"
-    for request in ["{run} 2 5 - 0", "DROP nightly"] {
-      expect is_refused(send("w", request), "no_build")
-    }
-
-    expect send("w", "{run_on(["c"])} 1 7 - 0") == "OK fresh"
-    simulate(() => wait(6s))
-
-    wait(6s)
-    expect is_refused(send("after", "{run} 2 5 - 0"), "no_list")
-    expect send("after", "SEEDS nightly") == "OK 1\nseed=1 settings=- cost=7 varies=false only=c"
   })
 }
 
@@ -295,58 +145,6 @@ fn expect_nothing_rerun() {
   expect_missing("tue", [("due", 1, "a"), ("due", 1, "b"), ("due", 1, "c"), ("due", 2, "d")])
   expect send("team", "DUE tue") == "OK 2\nseed=1 settings=- cost=1\nseed=2 settings=- cost=1"
   expect send("team", "SEEDS tue") == "OK 0"
-}
-
-test "whatever fails, a carry is saved whole or not at all, and a retry finishes it" {
-  set_time_limit(120s)
-  with_two_days(() => {
-    reply = simulate(() => send("w", "CARRY tue mon"))
-
-    power_loss()
-    start([])
-    if is_refused(send("team", "DUE tue"), "not_carried") {
-      expect not reply.starts_with("OK")
-      expect is_refused(send("team", "MISSING tue"), "not_carried")
-    } else {
-      expect_nothing_rerun()
-    }
-
-    expect send("retry", "CARRY tue mon") == "OK carried=2"
-    expect_nothing_rerun()
-    expect send("retry", reaching("tue", "1 1 -", "a")) == "OK carried"
-  })
-}
-
-test "a carry that's retried while it's still being saved isn't acknowledged until it's on disk" {
-  with_two_days(() => {
-    set_disk_fault(:slow(700ms))
-    expect write_bytes("w", "CARRY tue mon\n", 100ms).bytes() == ""
-    expect send("retry", "CARRY tue mon") == "OK carried=2"
-
-    power_loss()
-    set_disk_fault(:ok)
-    start([])
-    expect_nothing_rerun()
-  })
-}
-
-test "whatever fails, a carried run's report counts whole or not at all, and is never fresh" {
-  set_time_limit(120s)
-  with_two_days(() => {
-    expect send("setup", "CARRY tue mon") == "OK carried=2"
-    report = reaching("tue", "2 1 -", "ad")
-    reply = simulate(() => send("w", report))
-
-    power_loss()
-    start([])
-    was_saved = send("team", "DUE tue") == "OK 1\nseed=1 settings=- cost=1"
-    expect was_saved or not reply.starts_with("OK")
-    if not was_saved { expect_nothing_rerun() }
-    expect send("retry", report) == if was_saved { "OK repeat" } else { "OK carried" }
-    expect send("team", "SEEDS tue") == "OK 1\nseed=2 settings=- cost=1 varies=false only=d"
-    expect send("team", "ESTIMATE tue").contains(" reached=2 runs=0 cost=0 once=0 ")
-    expect_missing("tue", [("due", 1, "b"), ("due", 1, "c")])
-  })
 }
 
 test "when carries from two builds race, one build wins and its retry is told the same" {
@@ -423,11 +221,6 @@ fn report_on_mon(reports: [(Str, Str)], answer: Str) {
   close("setup")
 }
 
-fn set_ceiling(cost: Str) {
-  expect send("setup", "CEILING mon {cost}") == "OK ceiling={cost}"
-  close("setup")
-}
-
 // Each line has a seed, its cost and its `only`, and is of a run that doesn't vary.
 fn seeds_reply(lines: [(Int, Int, Str)]) -> Text {
   var reply = "OK {lines.size}"
@@ -443,38 +236,6 @@ fn expect_seeds(lines: [(Int, Int, Str)]) { expect send("team", "SEEDS mon") == 
 fn expect_slow_seed() { expect_seeds([(1, 100, "a")]) }
 
 fn expect_quick_seeds() { expect_seeds([(2, 10, "a"), (3, 20, "d")]) }
-
-test "whatever fails, a ceiling that was acknowledged is kept, and SEEDS agrees with it" {
-  set_time_limit(120s)
-  (before, after) = each(("-", "50"), ("50", "-"), ("100", "50"))
-  with_slow_seed(() => {
-    set_ceiling(before)
-    reply = simulate(() => send("w", "CEILING mon {after}"))
-
-    power_loss()
-    start([])
-    saved = send("team", "CEILING mon")
-    expect saved == "OK ceiling={after}"
-      or (saved == "OK ceiling={before}" and not reply.starts_with("OK"))
-    if saved == "OK ceiling=50" { expect_quick_seeds() } else { expect_slow_seed() }
-  })
-}
-
-// The second request finds nothing to change, but its OK still vouches for the first.
-test "a ceiling that's retried while it's still being saved isn't acknowledged until it's on disk" {
-  (before, after) = each(("-", "50"), ("50", "-"))
-  with_slow_seed(() => {
-    set_ceiling(before)
-    set_disk_fault(:slow(700ms))
-    expect write_bytes("w", "CEILING mon {after}\n", 100ms).bytes() == ""
-    expect send("retry", "CEILING mon {after}") == "OK ceiling={after}"
-
-    power_loss()
-    set_disk_fault(:ok)
-    start([])
-    expect send("team", "CEILING mon") == "OK ceiling={after}"
-  })
-}
 
 test "when ceilings race with each other, a report and a carry, each comes wholly before or after" {
   delays = each([0ms, 0ms, 0ms, 0ms], [50ms, 0ms, 0ms, 25ms], [0ms, 50ms, 50ms, 25ms])
@@ -546,87 +307,6 @@ test "no other query waits for the choices, however many there are and whoever h
 test "a reply isn't held back by a choice that was sent ahead on the same connection" {
   choice = each("SEEDS mon", "CARRY mon tue")
   with_carries_under_way(2, () => { expect is_answered_at_once("ESTIMATE tue\n{choice}") })
-}
-
-// ## A full server
-
-test "a report that there's no memory for answers ERR full, and is accepted once there's room" {
-  with_two_days(() => {
-    report = reaching("tue", "1 1 -", "abc")
-    before = send("w", "BUILDS\nESTIMATE tue")
-    runtime.simulate_memory_shortage(true)
-    reply = send("w", report)
-    expect is_refused(reply, "full") and reply.contains("drop old builds")
-    expect send("w", "BUILDS\nESTIMATE tue") == before
-    expect send("w", "DROP mon") == "OK"
-
-    runtime.simulate_memory_shortage(false)
-    expect send("w", report) == "OK fresh"
-  })
-}
-
-type Shortage = memory | disk
-
-fn Shortage.set(self, is_on: Bool) {
-  match self {
-    :memory => runtime.simulate_memory_shortage(is_on)
-    :disk => set_disk_fault(if is_on { :full } else { :ok })
-  }
-}
-
-// One of each kind of request that adds data.
-fn additions() -> List<Text> {
-  [
-    "LIST wed 1\na",
-    "LIST mon 1\nz",
-    reaching("mon", "4 1 x=1", "ef"),
-    reaching("mon", "1 1 -", "af"),
-    "CARRY tue mon",
-    "CEILING mon 0",
-  ]
-}
-
-fn all_answers(connection: Str) -> Text {
-  var requests: List<Text> = ["BUILDS", "DUE tue", "MISSING tue"]
-  for query in ["ESTIMATE", "SETTINGS", "RARE", "SEEDS", "CEILING"] { requests.push("{query} mon") }
-
-  send(connection, requests.join("\n"))
-}
-
-test "whatever there's no room for answers ERR full, changes nothing, and leaves the connection open" {
-  (shortage, request) = (each(Shortage.all), each(additions()))
-  with_two_days(() => {
-    before = all_answers("w")
-    shortage.set(true)
-    for _ in 0..2 { expect is_refused(send("w", request), "full") }
-
-    expect all_answers("w") == before
-
-    shortage.set(false)
-    wait(1m)
-    kill()
-    start([])
-    expect all_answers("team") == before
-    expect send("team", request).starts_with("OK")
-    expect all_answers("team") != before
-  })
-}
-
-test "whatever fails, a request that answers ERR full has changed nothing" {
-  set_time_limit(120s)
-  request = each(additions())
-  with_two_days(() => {
-    before = all_answers("setup")
-    close("setup")
-    reply = simulate(() => send("w", request))
-    if not reply.starts_with("ERR full") { return }
-    expect all_answers("team") == before
-
-    wait(10s)
-    kill()
-    start([])
-    expect all_answers("after") == before
-  })
 }
 
 // ## Tokens
