@@ -1,37 +1,12 @@
-// These tests run the real main on a simulated network, disk and clock.
-import codec
-import sha256
-import tasks
-import server/scenarios { close, kill, power_loss, set_disk_fault, start, wait, write_bytes }
+// When a connection is closed, what it has to wait for, and who may use it.
+import server/scenarios { close, set_disk_fault, wait, write_bytes }
+import ../main
+import ./carries { with_two_days }
+import ./setup { expect_reply, is_refused, list_id, send, send_list, with_server }
 
 with scenarios
 
-fn with_server(scenario: fn()) {
-  scenarios.run(main, settings: ["--listen", "127.0.0.1:8090"], scenario)
-}
-
-// Sends a request on the named connection, which stays open. Returns the reply, which is empty if
-// there wasn't one.
-fn send(connection: Str, request: Str) -> Text {
-  write_bytes(connection, "{request}\n", 10s).bytes().utf8_lossy().trim_end()
-}
-
-fn is_refused(reply: Str, code: Str) -> Bool {
-  reply.starts_with("ERR {code} ") and reply.lines().size == 1
-}
-
-// Works out a list's id as README.md tells a worker to.
-fn list_id(lines: Str) -> Text { codec.hex(sha256.sha256("{lines}\n")) }
-
-// Sends a list for the build "nightly", and returns the start of a RUN request that uses it.
-fn run_on(names: [Str]) -> Text {
-  lines = names.join("\n")
-  expect send("setup", "LIST nightly {names.size}\n{lines}") == "OK {list_id(lines)}"
-  close("setup")
-  "RUN nightly {list_id(lines)}"
-}
-
-// ## Checkpoint lists
+// ## Commands
 
 test "a line that isn't a command closes the connection, and the lines after it aren't run" {
   with_server(() => {
@@ -44,12 +19,14 @@ test "a line that isn't a command closes the connection, and the lines after it 
   })
 }
 
+// ## Waiting for others
+
 test "stalled lists don't hold up reports, and give up their places after two minutes" {
   with_server(() => {
-    run = run_on(["a"])
+    nightly = send_list("nightly", "a")
     for i in 0..3 { _ = write_bytes("stalled-{i}", "LIST stalled 2\nx\n", 1s) }
 
-    expect send("w", "{run} 1 1 - 0") == "OK fresh"
+    expect send("w", nightly.run(1, "a")) == "OK fresh"
     expect send("next", "LIST next 1\ny") == ""
 
     wait(2m)
@@ -59,52 +36,11 @@ test "stalled lists don't hold up reports, and give up their places after two mi
   })
 }
 
-// ## Carrying seeds to the next build
-
-// The builds' lists. Each letter is a checkpoint's name.
-table letters_of(build: Str) -> Str {
-  "tue" => "fedcba"
-  "wed" => "abdef"
-  else  => "abcdef"
-}
-
-fn lines_of(letters: Str) -> Text { letters.char_list().map(letter => "{letter}").join("\n") }
-
-fn send_letters(build: Str, letters: Str) {
-  lines = lines_of(letters)
-  expect send("setup", "LIST {build} {letters.size}\n{lines}") == "OK {list_id(lines)}"
-  close("setup")
-}
-
-// A RUN request on the build's list. `run` is the seed, the cost and the settings.
-fn reaching(build: Str, run: Str, letters: Str) -> Text {
-  list = letters_of(build)
-  positions = letters.bytes.map(letter => "{list.find(letter) else panic("it's in the list")}")
-  "RUN {build} {list_id(lines_of(list))} {run} {positions.join(" ")}"
-}
-
-// SEEDS on "mon" is seed 1 and then seed 2, and "tue" has no runs.
-fn with_two_days(scenario: fn()) {
-  with_server(() => {
-    for build in ["mon", "tue"] { send_letters(build, letters_of(build)) }
-
-    for (run, letters) in [("1 1 -", "abc"), ("2 1 -", "ad"), ("3 1 -", "a")] {
-      expect send("setup", reaching("mon", run, letters)) == "OK fresh"
-    }
-
-    close("setup")
-    scenario()
-  })
-}
-
-// ## Waiting for a choice
-
 // Work takes no time in a scene, so a slow disk keeps the carries busy.
 fn with_carries_under_way(count: Int, scenario: fn()) {
-  with_two_days(() => {
-    expect send("setup", "CARRY tue mon") == "OK carried=2"
-    close("setup")
-    for i in 0..count { send_letters("next{i}", "a") }
+  with_two_days((_, _) => {
+    expect_reply("CARRY tue mon", "OK carried=2")
+    for i in 0..count { _ = send_list("next{i}", "a") }
 
     set_disk_fault(:slow(3s))
     for i in 0..count {
@@ -144,7 +80,7 @@ test "a reply isn't held back by a choice that was sent ahead on the same connec
 
 test "with TOKENS set, nothing runs until the client has sent one" {
   token = "0123456789abcdef0123456789abcdef"
-  scenarios.run(main, settings: ["--listen", "127.0.0.1:8090", "TOKENS=team:{token}"], () => {
+  scenarios.run(main.main, settings: ["--listen", "127.0.0.1:8090", "TOKENS=team:{token}"], () => {
     expect send("team", "AUTH {token}") == "OK"
     expect send("team", "LIST nightly 1\na") == "OK {list_id("a")}"
 
@@ -164,7 +100,7 @@ test "a stranger learns nothing of the tokens or the builds" {
     "ops:0123456789abcdef0123456789abcdee,lab:fedcba9876543210fedcba9876543210fedcba98",
   )
   has_build = each(false, true)
-  scenarios.run(main, settings: ["--listen", "127.0.0.1:8090", "TOKENS={tokens}"], () => {
+  scenarios.run(main.main, settings: ["--listen", "127.0.0.1:8090", "TOKENS={tokens}"], () => {
     expect send("member", "AUTH {tokens.split(':').last() else panic("there's a token")}") == "OK"
     if has_build {
       expect send("member", "LIST nightly 1\na") == "OK {list_id("a")}"
