@@ -161,6 +161,27 @@ test "what's known is no discovery, whichever report comes first, and repeats ma
   })
 }
 
+test "what a carried run only reaches on a repeat isn't missing, and can still be discovered" {
+  with_server(() => {
+    (mon, tue) = (send_list("mon", "a,b,c,d"), send_list("tue", "a,b,c,d"))
+    expect_fresh(mon.run(1, "a,b", cost: 10))
+    expect send("team", "CARRY tue mon") == "OK carried=1"
+    expect_carried(tue.run(1, "", cost: 10))
+    expect_missing("tue", [("lost", 1, "a"), ("lost", 1, "b")])
+
+    expect_repeat(tue.run(1, "a,b", cost: 10))
+    expect_missing("tue", [])
+    expect send("team", "ESTIMATE tue").contains(" reached=0 runs=0 ")
+    expect seeds("tue") == [kept(1, "a", cost: 10, varies: true)]
+
+    expect_fresh(tue.run(7, "a,b", cost: 10))
+    expect seeds("tue") == [kept(7, "a", cost: 10)]
+    expect send("team", "ESTIMATE tue")
+      == "OK listed=4 reached=2 runs=1 cost=10 once=2 new_per_run=2 cost_per_new=5 twice=0 "
+        + "undiscovered=2 more_runs=1 expected_new=1.264"
+  })
+}
+
 test "a run that the build had before it carried stays fresh evidence, and isn't due" {
   with_two_days((_, tue) => {
     expect_fresh(tue.run(1, "a,b,c"))
@@ -194,6 +215,37 @@ test "a missing checkpoint's run counted for it, though one above it in SEEDS on
     expect send("team", "CARRY tue mon") == "OK carried=2"
     expect_carried(tue.run(1, "a,b,c"))
     expect_missing("tue", [("flaky", 1, "f"), ("due", 2, "d")])
+  })
+}
+
+test "a checkpoint that any of the build's lists names is lost, and not gone" {
+  with_server(() => {
+    expect_fresh(send_list("mon", "a,b,c").run(1, "a,b,c", cost: 10))
+    _ = send_list("tue", "a,b,c")
+    shorter = send_list("tue", "a,b")
+    expect send("team", "CARRY tue mon") == "OK carried=1"
+    expect_carried(shorter.run(1, "a,b", cost: 10))
+    expect_missing("tue", [("lost", 1, "c")])
+    expect send("team", "ESTIMATE tue").starts_with("OK listed=3 reached=2 runs=0 ")
+  })
+}
+
+test "what's still lost or due isn't passed on to the next build" {
+  with_server(() => {
+    mon = send_list("mon", "a,b,c")
+    tue = send_list("tue", "a,b,c")
+    wed = send_list("wed", "a,b,c")
+    expect_fresh(mon.run(1, "a,b", cost: 10))
+    expect_fresh(mon.run(2, "c", cost: 10))
+    expect send("team", "CARRY tue mon") == "OK carried=2"
+    expect_carried(tue.run(1, "a", cost: 10))
+    expect_missing("tue", [("lost", 1, "b"), ("due", 2, "c")])
+
+    expect send("team", "CARRY wed tue") == "OK carried=1"
+    expect_carried(wed.run(1, "a", cost: 10))
+    for query in ["DUE", "MISSING"] { expect send("team", "{query} wed") == "OK 0" }
+
+    expect_missing("tue", [("lost", 1, "b"), ("due", 2, "c")])
   })
 }
 

@@ -195,3 +195,19 @@ test "where the ceiling can't be met, the slowest seed is as quick as it can be"
     }
   })
 }
+
+test "where a slow seed has to be kept, one nearly as slow is preferred to two just over the ceiling" {
+  with_server(() => {
+    mon = send_list("mon", "a,b,c")
+    expect_fresh(mon.run(1, "a", cost: 9_000))
+    expect_fresh(mon.run(2, "b", cost: 51))
+    expect_fresh(mon.run(3, "c", cost: 51))
+    expect_fresh(mon.run(4, "b,c", cost: 8_999))
+    set_ceiling("mon", "50")
+    expect seeds("mon") == [kept(4, "b", cost: 8_999), kept(1, "a", cost: 9_000)]
+
+    set_ceiling("mon", "51")
+    expect seeds("mon")
+      == [kept(2, "b", cost: 51), kept(3, "c", cost: 51), kept(1, "a", cost: 9_000)]
+  })
+}

@@ -19,6 +19,17 @@ test "a line that isn't a command closes the connection, and the lines after it 
   })
 }
 
+test "extra spaces, a tab and an id in capitals are accepted, but a command in small letters isn't" {
+  with_server(() => {
+    id = send_list("mon", "a,b").list_id()
+    expect send("w", "RUN  mon\t{id.upper_ascii()} 1 10 - 0 ") == "OK fresh"
+    expect send("w", "RARE mon") == "OK 1\nruns=1 seed=1 settings=- checkpoint=a"
+
+    reply = write_bytes("w", "seeds mon\n", 1s)
+    expect reply.bytes() == "ERR unknown not a command\n" and reply.is_closed()
+  })
+}
+
 // ## Waiting for others
 
 test "stalled lists don't hold up reports, and give up their places after two minutes" {

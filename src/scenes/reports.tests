@@ -38,6 +38,15 @@ test "a name may have 256 bytes, and a longer one closes the connection" {
   })
 }
 
+test "a build's name may have 128 characters, and the connection goes on after a longer one" {
+  with_server(() => {
+    longest = "x".repeat(128)
+    expect send("a", "LIST {longest} 1\na") == "OK {list_id("a")}"
+    expect is_refused(send("a", "LIST {longest}x 1\na"), "bad_build")
+    expect send("a", "BUILDS") == "OK 1\nbuild={longest}"
+  })
+}
+
 test "reports on different lists are merged by name, and never by position" {
   with_server(() => {
     first = send_list("mon", "a,b")

@@ -77,6 +77,19 @@ test "of runs that add equally the cheapest is kept, and few runs still come fir
   })
 }
 
+test "of runs that add equally and cost the same, the wider is kept" {
+  with_server(() => {
+    mon = send_list("mon", "a,b,c,d")
+    expect_fresh(mon.run(1, "a,b,c", cost: 10))
+    expect_fresh(mon.run(2, "d", cost: 10))
+    expect_fresh(mon.run(3, "a,d", cost: 10))
+    expect seeds("mon") == [kept(1, "b", cost: 10), kept(3, "d", cost: 10)]
+
+    expect_fresh(mon.run(4, "d", cost: 9))
+    expect seeds("mon") == [kept(1, "a", cost: 10), kept(4, "d", cost: 9)]
+  })
+}
+
 test "a slow run gives way to a quick one that adds the same to the rest of the list" {
   with_server(() => {
     mon = send_list("mon", "a,b,c,d,e,f")
