@@ -47,6 +47,17 @@ test "stalled lists don't hold up reports, and give up their places after two mi
   })
 }
 
+test "a list that waits two minutes for a place is told busy, and its connection is closed" {
+  with_server(() => {
+    // Stalled lists won't do, since their own two minutes would run out first.
+    set_disk_fault(:slow(3s))
+    for i in 0..150 { _ = write_bytes("ahead-{i}", "LIST ahead-{i} 1\nx\n", 10ms) }
+
+    reply = write_bytes("next", "LIST next 1\ny\n", 3m)
+    expect reply.bytes() == "ERR busy try again later\n" and reply.is_closed()
+  })
+}
+
 // Work takes no time in a scene, so a slow disk keeps the carries busy.
 fn with_carries_under_way(count: Int, scenario: fn()) {
   with_two_days((_, _) => {
@@ -85,6 +96,14 @@ test "no other query waits for the choices, however many there are and whoever h
 test "a reply isn't held back by a choice that was sent ahead on the same connection" {
   choice = each("SEEDS mon", "CARRY mon tue")
   with_carries_under_way(2, () => { expect is_answered_at_once("ESTIMATE tue\n{choice}") })
+}
+
+test "a choice that waits two minutes for its turn is told busy, and its connection stays open" {
+  with_carries_under_way(100, () => {
+    expect write_bytes("team", "SEEDS mon\n", 119s).bytes() == ""
+    expect write_bytes("team", "", 2s).bytes() == "ERR busy try again later\n"
+    expect is_answered_at_once("BUILDS")
+  })
 }
 
 // ## Tokens

@@ -34,7 +34,7 @@ test "a name may have 256 bytes, and a longer one closes the connection" {
     longest = "x".repeat(256)
     expect send("a", "LIST nightly 1\n{longest}\r") == "OK {list_id(longest)}"
     reply = write_bytes("a", "LIST nightly 1\n{longest}x\n", 1s)
-    expect is_refused(reply.bytes().utf8_lossy(), "too_long") and reply.is_closed()
+    expect reply.bytes() == "ERR too_long the line is over its limit\n" and reply.is_closed()
   })
 }
 

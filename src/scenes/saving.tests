@@ -16,7 +16,8 @@ test "a report that a bad disk can't save closes the connection, and isn't count
     report = send_list("mon", "a").run(1, "a", cost: 5)
     set_disk_fault(:error)
     reply = write_bytes("w", "{report}\n", 10s)
-    expect is_refused(reply.bytes().utf8_lossy(), "down") and reply.is_closed()
+    expect reply.bytes() == "ERR down the request may or may not have taken effect\n"
+    expect reply.is_closed()
     expect seeds("mon") == []
   })
 }
