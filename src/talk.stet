@@ -24,11 +24,13 @@ const max_auth_size = 1_024
 const max_uploads = 4
 const transfer_timeout = 2m
 
-// A query goes through a whole build, so only a few run at once. Choosing seeds can take minutes,
-// so it has slots of its own.
+// A query goes through a whole build, so only a few run at once.
 const max_queries = 2
+const max_query_wait = 2m
+
+// Choosing seeds can take minutes, so it has slots of its own.
 const max_choices = 2
-const query_wait = 2m
+const max_choice_wait = 2m
 
 pub const options: listener.Options = listener.Options {
   idle_timeout: 1h,  // A worker is silent for as long as its test runs.
@@ -39,9 +41,6 @@ pub const options: listener.Options = listener.Options {
   files_per_connection: 0,
   memory_per_connection: max_line_size,
 }
-
-// The client's next line may not be the start of a request, so the connection has to end.
-type OutOfStep { reply: Text }
 
 // If there are no `tokens`, anyone who can connect may do anything.
 pub fn handle_connection(edit connection: listener.Connection, tokens: config.Tokens?) {
@@ -54,9 +53,7 @@ pub fn handle_connection(edit connection: listener.Connection, tokens: config.To
   claim suite.kept_runs never called
 
   if tokens is some(known) {
-    if not is_admitted(edit connection, known) {
-      return connection.send("ERR denied begin with AUTH and a valid token\n")
-    }
+    if not is_admitted(edit connection, known) { return connection.send(Refusal.denied.reply()) }
 
     connection.send("OK\n")
   }
@@ -65,19 +62,17 @@ pub fn handle_connection(edit connection: listener.Connection, tokens: config.To
     connection.mark_idle()  // A shutdown doesn't wait for a connection that is between requests.
     line = connection.read_line(max_line_size)
     respond(edit connection, line) catch e {
-      match e {
-        Refusal(refusal) => connection.send(refusal.reply())
-        OutOfStep(ending) => return connection.send(ending.reply)
+      refusal = match e {
+        Refusal(given) => given
         listener.EndReason(reason) => fail reason
         error.Error(failure) => {
           Log.line("the store failed: {failure}")
-          if not is_full(failure) {
-            return connection.send("ERR down the request may or may not have taken effect\n")
-          }
-
-          connection.send(Refusal.full.reply())
+          if is_full(failure) { Refusal.full } else { Refusal.down }
         }
       }
+
+      connection.send(refusal.reply())
+      if refusal.closes { return }
     }
   }
 }
@@ -98,14 +93,14 @@ fn is_admitted(edit connection: listener.Connection, tokens: config.Tokens) -> B
 
 pub fn send_goodbye(socket: net.Conn, reason: listener.EndReason) {
   match reason {
-    :full => _ = Net.write(socket, Refusal.busy.reply())
-    :too_long => _ = Net.write(socket, "ERR too_long the line is over its limit\n")
+    :full => _ = Net.write(socket, Refusal.crowded.reply())
+    :too_long => _ = Net.write(socket, Refusal.too_long.reply())
     :draining | :idle | :stopped(_) | :closed | :aborted => {}
   }
 }
 
 fn respond(edit connection: listener.Connection, line: [u8]) {
-  request = protocol.parse(line) else fail OutOfStep { reply: "ERR unknown not a command\n" }
+  request = protocol.parse(line) else fail Refusal.unknown
   match request {
     :list(build, size) => {
       reply = slots.run_when_free(
@@ -116,7 +111,7 @@ fn respond(edit connection: listener.Connection, line: [u8]) {
         () => add_list(edit connection, build, size),
       )
 
-      connection.send(reply else fail OutOfStep { reply: Refusal.busy.reply() })
+      connection.send(reply else fail Refusal.crowded)
     }
     :run(build, report) => {
       novelty = database.change(rules.no_caller(), (state, _) => state.add_report(build, report))
@@ -150,12 +145,12 @@ fn respond(edit connection: listener.Connection, line: [u8]) {
 }
 
 fn in_query_slot<T, E>(work: fn() -> T fails E) -> T {
-  slots.run_when_free("queries", () => max_queries, query_wait, work) else fail Refusal.busy
+  slots.run_when_free("queries", () => max_queries, max_query_wait, work) else fail Refusal.busy
 }
 
 fn in_choice_slot<T, E>(edit connection: listener.Connection, work: fn() -> T fails E) -> T {
   connection.flush()  // The replies to earlier requests mustn't wait for the choice.
-  slots.run_when_free("choices", () => max_choices, query_wait, work) else fail Refusal.busy
+  slots.run_when_free("choices", () => max_choices, max_choice_wait, work) else fail Refusal.busy
 }
 
 // The seeds are chosen outside the change, since reports wait for a change.
