@@ -10,7 +10,7 @@ import time
 from concurrent.futures import ProcessPoolExecutor, ThreadPoolExecutor
 
 sys.path.append(os.path.join(os.path.dirname(os.path.abspath(__file__)), "..", "test"))
-from client import MAX_CHECKPOINTS, Client, joined, start_server
+from client import MAX_CHECKPOINTS, Client, Server, joined
 
 NAMES = [f"c{i}" for i in range(MAX_CHECKPOINTS)]
 CORE = 14_000
@@ -63,7 +63,7 @@ def make_build(shape, runs):
         for share in shares:
             share.result()
 
-    first = int(team.listing(f"SEEDS {build}")[0]["seed"])
+    first = team.seed_numbers(f"SEEDS {build}")[0]
     all_but_one = draw(shape, first)[1].split(" ", 1)[1]
     assert team.ask(f"RUN {build} {list_id} {first} 1 - {all_but_one}") == "OK repeat"
     assert team.ask(f"CEILING {build} 4000") == "OK ceiling=4000"
@@ -74,10 +74,9 @@ def timed(work):
     return work(), time.monotonic() - began
 
 
-def seeds_of(build):
-    team = Client()
-    team.socket.settimeout(None)
-    return team.listing(f"SEEDS {build}")
+def wait_for_seeds(build):
+    """Returns the lines of SEEDS, however long that takes."""
+    return Client(timeout=None).listing(f"SEEDS {build}")
 
 
 def beside_workers(work, size, with_lists=False):
@@ -113,8 +112,8 @@ def beside_workers(work, size, with_lists=False):
 
 def check_the_slowdown(build, size):
     """Returns the list, and how long it takes on an idle server."""
-    expected, idle = timed(lambda: seeds_of(build))
-    kept, busy = beside_workers(lambda: timed(lambda: seeds_of(build)), size)
+    expected, idle = timed(lambda: wait_for_seeds(build))
+    kept, busy = beside_workers(lambda: timed(lambda: wait_for_seeds(build)), size)
     print(f"{build}: {len(expected)} seeds in {idle:.1f} s, and {busy:.1f} s beside workers", flush=True)
     assert kept == expected and busy < 3 * idle
     return expected, idle
@@ -124,7 +123,7 @@ def check_just_after_a_restart(build, expected):
     """The store compacts its files a minute after it starts, so this goes on until well after that."""
     began = time.monotonic()
     while time.monotonic() - began < 100:
-        kept, took = timed(lambda: seeds_of(build))
+        kept, took = timed(lambda: wait_for_seeds(build))
         print(f"{build}: {took:.1f} s after a restart, beside workers and lists", flush=True)
         assert kept == expected
 
@@ -145,7 +144,7 @@ def check_other_queries(build):
             assert reply.startswith("OK") and wait < 2, (query, reply, wait)
 
     with ThreadPoolExecutor(2) as pool:
-        waiting = [pool.submit(seeds_of, build) for _ in range(2)]
+        waiting = [pool.submit(wait_for_seeds, build) for _ in range(2)]
         ask_the_rest()
         for _ in range(6):
             with Client().socket as gone:
@@ -154,16 +153,14 @@ def check_other_queries(build):
         ask_the_rest()
         assert waiting[0].result() == waiting[1].result()
 
-    seeds_of(build)  # This waits in line behind those that hung up.
+    wait_for_seeds(build)  # This waits in line behind those that hung up.
 
 
-server = start_server()
-try:
+with Server() as server:
     make_build(long_tail, 30_000)
     seeds, _ = check_the_slowdown("long_tail", 2_000)
-    server.terminate()
-    server.wait()
-    server = start_server()
+    server.shut_down()
+    server.start()
     beside_workers(lambda: check_just_after_a_restart("long_tail", seeds), 500, with_lists=True)
     check_other_queries("long_tail")
 
@@ -173,5 +170,3 @@ try:
     make_build(narrow, 100_000)
     _, idle = check_the_slowdown("narrow", 200)
     assert idle < 6
-finally:
-    server.kill()

@@ -7,7 +7,7 @@ import sys
 import time
 
 sys.path.append(os.path.join(os.path.dirname(os.path.abspath(__file__)), "..", "test"))
-from client import MAX_CHECKPOINTS, Client, joined, start_server, stream
+from client import MAX_CHECKPOINTS, Client, Server, joined, stream
 
 NAMES = "\n".join(f"c{i}" for i in range(MAX_CHECKPOINTS))
 
@@ -42,9 +42,7 @@ def fill(team):
                 return request
 
 
-os.environ["STET_MEMORY"] = "2G"
-server = start_server()
-try:
+with Server(memory="2G"):
     team = Client()
     report_wide_runs(team)
     refused = fill(team)
@@ -59,5 +57,3 @@ try:
         time.sleep(1)
     assert reply.startswith("OK")
     print(f"accepted {time.monotonic() - dropped:.0f} s after the drops")
-finally:
-    server.kill()

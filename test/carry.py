@@ -1,7 +1,7 @@
 #!/usr/bin/env python3
 """Drives the built server through carries: from an earlier release's data, while a worker reports,
 and of the largest build."""
-from client import MAX_CHECKPOINTS, Client, beside_a_worker, start_server, stream, unpack
+from client import MAX_CHECKPOINTS, Client, Server, beside_a_worker, stream, unpack
 
 
 def check_a_carry_from_old_data():
@@ -18,7 +18,7 @@ def check_a_carry_from_old_data():
 
 
 def check_reports_during_a_carry():
-    """A run varies, so choosing the seeds reads them all, and is most of the carry's work."""
+    """Every run but the flaky one is kept, so choosing the seeds is most of the carry's work."""
     worker = Client()
     list_id = worker.add_list("flaky", [f"c{i}" for i in range(MAX_CHECKPOINTS)])
     requests = [f"RUN flaky {list_id} {i} 1 - {MAX_CHECKPOINTS - 1 - i}" for i in range(10_000)]
@@ -76,14 +76,9 @@ def check_the_largest(list_id):
 
 
 unpack("before_carry.tar.gz")
-server = start_server()
-try:
+with Server() as server:
     check_a_carry_from_old_data()
     check_reports_during_a_carry()
     next_list = carry_the_largest()
-    server.kill()
-    server.wait()
-    server = start_server()
+    server.kill_and_restart()
     check_the_largest(next_list)
-finally:
-    server.kill()

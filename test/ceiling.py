@@ -1,13 +1,9 @@
 #!/usr/bin/env python3
 """Drives the built server through ceilings: on an earlier release's data, across a real kill, and on
 the largest build while a worker reports."""
-from client import MAX_CHECKPOINTS, Client, beside_a_worker, joined, start_server, stream, unpack
+from client import MAX_CHECKPOINTS, Client, Server, beside_a_worker, joined, stream, unpack
 
 HALF = MAX_CHECKPOINTS // 2
-
-
-def seeds_of(lines):
-    return [int(line["seed"]) for line in lines]
 
 
 def set_a_ceiling_on_old_data():
@@ -16,15 +12,15 @@ def set_a_ceiling_on_old_data():
     and seed 4 cost 5 and reached a. Then "tue" carried from it."""
     team = Client()
     assert team.ask("CEILING mon") == "OK ceiling=-"
-    assert seeds_of(team.listing("SEEDS mon")) == [1]
+    assert team.seed_numbers("SEEDS mon") == [1]
     assert team.ask("CEILING mon 50") == "OK ceiling=50"
 
 
 def check_the_old_data():
     team = Client()
     assert team.ask("CEILING mon") == "OK ceiling=50"
-    assert seeds_of(team.listing("SEEDS mon")) == [2, 3]
-    assert seeds_of(team.listing("DUE tue")) == [1]
+    assert team.seed_numbers("SEEDS mon") == [2, 3]
+    assert team.seed_numbers("DUE tue") == [1]
 
 
 def check_the_largest():
@@ -39,22 +35,17 @@ def check_the_largest():
 
     def choose():
         assert team.ask(f"CEILING large {HALF}") == f"OK ceiling={HALF}"
-        return team.listing("SEEDS large")
+        return team.seed_numbers("SEEDS large")
 
-    assert seeds_of(beside_a_worker(choose)) == list(range(MAX_CHECKPOINTS))
+    assert beside_a_worker(choose) == list(range(MAX_CHECKPOINTS))
     assert team.ask("CARRY busy large") == f"OK carried={MAX_CHECKPOINTS}"
     assert team.ask("CEILING large -") == "OK ceiling=-"
-    assert seeds_of(team.listing("SEEDS large")) == [10**15]
+    assert team.seed_numbers("SEEDS large") == [10**15]
 
 
 unpack("before_ceiling.tar.gz")
-server = start_server()
-try:
+with Server() as server:
     set_a_ceiling_on_old_data()
-    server.kill()
-    server.wait()
-    server = start_server()
+    server.kill_and_restart()
     check_the_old_data()
     check_the_largest()
-finally:
-    server.kill()

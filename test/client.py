@@ -10,9 +10,39 @@ COMMAND = [os.environ["PROGRAM"], "--listen", f"127.0.0.1:{PORT}"]
 MAX_CHECKPOINTS = 100_000
 
 
+class Server:
+    """The built server, which runs until its `with` block ends. `memory` is its STET_MEMORY."""
+
+    def __init__(self, memory=None):
+        self.start(memory)
+
+    def __enter__(self):
+        return self
+
+    def __exit__(self, *_):
+        self.kill()
+
+    def start(self, memory=None):
+        limit = {"STET_MEMORY": memory} if memory else {}
+        self.process = subprocess.Popen(COMMAND, stdout=subprocess.PIPE, env={**os.environ, **limit})
+        assert self.process.stdout.readline().startswith(b"listening on")
+
+    def kill(self):
+        self.process.kill()
+        self.process.wait()
+
+    def kill_and_restart(self, memory=None):
+        self.kill()
+        self.start(memory)
+
+    def shut_down(self):
+        self.process.terminate()
+        assert self.process.wait(30) == 0
+
+
 class Client:
-    def __init__(self):
-        self.socket = socket.create_connection(("127.0.0.1", PORT), timeout=120)
+    def __init__(self, timeout=120):
+        self.socket = socket.create_connection(("127.0.0.1", PORT), timeout=timeout)
         self.replies = self.socket.makefile("r", encoding="utf-8")
 
     def ask(self, request):
@@ -22,6 +52,10 @@ class Client:
     def listing(self, request):
         count = int(self.ask(request).removeprefix("OK "))
         return [fields(self.replies.readline()) for _ in range(count)]
+
+    def seed_numbers(self, request):
+        """The seed on each line of a listing, such as SEEDS or DUE."""
+        return [int(line["seed"]) for line in self.listing(request)]
 
     def estimate(self, build):
         return fields(self.ask(f"ESTIMATE {build}").removeprefix("OK "))
@@ -38,12 +72,6 @@ def fields(line):
 
 def joined(positions):
     return " ".join(map(str, positions))
-
-
-def start_server():
-    server = subprocess.Popen(COMMAND, stdout=subprocess.PIPE)
-    assert server.stdout.readline().startswith(b"listening on")
-    return server
 
 
 def stream(requests, workers=50):

@@ -5,7 +5,7 @@ import os
 import random
 import subprocess
 
-from client import COMMAND, MAX_CHECKPOINTS, Client, joined, start_server, stream, unpack
+from client import COMMAND, MAX_CHECKPOINTS, Client, Server, joined, stream, unpack
 
 
 def report_a_night():
@@ -57,7 +57,7 @@ def check_the_largest():
     assert team.ask(f"RUN large {list_id} 7 1 - {everything}").startswith("ERR too_many_settings")
     longest = f"RUN large {list_id} 7 1 n={0:0510} {everything}".ljust(1 << 20)
     assert team.ask(longest) == "OK fresh"
-    assert [line["seed"] for line in team.listing("SEEDS large")] == ["7"]
+    assert team.seed_numbers("SEEDS large") == [7]
 
     # The run that was kept misses everything, and so do 10,000 of those that could take over. If each
     # of these repeats went through the build's runs, the workers would time out.
@@ -100,16 +100,10 @@ def check_the_old_data():
 
 check_empty_tokens()
 unpack_old_data()
-server = start_server()
-try:
+with Server() as server:
     check_the_old_data()
     night = report_a_night()
-    server.kill()
-    server.wait()
-    server = start_server()
+    server.kill_and_restart()
     check_the_largest()
     check_the_night(night)
-    server.terminate()
-    assert server.wait(30) == 0
-finally:
-    server.kill()
+    server.shut_down()

@@ -1,10 +1,9 @@
 #!/usr/bin/env python3
 """Checks that the built server's SEEDS is short, on a program that has many features, and what it
 says when memory runs out. The last checkpoint of each feature is its error path."""
-import os
 import random
 
-from client import MAX_CHECKPOINTS, Client, joined, start_server, stream, unpack
+from client import MAX_CHECKPOINTS, Client, Server, joined, stream, unpack
 
 FEATURES = [range(start, start + 200) for start in range(0, 20_000, 200)]
 ERROR_PATHS = [feature[-1] for feature in FEATURES]
@@ -24,8 +23,8 @@ class Build:
             assert self.team.ask(self.request(*run)).startswith("OK ")
 
 
-def seeds_of(build):
-    return [int(line["seed"]) for line in Client().listing(f"SEEDS {build}")]
+def kept_seeds(build):
+    return Client().seed_numbers(f"SEEDS {build}")
 
 
 FOCUSED_RUNS = list(enumerate(FEATURES, 1))
@@ -35,26 +34,26 @@ BEST_RUNS = [(101, USUAL_PATHS), (102, ERROR_PATHS)]
 def check_the_old_data():
     """The release that kept a shortlist wrote this. The build "old" has 20 features of 40, with a seed
     for each and then seeds 101 and 102. Its SEEDS was 1 to 20, and "next" carried those."""
-    assert seeds_of("old") == [101, 102]
-    assert [int(line["seed"]) for line in Client().listing("DUE next")] == list(range(1, 21))
+    assert kept_seeds("old") == [101, 102]
+    assert Client().seed_numbers("DUE next") == list(range(1, 21))
 
 
 def check_two_runs_that_come_last():
     Build("mon").report(FOCUSED_RUNS + BEST_RUNS)
-    assert seeds_of("mon") == [101, 102]
+    assert kept_seeds("mon") == [101, 102]
 
 
 def check_them_after_a_restart():
-    assert seeds_of("mon") == [101, 102]
+    assert kept_seeds("mon") == [101, 102]
     assert Build("tue").team.ask("CARRY tue mon") == "OK carried=2"
 
 
 def check_a_flaky_rerun():
     build = Build("flaky")
     build.report(BEST_RUNS + FOCUSED_RUNS)
-    assert seeds_of("flaky") == [101, 102]
+    assert kept_seeds("flaky") == [101, 102]
     build.report([(101, USUAL_PATHS[1:])])
-    assert seeds_of("flaky") == [101, 102, 1]
+    assert kept_seeds("flaky") == [101, 102, 1]
 
 
 def check_a_ceiling():
@@ -62,7 +61,7 @@ def check_a_ceiling():
     build.report(BEST_RUNS + FOCUSED_RUNS + [(103, range(20_000), 99)])
     for ceiling, expected in [("50", [101, 102]), ("-", [103])]:
         assert build.team.ask(f"CEILING capped {ceiling}") == f"OK ceiling={ceiling}"
-        assert seeds_of("capped") == expected
+        assert kept_seeds("capped") == expected
 
 
 def size_of_plain_choice(runs):
@@ -81,14 +80,14 @@ def check_a_drawn_night(night):
     runs = {seed: [p for p in aim if rng.random() < 0.97] for seed, (_, aim) in zip(settings, aims)}
     requests = [build.request(seed, run, settings=settings[seed]) for seed, run in runs.items()]
     assert stream(requests) == ["OK fresh"] * len(runs)
-    kept = seeds_of(build.name)
+    kept = kept_seeds(build.name)
     assert len(kept) <= 3 * size_of_plain_choice(runs.values())
 
     first = kept[0]
     missed = runs[first].pop(0)
     assert any(missed in run for run in runs.values())  # So the first no longer counts for it.
     build.report([(first, runs[first], 10, settings[first])])
-    assert len(seeds_of(build.name)) <= 3 * size_of_plain_choice(runs.values())
+    assert len(kept_seeds(build.name)) <= 3 * size_of_plain_choice(runs.values())
 
 
 def report_more_than_fits():
@@ -104,16 +103,13 @@ def check_with_little_memory():
     for request in ("SEEDS wide", "CARRY flaky wide"):
         assert team.ask(request).startswith("ERR full ")
     assert team.ask("DUE flaky").startswith("ERR not_carried")
-    assert seeds_of("mon") == [101, 102]
+    assert kept_seeds("mon") == [101, 102]
 
 
 unpack("before_plain_choice.tar.gz")
-server = start_server()
-try:
+with Server() as server:
     check_two_runs_that_come_last()
-    server.kill()
-    server.wait()
-    server = start_server()
+    server.kill_and_restart()
     check_them_after_a_restart()
     check_the_old_data()
     check_a_flaky_rerun()
@@ -122,10 +118,5 @@ try:
         check_a_drawn_night(night)
 
     report_more_than_fits()
-    server.kill()
-    server.wait()
-    os.environ["STET_MEMORY"] = "120M"
-    server = start_server()
+    server.kill_and_restart(memory="120M")
     check_with_little_memory()
-finally:
-    server.kill()
