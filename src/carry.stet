@@ -46,11 +46,13 @@ pub type Carries {
   pub readonly runs: store.Table<BuildId, Frozen<List<CarriedRun>>, store.OnDisk> = store.Table(),
   pub readonly checkpoints: store.Table<BuildId, Frozen<List<Expected>>, store.OnDisk> =
     store.Table(),
-  // The runs whose first report was of a carried run. They have no tally to spell their settings.
-  pub readonly reruns: store.Table<(BuildId, RunId), Settings, store.OnDisk> = store.Table(),
+  // The runs whose first report was answered as carried. They have no tally to spell their
+  // settings.
+  pub readonly reported: store.Table<(BuildId, RunId), Settings, store.OnDisk> = store.Table(),
 }
 
-pub Carries is store.Tables
+// The table keeps the name that it was first saved under, so that old data opens.
+pub Carries is store.Tables { reported as "reruns" }
 
 pub fn Carries.new() -> Carries { Carries {} }
 
@@ -92,13 +94,13 @@ pub fn Carries.add(edit self, build: BuildId, carry: Carry) {
   @checkpoints.put(build, carry.checkpoints)
 }
 
-pub fn Carries.add_rerun(edit self, build: BuildId, id: RunId, settings: Settings) {
-  @reruns.put((build, id), settings)
+pub fn Carries.mark_reported(edit self, build: BuildId, id: RunId, settings: Settings) {
+  @reported.put((build, id), settings)
 }
 
-// Removes up to `limit` of a build's reruns, and returns how many went.
+// Removes up to `limit` of a build's reported runs, and returns how many went.
 pub fn Carries.remove_some(edit self, build: BuildId, limit: Size) -> Int {
-  @reruns.remove_range(:under(build), limit).size
+  @reported.remove_range(:under(build), limit).size
 }
 
 pub fn Carries.remove(edit self, build: BuildId) {

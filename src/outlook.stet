@@ -18,7 +18,7 @@ pub fn of(state: State, build: BuildId) -> Outlook {
   claim result.listed == state.listed(build).size
   claim result.yield.runs == tallies_of(state, build).sum(row => row.1.runs)
   claim result.yield.cost == tallies_of(state, build).sum(row => row.1.cost)
-  claim if state.has_true_sightings(build) and state.has_true_reruns(build) {
+  claim if state.has_true_sightings(build) and state.has_true_carried_runs(build) {
     result.reached == reached_by(state, build, 1, evidence.common) + known_count(state, build)
       and result.yield.once == reached_by(state, build, 1, 1)
       and result.twice == reached_by(state, build, 2, 2)
@@ -48,7 +48,7 @@ pub fn of(state: State, build: BuildId) -> Outlook {
 
 // Returns how many checkpoints were reached at all, by one run, and by two.
 fn count_sightings(state: State, build: BuildId) -> (Size, Size, Size) {
-  claim if state.has_true_sightings(build) and state.has_true_reruns(build) {
+  claim if state.has_true_sightings(build) and state.has_true_carried_runs(build) {
     result.0 == reached_by(state, build, 1, evidence.common) + known_count(state, build)
       and result.1 == reached_by(state, build, 1, 1)
       and result.2 == reached_by(state, build, 2, 2)

@@ -13,7 +13,7 @@ pub type Seen {
   pub readonly witnesses: store.Table<(BuildId, Checkpoint), Witness> = store.Table(),
 }
 
-// The seeds were once chosen from these tables.
+// The seeds were once chosen from these tables, and old data still has them under those names.
 pub Seen is store.Tables {
   witnesses as "leaders"
   removed = ["specialists"]

@@ -32,6 +32,8 @@ pub type State {
   pub readonly dropped: store.Table<BuildId, BuildName> = store.Table(),
 }
 
+// `seen` grew out of a shortlist that the seeds were once chosen from. It keeps that name on disk,
+// so that old data opens.
 pub State is store.Tables { seen as "shortlist" }
 
 pub State is saved_state.Stored {
@@ -215,8 +217,8 @@ pub fn State.saved_run(self, build: BuildId, id: RunId) -> Run {
 // Returns the settings that a recorded run was made with.
 pub fn State.settings_of(self, build: BuildId, id: RunId) -> Settings {
   @evidence.tallies.get((build, id.settings))?.settings
-    else @carries.reruns.get((build, id))
-    else panic("a run is a rerun, or its settings have a tally")
+    else @carries.reported.get((build, id))
+    else panic("a run was reported as carried, or its settings have a tally")
 }
 
 pub fn State.add_report(edit self, name: BuildName, report: Report) -> Novelty {
@@ -347,10 +349,10 @@ pub fn State.add_report(edit self, name: BuildName, report: Report) -> Novelty {
 
   // It was picked for reaching what's rare, so counting it would promise too many discoveries.
   if @carries.has_run(build, id) {
-    @carries.add_rerun(build, id, report.settings)
+    @carries.mark_reported(build, id, report.settings)
     @evidence.add_known(build, reached)
     prove if (old self).is_valid() { @has_true_counts() } by {
-      rerun_keeps_counts(old self, self, build, id)
+      carried_run_keeps_counts(old self, self, build, id)
     }
 
     return :carried
@@ -503,7 +505,7 @@ pub fn State.sweep(edit self, limit: Size) {
 
   prove every other: BuildId, id: RunId {
     other == build
-      or identical(@carries.reruns.row((other, id)), (old @carries).reruns.row((other, id)))
+      or identical(@carries.reported.row((other, id)), (old @carries).reported.row((other, id)))
   }
 
   prove every other: BuildId, id: RunId, checkpoint: Int {
@@ -516,7 +518,7 @@ pub fn State.sweep(edit self, limit: Size) {
   }
 
   prove every other: BuildId {
-    if other != build and (old self).has_true_reruns(other) { @has_true_reruns(other) }
+    if other != build and (old self).has_true_carried_runs(other) { @has_true_carried_runs(other) }
   }
 
   prove every other: BuildId {

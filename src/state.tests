@@ -62,7 +62,7 @@ fn row_counts(state: State) -> List<Size> {
     state.carries.origins.size(),
     state.carries.runs.size(),
     state.carries.checkpoints.size(),
-    state.carries.reruns.size(),
+    state.carries.reported.size(),
     state.ceilings.size(),
     state.dropped.size(),
   ]

@@ -11,7 +11,7 @@ pub spec fn State.is_valid_build(self, build: BuildId) -> Bool {
   @has_true_lists(build)
     and @has_true_tallies(build)
     and @has_true_sightings(build)
-    and @has_true_reruns(build)
+    and @has_true_carried_runs(build)
     and @has_true_witnesses(build)
 }
 
@@ -46,19 +46,19 @@ spec fn State.has_true_lists(self, build: BuildId) -> Bool {
   }
 }
 
-// Whether the run's first report was answered as carried.
-pub spec fn State.is_rerun(self, build: BuildId, id: RunId) -> Bool {
-  @carries.reruns.row((build, id)) is not none
+// This goes by the run's first report, since any later one is a repeat.
+pub spec fn State.was_reported_as_carried(self, build: BuildId, id: RunId) -> Bool {
+  @carries.reported.row((build, id)) is not none
 }
 
 pub spec fn State.fresh_run_is_sure_of(self, build: BuildId, id: RunId, checkpoint: Int) -> Bool {
-  @run_is_sure_of(build, id, checkpoint) and not @is_rerun(build, id)
+  @run_is_sure_of(build, id, checkpoint) and not @was_reported_as_carried(build, id)
 }
 
 // Every fresh run has a tally, which spells out the settings that it was made with.
 spec fn State.has_true_tallies(self, build: BuildId) -> Bool {
   (every id: RunId {
-    if @runs.row((build, id)) is not none and not @is_rerun(build, id) {
+    if @runs.row((build, id)) is not none and not @was_reported_as_carried(build, id) {
       @evidence.runs_with(build, id.settings) > 0
     }
   })
@@ -77,7 +77,7 @@ pub spec fn State.has_true_sightings(self, build: BuildId) -> Bool {
       none => every id: RunId { not @fresh_run_is_sure_of(build, id, checkpoint) }
       some(sighting) => checkpoint < @listed(build).size
         and @run_reaches(build, sighting.first, checkpoint)
-        and not @is_rerun(build, sighting.first)
+        and not @was_reported_as_carried(build, sighting.first)
         and if sighting.runs == 1 {
           every id: RunId {
             id == sighting.first or not @fresh_run_is_sure_of(build, id, checkpoint)
@@ -89,11 +89,11 @@ pub spec fn State.has_true_sightings(self, build: BuildId) -> Bool {
   }
 }
 
-// Each rerun is a saved run, and has the settings that it was made with. A checkpoint
-// is only known if one of them reached it.
-pub spec fn State.has_true_reruns(self, build: BuildId) -> Bool {
+// Each run that was reported as carried is saved, and has the settings that it was made with. A
+// checkpoint is only known if one of them reached it.
+pub spec fn State.has_true_carried_runs(self, build: BuildId) -> Bool {
   (every id: RunId {
-    if @carries.reruns.row((build, id)) is some(settings) {
+    if @carries.reported.row((build, id)) is some(settings) {
       @catalogs.row(build) is not none
         and @runs.row((build, id)) is not none
         and id.settings[..] == sha256.sha256_of(settings.text)
@@ -101,8 +101,9 @@ pub spec fn State.has_true_reruns(self, build: BuildId) -> Bool {
   })
     and every checkpoint: Int {
       if @evidence.is_known(build, checkpoint) {
-        0 <= checkpoint < min(@listed(build).size, terms.max_checkpoints)
-          and any id: RunId { @is_rerun(build, id) and @run_reaches(build, id, checkpoint) }
+        0 <= checkpoint < min(@listed(build).size, terms.max_checkpoints) and any id: RunId {
+          @was_reported_as_carried(build, id) and @run_reaches(build, id, checkpoint)
+        }
       }
     }
 }

@@ -40,9 +40,9 @@ proof fn counts_match(state: State, build: BuildId, rows: [SightingRow], least: 
 proof fn known_counts_match(state: State, build: BuildId, known: [Size]) {
   require every k in 1..known.size { known[k - 1] < known[k] }
   require every number: Size { known.has(number) == state.evidence.is_known(build, number) }
-  claim if state.has_true_reruns(build) { known.size == known_count(state, build) }
+  claim if state.has_true_carried_runs(build) { known.size == known_count(state, build) }
 
-  if state.has_true_reruns(build) {
+  if state.has_true_carried_runs(build) {
     numbers = range_list(0, state.listed(build).size)
     found = known.map(number => Int(number))
     wanted = numbers.filter(number => is_known(state, build, number))

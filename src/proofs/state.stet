@@ -4,7 +4,7 @@ part of state
 spec fn State.has_true_counts(self) -> Bool {
   every build: BuildId {
     @dropped.row(build) is not none
-      or (@has_true_tallies(build) and @has_true_sightings(build) and @has_true_reruns(build))
+      or (@has_true_tallies(build) and @has_true_sightings(build) and @has_true_carried_runs(build))
   }
 }
 
@@ -55,21 +55,24 @@ proof fn repeat_keeps_counts(before: State, after: State, build: BuildId, id: Ru
   }
 
   prove every other: BuildId {
-    if before.has_true_reruns(other) { after.has_true_reruns(other) }
+    if before.has_true_carried_runs(other) { after.has_true_carried_runs(other) }
   }
 }
 
 // A carried run leaves the fresh ones as they were.
-proof fn rerun_keeps_counts(before: State, after: State, build: BuildId, id: RunId) {
+proof fn carried_run_keeps_counts(before: State, after: State, build: BuildId, id: RunId) {
   require before.has_true_counts(), adds_one_run(before, after, build, id)
   require identical(after.evidence.sightings, before.evidence.sightings)
   require identical(after.evidence.tallies, before.evidence.tallies)
   require every other: BuildId, run: RunId {
     (other == build and run == id)
-      or identical(after.carries.reruns.row((other, run)), before.carries.reruns.row((other, run)))
+      or identical(
+        after.carries.reported.row((other, run)),
+        before.carries.reported.row((other, run)),
+      )
   }
 
-  require after.carries.reruns.row((build, id)) is some(settings)
+  require after.carries.reported.row((build, id)) is some(settings)
     and id.settings[..] == sha256.sha256_of(settings.text)
   require every other: BuildId, checkpoint: Int {
     if after.evidence.is_known(other, checkpoint) {
@@ -83,7 +86,7 @@ proof fn rerun_keeps_counts(before: State, after: State, build: BuildId, id: Run
   prove every other: BuildId, run: RunId, checkpoint: Int {
     if before.run_reaches(other, run, checkpoint) {
       after.run_reaches(other, run, checkpoint)
-        and after.is_rerun(other, run) == before.is_rerun(other, run)
+        and after.was_reported_as_carried(other, run) == before.was_reported_as_carried(other, run)
     }
   }
 
@@ -102,7 +105,7 @@ proof fn rerun_keeps_counts(before: State, after: State, build: BuildId, id: Run
   }
 
   prove every other: BuildId {
-    if before.has_true_reruns(other) { after.has_true_reruns(other) }
+    if before.has_true_carried_runs(other) { after.has_true_carried_runs(other) }
   }
 }
 
@@ -143,7 +146,7 @@ proof fn fresh_run_keeps_counts(before: State, after: State, build: BuildId, id:
 
   claim after.has_true_counts()
 
-  prove not after.is_rerun(build, id)
+  prove not after.was_reported_as_carried(build, id)
   prove every other: BuildId, run: RunId, checkpoint: Int {
     if before.run_reaches(other, run, checkpoint) {
       after.run_reaches(other, run, checkpoint) and not (other == build and run == id)
@@ -167,6 +170,6 @@ proof fn fresh_run_keeps_counts(before: State, after: State, build: BuildId, id:
   }
 
   prove every other: BuildId {
-    if before.has_true_reruns(other) { after.has_true_reruns(other) }
+    if before.has_true_carried_runs(other) { after.has_true_carried_runs(other) }
   }
 }
