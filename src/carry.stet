@@ -95,6 +95,14 @@ pub fn Carries.add(edit self, build: BuildId, carry: Carry) {
 }
 
 pub fn Carries.mark_reported(edit self, build: BuildId, id: RunId, settings: Settings) {
+  claim identical(self, Carries { ..old self, reported: @reported })
+  claim every key: (BuildId, RunId) {
+    identical(
+      @reported.row(key),
+      if key == (build, id) { some(settings) } else { (old @reported).row(key) },
+    )
+  }
+
   @reported.put((build, id), settings)
 }
 

@@ -2,6 +2,7 @@
 // whole.
 part validity, proofs/state
 
+import bitset { BitSet }
 import sha256
 import server/saved_state
 import server/store
@@ -316,7 +317,15 @@ pub fn State.add_report(edit self, name: BuildName, report: Report) -> Novelty {
     if succeeds and (old self).has_true_witnesses(build) { @has_true_witnesses(build) }
   }
 
-  claim if succeeds and (old self).is_valid() { @is_valid() }
+  claim if succeeds and (old self).is_valid() { @is_valid() } by {
+    if (old @builds).row(name) is some(build) {
+      match result {
+        :repeat => repeat_keeps_counts(old self, self, build, reported)
+        :carried => carried_run_keeps_counts(old self, self, build, reported)
+        :fresh => fresh_run_keeps_counts(old self, self, build, reported)
+      }
+    }
+  }
 
   build = @build(name)
   reached = @layouts.read((build, report.list), layout => layout.checkpoints_at(report.positions))
@@ -325,46 +334,42 @@ pub fn State.add_report(edit self, name: BuildName, report: Report) -> Novelty {
   // The list isn't part of a run's id, so a repeat on another list is still a repeat.
   id = RunId { settings: report.settings.id(), seed: report.seed }
   if @runs.get((build, id)) is some(earlier) {
-    var run = earlier
-    if run.add_repeat(reached) { @runs.put((build, id), run) }
-
-    // What it reached is no evidence, but it has been seen, so it's no longer missing.
-    if not earlier.reached.unpack().has_all(reached) { @seen.add(build, id, reached) }
-
-    prove if (old self).is_valid() { @has_true_counts() } by {
-      repeat_keeps_counts(old self, self, build, id)
-    }
-
-    return :repeat
+    @add_repeat(build, id, earlier, reached)
+    :repeat
+  } else if @carries.has_run(build, id) {
+    @add_carried(build, id, report, reached)
+    :carried
+  } else {
+    @add_fresh(build, id, report, reached)
+    :fresh
   }
+}
 
-  prove every checkpoint: Int {
-    if @is_valid() and reached.has(checkpoint) {
-      0 <= checkpoint < min(@listed(build).size, terms.max_checkpoints)
-    }
-  }
+// This and the next three are inline so that the proofs of `add_report` can see what they do.
+inline fn State.add_repeat(edit self, build: BuildId, id: RunId, earlier: Run, reached: BitSet) {
+  var run = earlier
+  if run.add_repeat(reached) { @runs.put((build, id), run) }
 
-  @runs.insert((build, id), Run(report.cost, reached))
-  @seen.add(build, id, reached)
+  // What it reached is no evidence, but it has been seen, so it's no longer missing.
+  if not earlier.reached.unpack().has_all(reached) { @seen.add(build, id, reached) }
+}
 
-  // It was picked for reaching what's rare, so counting it would promise too many discoveries.
-  if @carries.has_run(build, id) {
-    @carries.mark_reported(build, id, report.settings)
-    @evidence.add_known(build, reached)
-    prove if (old self).is_valid() { @has_true_counts() } by {
-      carried_run_keeps_counts(old self, self, build, id)
-    }
+// It was picked for reaching what's rare, so counting it would promise too many discoveries.
+inline fn State.add_carried(edit self, build: BuildId, id: RunId, report: Report, reached: BitSet) {
+  @save_new_run(build, id, report.cost, reached)
+  @carries.mark_reported(build, id, report.settings)
+  @evidence.add_known(build, reached)
+}
 
-    return :carried
-  }
-
+inline fn State.add_fresh(edit self, build: BuildId, id: RunId, report: Report, reached: BitSet) {
+  @save_new_run(build, id, report.cost, reached)
   @evidence.count_run(build, id, report.settings, report.cost)
   @evidence.count_sightings(build, id, reached)
-  prove if (old self).is_valid() { @has_true_counts() } by {
-    fresh_run_keeps_counts(old self, self, build, id)
-  }
+}
 
-  :fresh
+inline fn State.save_new_run(edit self, build: BuildId, id: RunId, cost: Cost, reached: BitSet) {
+  @runs.insert((build, id), Run(cost, reached))
+  @seen.add(build, id, reached)
 }
 
 // ## Carrying
