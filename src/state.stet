@@ -503,40 +503,5 @@ pub fn State.sweep(edit self, limit: Size) {
     @dropped.remove(build)
   }
 
-  // The sightings of other builds stay true, since their runs weren't touched.
-  prove every other: BuildId, id: RunId {
-    other == build or identical(@runs.row((other, id)), (old @runs).row((other, id)))
-  }
-
-  prove every other: BuildId, id: RunId {
-    other == build
-      or identical(@carries.reported.row((other, id)), (old @carries).reported.row((other, id)))
-  }
-
-  prove every other: BuildId, id: RunId, checkpoint: Int {
-    other == build
-      or @run_reaches(other, id, checkpoint) == (old self).run_reaches(other, id, checkpoint)
-  }
-
-  prove every other: BuildId {
-    if other != build and (old self).has_true_sightings(other) { @has_true_sightings(other) }
-  }
-
-  prove every other: BuildId {
-    if other != build and (old self).has_true_carried_runs(other) { @has_true_carried_runs(other) }
-  }
-
-  prove every other: BuildId {
-    if other != build and (old self).has_true_tallies(other) { @has_true_tallies(other) }
-  }
-
-  prove every other: BuildId {
-    if other != build and (old self).has_true_lists(other) { @has_true_lists(other) }
-  }
-
-  prove every other: BuildId {
-    if other != build and (old self).has_true_witnesses(other) { @has_true_witnesses(other) }
-  }
-
-  prove if (old self).has_distinct_builds() { @has_distinct_builds() }
+  proof sweep_keeps_validity(old self, self, build)
 }

@@ -1,5 +1,7 @@
-// Why the counts still agree with the runs after each kind of report.
+// Why the data is still valid after each kind of report, and after a sweep.
 part of state
+
+// ## Reports
 
 spec fn State.has_true_counts(self) -> Bool {
   every build: BuildId {
@@ -172,4 +174,88 @@ proof fn fresh_run_keeps_counts(before: State, after: State, build: BuildId, id:
   prove every other: BuildId {
     if before.has_true_carried_runs(other) { after.has_true_carried_runs(other) }
   }
+}
+
+// ## Sweeps
+
+spec fn State.has_no_rows(self, build: BuildId) -> Bool {
+  @catalogs.row(build) is none
+    and (every id: Digest { @layouts.row((build, id)) is none })
+    and (every id: Digest { @evidence.tallies.row((build, id)) is none })
+    and (every id: RunId { @runs.row((build, id)) is none })
+    and (every id: RunId { @carries.reported.row((build, id)) is none })
+    and (every checkpoint: Checkpoint { @evidence.sightings.row((build, checkpoint)) is none })
+    and (every checkpoint: Checkpoint { @seen.witnesses.row((build, checkpoint)) is none })
+    and every checkpoint: Int { not @evidence.is_known(build, checkpoint) }
+}
+
+// The swept build is either still marked as dropped or is empty, and the other builds' rows weren't
+// touched.
+proof fn sweep_keeps_validity(before: State, after: State, swept: BuildId) {
+  require if before.has_distinct_builds() { after.has_distinct_builds() }
+  require after.dropped.row(swept) is not none or after.has_no_rows(swept)
+  require every other: BuildId {
+    other == swept or after.dropped.row(other) == before.dropped.row(other)
+  }
+
+  require every other: BuildId {
+    other == swept or identical(after.catalogs.row(other), before.catalogs.row(other))
+  }
+
+  require every key: (BuildId, Digest) {
+    key.0 == swept or identical(after.layouts.row(key), before.layouts.row(key))
+  }
+
+  require every key: (BuildId, RunId) {
+    key.0 == swept or identical(after.runs.row(key), before.runs.row(key))
+  }
+
+  require every key: (BuildId, RunId) {
+    key.0 == swept or identical(after.carries.reported.row(key), before.carries.reported.row(key))
+  }
+
+  require every key: (BuildId, Checkpoint) {
+    key.0 == swept or after.seen.witnesses.row(key) == before.seen.witnesses.row(key)
+  }
+
+  require every other: BuildId {
+    other == swept or after.evidence.agrees_with(before.evidence, other)
+  }
+
+  require every other: BuildId, checkpoint: Int {
+    other == swept
+      or after.evidence.is_known(other, checkpoint) == before.evidence.is_known(other, checkpoint)
+  }
+
+  claim if before.is_valid() { after.is_valid() }
+  claim every other: BuildId {
+    if other != swept and before.has_true_witnesses(other) { after.has_true_witnesses(other) }
+  }
+
+  prove every other: BuildId, id: RunId, checkpoint: Int {
+    other == swept
+      or after.run_reaches(other, id, checkpoint) == before.run_reaches(other, id, checkpoint)
+  }
+
+  prove every other: BuildId {
+    if other != swept and before.has_true_sightings(other) { after.has_true_sightings(other) }
+  }
+
+  prove every other: BuildId {
+    if other != swept and before.has_true_carried_runs(other) { after.has_true_carried_runs(other) }
+  }
+
+  prove every other: BuildId {
+    if other != swept and before.has_true_tallies(other) { after.has_true_tallies(other) }
+  }
+
+  prove every other: BuildId {
+    if other != swept and before.has_true_lists(other) { after.has_true_lists(other) }
+  }
+
+  prove every other: BuildId {
+    if other != swept and before.is_valid_build(other) { after.is_valid_build(other) }
+  }
+
+  prove if after.has_no_rows(swept) { after.is_valid_build(swept) }
 }
