@@ -1,8 +1,8 @@
 // Chooses seeds on a core of its own, so that the choice and the reports don't slow each other
 // down.
 import error
-import runtime
 import server/mailbox
+import ./budget
 import ./handover { Plan }
 import ./queries
 import ./reading
@@ -45,16 +45,9 @@ pub fn run() {
 }
 
 fn work(job: Job) -> Outcome {
-  room = room_to_choose()
+  memory = budget.current()
   reading.read_latest(state => match job {
-    :seeds(name) => Outcome.seeds(queries.seeds(state, name, room))
-    :carry(name, earlier) => Outcome.carry(handover.plan(state, name, earlier, room))
+    :seeds(name) => Outcome.seeds(queries.seeds(state, name, memory))
+    :carry(name, earlier) => Outcome.carry(handover.plan(state, name, earlier, memory))
   })
-}
-
-// Past three quarters of the limit, a request that holds much is stopped. Two choices at once stay
-// well short of that, and on a full server they do without.
-fn room_to_choose() -> Int {
-  limit = runtime.read(:memory_limit) else return Size.max_items()
-  (limit / 4 * 3 - (runtime.read(:memory) else 0)) / 3
 }

@@ -1,3 +1,4 @@
+import ./budget { Budget }
 import ./greedy
 import ./terms { Cost }
 
@@ -5,7 +6,8 @@ import ./terms { Cost }
 fn kept_of(runs: [List<Size>]) -> List<(Size, Size)> {
   packed = runs.map(run => reach.pack(BitSet.of(run)))
   indexes = List.filled_by(runs.size, index => Size(index))
-  order = greedy.order(indexes, runs.map(_ => Cost(1)), BitSet.new(), 0, index => packed[index])
+  order =
+    greedy.order(indexes, runs.map(_ => Cost(1)), BitSet.new(), Budget(0), index => packed[index])
   choose(order.map(index => packed[index])).map(kept => (order[kept.index], kept.only))
 }
 

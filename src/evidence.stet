@@ -60,7 +60,7 @@ pub spec fn Evidence.agrees_with(self, other: Evidence, build: BuildId) -> Bool 
     }
 }
 
-pub spec fn Evidence.has_room_for(self, build: BuildId, settings: Digest) -> Bool {
+pub spec fn Evidence.quota_allows(self, build: BuildId, settings: Digest) -> Bool {
   @tallies.row((build, settings)) is not none or @tallies.count_in(:under(build)) < max_settings
 }
 

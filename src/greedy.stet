@@ -1,5 +1,6 @@
 // The plain choice, which repeatedly takes the run that adds the most.
 import bitset { BitSet }
+import ./budget { Budget }
 import ./reach { Reach }
 import ./terms { Cost }
 
@@ -13,13 +14,12 @@ fn is_better(a: Offer, b: Offer) -> Bool {
 }
 
 // Takes from the runs at `indexes` until none adds anything to `covered`. Only the best offer is
-// brought up to date, since if it hasn't fallen then no other can beat it. Up to `room` bytes may
-// be used to make that quicker, which doesn't change the result.
+// brought up to date, since if it hasn't fallen then no other can beat it.
 pub fn order(
   indexes: [Size],
   costs: [Cost],
   take covered: BitSet,
-  room: Int,
+  budget: Budget,
   reach_of: fn(Size) -> Reach,
 ) -> List<Size> {
   first_offers = indexes.map(index => {
@@ -31,7 +31,8 @@ pub fn order(
   var taken = List<Size>(), offers = Heap.of(first_offers, is_better)
   loop {
     // The first few runs often cover most of what the others reach, and leave little for a ledger.
-    if ledger is none and recounts > 2 * indexes.size and on_offer * bytes_per_entry <= room {
+    needs_ledger = ledger is none and recounts > 2 * indexes.size
+    if needs_ledger and budget.can_afford_ledger(on_offer * bytes_per_entry) {
       ledger = Ledger(offers.unordered(), costs.size, covered, reach_of)
     }
 
@@ -60,7 +61,7 @@ pub fn order(
 // ledger keeps their counts up to date instead, by listing the runs that reach each checkpoint.
 type Ledger { adds: List<Int>, reaching: List<List<u32>> = [] }
 
-const bytes_per_entry = 8  // A list that grows can have twice the room that it needs.
+const bytes_per_entry = 8  // A list that grows can have twice the memory that it needs.
 
 fn Ledger.new(offers: [Offer], runs: Size, covered: BitSet, reach_of: fn(Size) -> Reach) -> Ledger {
   var ledger = Ledger { adds: List.filled(runs, 0) }

@@ -14,8 +14,8 @@ fn check_against_a_recount_at_every_step(sets: [Set<Size>], costs: [Cost]) {
   }
 
   packed = sets.map(run => reach.pack(BitSet.of(run.keys())))
-  for room in [0, 2_000, 1 << 30] {
-    expect order(indexes, costs, BitSet.new(), room, index => packed[index]) == expected
+  for bytes in [0, 2_000, 1 << 30] {
+    expect order(indexes, costs, BitSet.new(), Budget(bytes), index => packed[index]) == expected
   }
 }
 

@@ -1,5 +1,6 @@
 // Works out what a build hands over to the next one, and what that one has yet to do with it.
 import bitset { BitSet }
+import ./budget { Budget }
 import ./carry { CarriedRun, Carry, Expected }
 import ./run { RunId }
 import ./state { CarryBuilds, State }
@@ -9,17 +10,17 @@ import ./terms { BuildId, BuildName, Checkpoint, CheckpointName }
 pub type Plan = done(count: Size) | save(CarryBuilds, Carry)
 
 // This only reads, so reports go on while it chooses the seeds.
-pub fn plan(state: State, name: BuildName, earlier: BuildName, room: Int) -> Plan {
+pub fn plan(state: State, name: BuildName, earlier: BuildName, budget: Budget) -> Plan {
   // What's carried comes from the build that was named.
   claim before carry_from(source, _, build, _) { source.builds.row(earlier) == build }
 
   match state.check_carry(name, earlier) {
     :done(count) => :done(count)
-    :allowed(builds) => :save(builds, carry_from(state, earlier, builds.earlier, room))
+    :allowed(builds) => :save(builds, carry_from(state, earlier, builds.earlier, budget))
   }
 }
 
-fn carry_from(state: State, name: BuildName, build: BuildId, room: Int) -> Carry {
+fn carry_from(state: State, name: BuildName, build: BuildId, budget: Budget) -> Carry {
   // Every checkpoint seen on the build is carried.
   claim every id: RunId, checkpoint: Checkpoint {
     if state.run_reaches(build, id, checkpoint) {
@@ -36,7 +37,7 @@ fn carry_from(state: State, name: BuildName, build: BuildId, room: Int) -> Carry
     }
   }
 
-  ids = suite.kept_runs(state, build, room).map(kept => kept.id)
+  ids = suite.kept_runs(state, build, budget).map(kept => kept.id)
   runs = ids.map(id => CarriedRun {
     id,
     settings: state.settings_of(build, id),

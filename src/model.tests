@@ -2,13 +2,14 @@
 import codec
 import random
 import sha256
+import ./budget { Budget }
 import ./handover
 import ./protocol
 import ./queries
 import ./state { State }
 
 // A wide list's runs don't all fit in this, so some are read again.
-const room = 200
+const small_budget = Budget(200)
 
 // There are few of each thing, so that reports often overlap.
 type SmallSeed = Int where 0 <= it < 5
@@ -112,7 +113,7 @@ fn count_reaching(reports: [Heard], name: Str) -> Int {
 fn ask(state: State, request: Str) -> List<Text> {
   reply = match protocol.parse(request) {
     some(:query(query)) => queries.answer(state, query)
-    some(:seeds(build)) => queries.seeds(state, build, room)
+    some(:seeds(build)) => queries.seeds(state, build, small_budget)
     else => panic("it's a query")
   }
 
@@ -441,7 +442,7 @@ fn send_report(edit state: State, edit model: Model, sent: Sent) {
 
 fn carry(edit state: State, name: Str, earlier: Str) -> Size {
   build = protocol.parse_build(name)
-  match handover.plan(state, build, protocol.parse_build(earlier), room) {
+  match handover.plan(state, build, protocol.parse_build(earlier), small_budget) {
     :done(count) => count
     :save(builds, made) => state.add_carry(build, builds, made)
   }

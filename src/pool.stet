@@ -1,6 +1,7 @@
 // All of one build's runs, with the checkpoints that each counts for. Choosing the seeds goes
-// through them many times, so it holds as many as it has room for, and reads the rest again.
+// through them many times, so it holds as many as its budget allows, and reads the rest again.
 import bitset { BitSet }
+import ./budget { Budget }
 import ./greedy
 import ./reach { Reach }
 import ./run { RunId }
@@ -10,9 +11,8 @@ import ./terms { BuildId, Cost }
 // `counted` is none if it has to be read from the disk.
 pub data Entry { id: RunId, cost: Cost, counted: Reach? }
 
-// `assured` is the checkpoints that some run is sure of. `room` is how many more bytes the choice
-// may use to save time.
-pub data Pool { entries: List<Entry>, assured: BitSet, room: Int }
+// `assured` is the checkpoints that some run is sure of.
+pub data Pool { entries: List<Entry>, assured: BitSet, budget: Budget }
 
 spec fn Entry.is_true(self, state: State, build: BuildId) -> Bool {
   state.runs.row((build, @id)) is some(run)
@@ -34,15 +34,14 @@ pub spec fn Pool.is_of(self, state: State, build: BuildId) -> Bool {
     }
 }
 
-// It takes up to half of the room.
-pub fn Pool.new(state: State, build: BuildId, room: Int) -> Pool {
+pub fn Pool.new(state: State, build: BuildId, budget: Budget) -> Pool {
   claim result.is_of(state, build)
 
-  var pool = read_steady_runs(state, build, room)
+  var pool = read_steady_runs(state, build, budget)
   for index in 0..pool.entries.size {
-    if pool.entries[index].counted is not none or pool.room <= room / 2 { continue }
+    if pool.entries[index].counted is not none or not pool.budget.can_hold_runs() { continue }
     counted = pool.counted(state, build, index)
-    pool.room -= counted.bytes_used()
+    pool.budget.hold_run(counted.bytes_used())
     pool.entries[index].counted = counted
   }
 
@@ -50,10 +49,10 @@ pub fn Pool.new(state: State, build: BuildId, room: Int) -> Pool {
 }
 
 // What a run that varies counts for isn't known until all the others have been read.
-fn read_steady_runs(state: State, build: BuildId, room: Int) -> Pool {
+fn read_steady_runs(state: State, build: BuildId, take budget: Budget) -> Pool {
   claim result.is_of(state, build)
 
-  var entries = List<Entry>(), assured = BitSet.new(), left = room
+  var entries = List<Entry>(), assured = BitSet.new()
   for row in state.runs.all().under(build) {
     invariant every checkpoint: Int {
       if assured.has(checkpoint) { state.is_assured(build, checkpoint) }
@@ -80,12 +79,12 @@ fn read_steady_runs(state: State, build: BuildId, room: Int) -> Pool {
     }
 
     assured.add_all(sure)
-    is_held = not run.varies and left > room / 2
-    if is_held { left -= run.reached.bytes_used() }
+    is_held = not run.varies and budget.can_hold_runs()
+    if is_held { budget.hold_run(run.reached.bytes_used()) }
     entries.push(Entry { id, cost: run.cost, counted: if is_held { run.reached } else { none } })
   }
 
-  Pool { entries, assured, room: left }
+  Pool { entries, assured, budget }
 }
 
 // The checkpoints that the run at `index` counts for.
@@ -132,5 +131,5 @@ pub fn Pool.greedy_order(
   indexes: [Size],
   covered: BitSet,
 ) -> List<Size> {
-  greedy.order(indexes, @costs(), copy covered, @room, index => @counted(state, build, index))
+  greedy.order(indexes, @costs(), copy covered, @budget, index => @counted(state, build, index))
 }

@@ -1,4 +1,5 @@
 // The requests that only read. Each reply is made from the state at one moment.
+import ./budget { Budget }
 import ./estimate { Yield }
 import ./generator { Settings }
 import ./handover
@@ -47,12 +48,11 @@ pub fn answer(state: State, query: Query) -> Text {
   }
 }
 
-// `room` is the memory that the choice may use to save time.
-pub fn seeds(state: State, name: BuildName, room: Int) -> Text {
+pub fn seeds(state: State, name: BuildName, budget: Budget) -> Text {
   // The seeds are chosen from the build that was asked for.
   claim before suite.kept_runs(source, build, _) { source.builds.row(name) == build }
 
-  listing(seeds_to_rerun(state, state.build(name), room))
+  listing(seeds_to_rerun(state, state.build(name), budget))
 }
 
 pub fn ceiling_reply(ceiling: Cost?) -> Text {
@@ -121,9 +121,9 @@ fn figure(estimated: F64?) -> Text {
 }
 
 // Here and in the other listings, a checkpoint's name ends its line, since it may have spaces.
-fn seeds_to_rerun(state: State, build: BuildId, room: Int) -> List<Text> {
+fn seeds_to_rerun(state: State, build: BuildId, budget: Budget) -> List<Text> {
   names = state.checkpoint_names(build)
-  suite.kept_runs(state, build, room).map(kept => {
+  suite.kept_runs(state, build, budget).map(kept => {
     run = state.saved_run(build, kept.id)
     details = "cost={run.cost} varies={run.varies} only={names[kept.only]}"
     "{how_to_rerun(state, build, kept.id)} {details}"

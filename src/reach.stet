@@ -15,7 +15,7 @@ pub spec fn Reach.has(self, checkpoint: Int) -> Bool {
 pub fn pack(checkpoints: BitSet) -> Reach {
   claim every checkpoint: Int { result.has(checkpoint) == checkpoints.has(checkpoint) }
 
-  // Two numbers take as much room as one word of bits.
+  // Two numbers take as much memory as one word of bits.
   if checkpoints.count() < 2 * checkpoints.key().size {
     :numbers(checkpoints.list().map(number => Checkpoint(u32(number))))
   } else {

@@ -90,7 +90,7 @@ spec fn State.saved_list(self, build: BuildId, id: Digest) -> [CheckpointName]? 
   layout.names_in(@listed(build))
 }
 
-spec fn State.has_room_for_list(self, name: BuildName, size: Int) -> Bool {
+spec fn State.quotas_allow_list(self, name: BuildName, size: Int) -> Bool {
   match @builds.row(name) {
     some(build) => @layouts.count_in(:under(build)) < max_lists
       and @listed(build).size + size <= terms.max_checkpoints
@@ -131,7 +131,7 @@ pub fn State.add_list(edit self, name: BuildName, list: [CheckpointName]) -> Dig
   }
 
   // It's only refused at a limit.
-  claim if (old self).is_valid() and (old self).has_room_for_list(name, list.size) { succeeds }
+  claim if (old self).is_valid() and (old self).quotas_allow_list(name, list.size) { succeeds }
 
   claim if succeeds and (old self).is_valid() { @is_valid() }
 
@@ -238,14 +238,14 @@ pub fn State.add_report(edit self, name: BuildName, report: Report) -> Novelty {
   }
 
   // A report is accepted exactly when it's on one of its build's lists, with every position in that
-  // list, unless it's a fresh run whose settings there's no room for.
+  // list, unless it's a fresh run whose settings would go over the quota.
   claim succeeds
     == ((old @builds).row(name) is some(build)
       and (old @layouts).row((build, report.list)) is some(layout)
       and (every position in report.positions { position < layout.checkpoints.size })
       and ((old @runs).row((build, reported)) is not none
         or (old @carries).has_run(build, reported)
-        or (old @evidence).has_room_for(build, reported.settings)))
+        or (old @evidence).quota_allows(build, reported.settings)))
 
   claim if succeeds and result is not :repeat and (old @builds).row(name) is some(build) {
     @runs.row((build, reported)) is some(run) and run.cost == report.cost and not run.varies

@@ -1,3 +1,4 @@
+import ./budget { Budget }
 import ./handover
 
 test "a build's lists share its catalog, and other builds have their own" {
@@ -36,7 +37,7 @@ fn report(edit state: State, build: BuildName, seed: Int, word: Str) -> Novelty 
 
 fn carry_seeds(edit state: State, name: BuildName, earlier: BuildName) {
   :save(builds, carry) =
-    handover.plan(state, name, earlier, 1 << 20) else panic("it hasn't carried")
+    handover.plan(state, name, earlier, Budget(1 << 20)) else panic("it hasn't carried")
   _ = state.add_carry(name, builds, carry)
 }
 
@@ -104,7 +105,8 @@ test "a carried run's settings don't count toward the quota, and aren't refused 
 
 test "a carry isn't saved if either build was replaced while its seeds were being chosen" {
   var state = state_with_runs(["mon", "tue"])
-  :save(builds, carry) = handover.plan(state, "tue", "mon", 1 << 20) else panic("it hasn't carried")
+  :save(builds, carry) =
+    handover.plan(state, "tue", "mon", Budget(1 << 20)) else panic("it hasn't carried")
   replaced = BuildName(each("mon", "tue"))
   state.drop_build(replaced)
   expect state.add_carry("tue", builds, carry) fails :no_build

@@ -2,6 +2,7 @@
 part ceiling
 
 import bitset { BitSet }
+import ./budget { Budget }
 import ./cover
 import ./pool { Pool }
 import ./reach { Reach }
@@ -13,8 +14,7 @@ import ./thrift
 // `only` is a checkpoint that this run counts for, and no other run in the suite does.
 pub data KeptRun { id: RunId, only: Size }
 
-// Up to `room` bytes may be used to save time, which doesn't change the result.
-pub fn kept_runs(state: State, build: BuildId, room: Int) -> List<KeptRun> {
+pub fn kept_runs(state: State, build: BuildId, budget: Budget) -> List<KeptRun> {
   // **Reliable.** If any run has reached a checkpoint on every report, then so has a kept run.
   claim every id: RunId, checkpoint: Checkpoint {
     if state.run_is_sure_of(build, id, checkpoint) {
@@ -43,7 +43,7 @@ pub fn kept_runs(state: State, build: BuildId, room: Int) -> List<KeptRun> {
     }
   }
 
-  pool = Pool(state, build, room)
+  pool = Pool(state, build, budget)
   var kept = choose_runs(state, build, pool)
   ranks = ranks_of(state, build, pool, kept)
   kept.sort_by(it => ranks[it.id])

@@ -8,6 +8,7 @@ import server/config
 import server/listener
 import server/rules
 import server/slots
+import ./budget { max_choices }
 import ./chooser
 import ./protocol { ListSize }
 import ./queries
@@ -28,8 +29,7 @@ const transfer_timeout = 2m
 const max_queries = 2
 const max_query_wait = 2m
 
-// Choosing seeds can take minutes, so it has slots of its own.
-const max_choices = 2
+// Choosing seeds can take minutes, so it has slots of its own. src/budget.stet says how many.
 const max_choice_wait = 2m
 
 pub const options: listener.Options = listener.Options {
