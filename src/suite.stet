@@ -156,11 +156,11 @@ fn choose_in(
   claim has_none_redundant(state, build, result)
 
   indexes = pool.indexes_where(entry => entry.cost <= scope.max_cost)
-  cheaper = thrift.cheapen(copy proposed, indexes, pool.costs(), scope.ignored, index => {
+  cheaper = thrift.cheapen(proposed, indexes, pool.costs(), scope.ignored, index => {
     pool.counted(state, build, index)
   })
 
-  candidates_in(state, build, pool, scope, cheaper else proposed).choose()
+  candidates_in(state, build, pool, scope, cheaper).choose()
 }
 
 // Returns indexes in the pool.

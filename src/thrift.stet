@@ -8,45 +8,59 @@ import ./terms { Cost }
 // settle in a few rounds, unless the runs form a long chain.
 const max_rounds = 20
 
-// `kept` reaches all that the runs at `indexes` do, apart from `ignored`, and so does the result.
-// Returns none if no run has a cheaper stand-in once the redundant ones are left out, last first.
+// `proposed` reaches all that the runs at `indexes` do, apart from `ignored`, and so does the
+// result. If there's nothing to swap, it comes back as it is. Its redundant runs are then left for
+// `cover` to drop, since they bear on which checkpoint is each kept run's `only`.
 pub fn cheapen(
-  take kept: List<Size>,
+  proposed: [Size],
   indexes: [Size],
   costs: [Cost],
   ignored: BitSet,
   reach_of: fn(Size) -> Reach,
-) -> List<Size>? {
-  var overlap = Overlap { ignored, shared: ignored }
+) -> List<Size> {
+  var kept = copy proposed, overlap = Overlap { ignored, shared: ignored }
   for index in kept { overlap.add(reach_of(index)) }
 
   for round in 0..max_rounds {
-    for place in reverse 0..kept.size {
-      run = reach_of(kept[place])
-      if not run.is_within(overlap.shared) { continue }
-      overlap.remove(run)
-      _ = kept.remove(place)
-    }
-
+    leave_out_redundant(edit kept, edit overlap, reach_of)
     stand_ins = cheapest_stand_ins(kept, indexes, costs, overlap, reach_of)
     if stand_ins == kept {
-      return if round == 0 { none } else { kept }
+      return if round == 0 { proposed } else { kept }
     }
 
-    for place, index in stand_ins {
-      if index == kept[place] { continue }
-
-      // An earlier swap may have left more to this run.
-      (slow, quick) = (reach_of(kept[place]), reach_of(index))
-      reached = quick.unpack()
-      if not slow.list_outside(overlap.shared).all(it => reached.has(it)) { continue }
-      overlap.add(quick)
-      overlap.remove(slow)
-      kept[place] = index
-    }
+    swap_in(stand_ins, edit kept, edit overlap, reach_of)
   }
 
   kept
+}
+
+// Goes from the last run to the first, as `cover` does.
+fn leave_out_redundant(edit kept: List<Size>, edit overlap: Overlap, reach_of: fn(Size) -> Reach) {
+  for place in reverse 0..kept.size {
+    run = reach_of(kept[place])
+    if not run.is_within(overlap.shared) { continue }
+    overlap.remove(run)
+    _ = kept.remove(place)
+  }
+}
+
+fn swap_in(
+  stand_ins: [Size],
+  edit kept: List<Size>,
+  edit overlap: Overlap,
+  reach_of: fn(Size) -> Reach,
+) {
+  for place, index in stand_ins {
+    if index == kept[place] { continue }
+
+    // An earlier swap may have left more to this run.
+    (slow, quick) = (reach_of(kept[place]), reach_of(index))
+    reached = quick.unpack()
+    if not slow.list_outside(overlap.shared).all(it => reached.has(it)) { continue }
+    overlap.add(quick)
+    overlap.remove(slow)
+    kept[place] = index
+  }
 }
 
 // For each kept run, the cheapest that reaches all that it alone does, which may be itself.
