@@ -22,43 +22,35 @@ spec fn is_counted_within(state: State, build: BuildId, checkpoint: Int, cost: I
 
 // The slow runs are chosen first, since they're kept whatever else they reach, and may leave the
 // quick ones less to do. `plain_quick` is the plain choice from the quick runs alone.
-fn kept_under(
-  state: State,
-  build: BuildId,
-  pool: Pool,
-  ceiling: Cost,
-  plain_quick: [Size],
-) -> List<KeptRun> {
-  proved require pool.is_of(state, build)
-  claim is_complete(state, build, result)
-  claim has_none_redundant(state, build, result)
+fn kept_under(pool: Pool, ceiling: Cost, plain_quick: [Size]) -> List<KeptRun> {
+  claim is_complete(pool, result)
+  claim has_none_redundant(pool, result)
   claim every kept in result {
-    state.run_is_within(build, kept.id, ceiling) or is_needed(state, build, kept, ceiling)
+    pool.is_within(kept.id, ceiling) or is_needed(pool.state, pool.build, kept, ceiling)
   }
 
-  prices = prices_of(state, build, pool)
+  prices = prices_of(pool)
   for_slow = Scope { max_cost: prices.highest(), ignored: prices.within(ceiling) }
-  slow = choose_in(state, build, pool, for_slow, plain_choice(state, build, pool, for_slow))
-  for_quick = Scope { max_cost: ceiling, ignored: counted_by(state, build, pool, slow) }
+  slow = choose_in(pool, for_slow, pool.plain_choice(for_slow))
+  for_quick = Scope { max_cost: ceiling, ignored: counted_by(pool, slow) }
   var proposed = copy plain_quick
   if not slow.is_empty() {
-    for_the_rest = plain_choice(state, build, pool, for_quick)
+    for_the_rest = pool.plain_choice(for_quick)
     if for_the_rest.size <= proposed.size { proposed = for_the_rest }
   }
 
-  slow + choose_in(state, build, pool, for_quick, proposed)
+  slow + choose_in(pool, for_quick, proposed)
 }
 
 // The checkpoints that any of these runs counts for.
-fn counted_by(state: State, build: BuildId, pool: Pool, kept: [KeptRun]) -> BitSet {
-  proved require pool.is_of(state, build)
+fn counted_by(pool: Pool, kept: [KeptRun]) -> BitSet {
   claim every checkpoint: Int {
-    result.has(checkpoint) == any it in kept { state.run_counts_for(build, it.id, checkpoint) }
+    result.has(checkpoint) == any it in kept { pool.counts_for(it.id, checkpoint) }
   }
 
   var counted = BitSet.new()
   for it in kept {
-    counted.add_all(state.saved_run(build, it.id).counted_checkpoints(pool.assured))
+    counted.add_all(pool.saved_run(it.id).counted_checkpoints(pool.assured))
   }
 
   counted
@@ -71,15 +63,16 @@ type Prices { by_checkpoint: List<Cost?> = [] }
 
 spec fn Prices.at(self, checkpoint: Int) -> Cost? { try @by_checkpoint.get(checkpoint) }
 
-fn prices_of(state: State, build: BuildId, pool: Pool) -> Prices {
-  proved require pool.is_of(state, build)
+fn prices_of(pool: Pool) -> Prices {
   claim every checkpoint: Int {
-    if result.at(checkpoint) is some(price) { is_counted_within(state, build, checkpoint, price) }
+    if result.at(checkpoint) is some(price) {
+      is_counted_within(pool.state, pool.build, checkpoint, price)
+    }
   }
 
   claim every id: RunId, checkpoint: Int {
-    if state.run_counts_for(build, id, checkpoint) {
-      result.at(checkpoint) is some(price) and not state.run_is_within(build, id, price - 1)
+    if pool.counts_for(id, checkpoint) {
+      result.at(checkpoint) is some(price) and not pool.is_within(id, price - 1)
     }
   }
 
@@ -87,13 +80,13 @@ fn prices_of(state: State, build: BuildId, pool: Pool) -> Prices {
   for index, entry in pool.entries {
     invariant every earlier in pool.entries[..index] {
       every checkpoint: Int {
-        if state.run_counts_for(build, earlier.id, checkpoint) {
+        if pool.counts_for(earlier.id, checkpoint) {
           prices.at(checkpoint) is some(price) and price <= earlier.cost
         }
       }
     }
 
-    prices.offer(entry.cost, pool.counted(state, build, index).unpack())
+    prices.offer(entry.cost, pool.counted(index).unpack())
   }
 
   prices

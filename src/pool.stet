@@ -4,15 +4,29 @@ import bitset { BitSet }
 import ./budget { Budget }
 import ./greedy
 import ./reach { Reach }
-import ./run { RunId }
+import ./run { Run, RunId }
 import ./state { State }
 import ./terms { BuildId, Cost }
+import ./thrift
 
 // `counted` is none if it has to be read from the disk.
 pub data Entry { id: RunId, cost: Cost, counted: Reach? }
 
-// `assured` is the checkpoints that some run is sure of.
-pub data Pool { entries: List<Entry>, assured: BitSet, budget: Budget }
+pub type Pool {
+  pub readonly state: read State,
+  pub readonly build: BuildId,
+  pub readonly entries: List<Entry>,
+  pub readonly assured: BitSet,  // The checkpoints that some run is sure of.
+  budget: Budget,
+}
+  // It has each of the build's runs, as it's saved.
+  claim every checkpoint: Int {
+    @assured.has(checkpoint) == @state.is_assured(@build, checkpoint)
+  }
+  claim every entry in @entries { entry.is_true(@state, @build) }
+  claim every id: RunId {
+    @state.runs.row((@build, id)) is none or any entry in @entries { entry.id == id }
+  }
 
 spec fn Entry.is_true(self, state: State, build: BuildId) -> Bool {
   state.runs.row((build, @id)) is some(run)
@@ -24,23 +38,21 @@ spec fn Entry.is_true(self, state: State, build: BuildId) -> Bool {
     }
 }
 
-pub spec fn Pool.is_of(self, state: State, build: BuildId) -> Bool {
-  (every checkpoint: Int {
-    @assured.has(checkpoint) == state.is_assured(build, checkpoint)
-  })
-    and (every entry in @entries { entry.is_true(state, build) })
-    and every id: RunId {
-      state.runs.row((build, id)) is none or any entry in @entries { entry.id == id }
-    }
+pub spec fn Pool.counts_for(self, id: RunId, checkpoint: Int) -> Bool {
+  @state.run_counts_for(@build, id, checkpoint)
+}
+
+pub spec fn Pool.is_within(self, id: RunId, cost: Int) -> Bool {
+  @state.run_is_within(@build, id, cost)
 }
 
 pub fn Pool.new(state: State, build: BuildId, budget: Budget) -> Pool {
-  claim result.is_of(state, build)
+  claim identical(result.state, state) and result.build == build
 
-  var pool = read_steady_runs(state, build, budget)
+  var pool = read_runs(state, build, budget)
   for index in 0..pool.entries.size {
     if pool.entries[index].counted is not none or not pool.budget.can_hold_runs() { continue }
-    counted = pool.counted(state, build, index)
+    counted = pool.counted(index)
     pool.budget.hold_run(counted.bytes_used())
     pool.entries[index].counted = counted
   }
@@ -48,9 +60,10 @@ pub fn Pool.new(state: State, build: BuildId, budget: Budget) -> Pool {
   pool
 }
 
-// What a run that varies counts for isn't known until all the others have been read.
-fn read_steady_runs(state: State, build: BuildId, take budget: Budget) -> Pool {
-  claim result.is_of(state, build)
+// Reads every run, but holds none that varies. What that counts for isn't known until all the
+// others have been read.
+fn read_runs(state: State, build: BuildId, take budget: Budget) -> Pool {
+  claim identical(result.state, state) and result.build == build
 
   var entries = List<Entry>(), assured = BitSet.new()
   for row in state.runs.all().under(build) {
@@ -84,24 +97,22 @@ fn read_steady_runs(state: State, build: BuildId, take budget: Budget) -> Pool {
     entries.push(Entry { id, cost: run.cost, counted: if is_held { run.reached } else { none } })
   }
 
-  Pool { entries, assured, budget }
+  Pool { state, build, entries, assured, budget }
 }
 
 // The checkpoints that the run at `index` counts for.
-pub fn Pool.counted(self, state: State, build: BuildId, index: Size) -> Reach {
-  claim if @is_of(state, build) {
-    every checkpoint: Int {
-      result.has(checkpoint) == state.run_counts_for(build, @entries[index].id, checkpoint)
-    }
+pub fn Pool.counted(self, index: Size) -> Reach {
+  claim every checkpoint: Int {
+    result.has(checkpoint) == @counts_for(@entries[index].id, checkpoint)
   }
 
   entry = @entries[index]
   if entry.counted is some(counted) { return counted }
-  run = state.saved_run(build, entry.id)
+  run = @saved_run(entry.id)
   if run.varies { reach.pack(run.counted_checkpoints(@assured)) } else { run.reached }
 }
 
-pub fn Pool.costs(self) -> List<Cost> { @entries.map(entry => entry.cost) }
+pub fn Pool.saved_run(self, id: RunId) -> Run { @state.saved_run(@build, id) }
 
 // The indexes of the runs that pass the test.
 pub fn Pool.indexes_where(self, test: fn(Entry) -> Bool) -> List<Size> {
@@ -109,27 +120,47 @@ pub fn Pool.indexes_where(self, test: fn(Entry) -> Bool) -> List<Size> {
 }
 
 // Whether the runs at `indexes` count for all that any run does.
-pub fn Pool.is_covered_by(self, state: State, build: BuildId, indexes: [Size]) -> Bool {
+pub fn Pool.is_covered_by(self, indexes: [Size]) -> Bool {
   var covered = BitSet.new()
   for index in indexes {
-    for checkpoint in @counted(state, build, index).list_outside(covered) {
-      covered.add(checkpoint)
-    }
+    for checkpoint in @counted(index).list_outside(covered) { covered.add(checkpoint) }
   }
 
   for index in 0..@entries.size {
-    if not @counted(state, build, index).is_within(covered) { return false }
+    if not @counted(index).is_within(covered) { return false }
   }
 
   true
 }
 
-pub fn Pool.greedy_order(
-  self,
-  state: State,
-  build: BuildId,
-  indexes: [Size],
-  covered: BitSet,
-) -> List<Size> {
-  greedy.order(indexes, @costs(), copy covered, @budget, index => @counted(state, build, index))
+// ## Proposing runs
+//
+// These work with indexes in the pool. They aren't proved, and no claim rests on them.
+
+// A choice is among the runs that cost up to `max_cost`, for the checkpoints that aren't ignored.
+pub data Scope { max_cost: Int, ignored: BitSet }
+
+pub fn Scope.whole() -> Scope { Scope { max_cost: Int.max_value(), ignored: BitSet.new() } }
+
+pub spec fn Scope.has(self, pool: Pool, id: RunId, checkpoint: Int) -> Bool {
+  pool.is_within(id, @max_cost) and pool.counts_for(id, checkpoint) and not @ignored.has(checkpoint)
 }
+
+pub fn Pool.plain_choice(self, scope: Scope) -> List<Size> {
+  @greedy_order(@indexes_in(scope), scope.ignored)
+}
+
+pub fn Pool.greedy_order(self, indexes: [Size], covered: BitSet) -> List<Size> {
+  greedy.order(indexes, @costs(), copy covered, @budget, index => @counted(index))
+}
+
+// `proposed` has to be enough for the scope.
+pub fn Pool.cheapen(self, scope: Scope, proposed: [Size]) -> List<Size> {
+  thrift.cheapen(proposed, @indexes_in(scope), @costs(), scope.ignored, index => @counted(index))
+}
+
+fn Pool.indexes_in(self, scope: Scope) -> List<Size> {
+  @indexes_where(entry => entry.cost <= scope.max_cost)
+}
+
+fn Pool.costs(self) -> List<Cost> { @entries.map(entry => entry.cost) }

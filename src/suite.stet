@@ -4,12 +4,11 @@ part ceiling
 import bitset { BitSet }
 import ./budget { Budget }
 import ./cover
-import ./pool { Pool }
+import ./pool { Pool, Scope }
 import ./reach { Reach }
 import ./run { RunId }
 import ./state { State }
 import ./terms { BuildId, Checkpoint, Cost }
-import ./thrift
 
 // `only` is a checkpoint that this run counts for, and no other run in the suite does.
 pub data KeptRun { id: RunId, only: Size }
@@ -44,35 +43,33 @@ pub fn kept_runs(state: State, build: BuildId, budget: Budget) -> List<KeptRun> 
   }
 
   pool = Pool(state, build, budget)
-  var kept = choose_runs(state, build, pool)
-  ranks = ranks_of(state, build, pool, kept)
+  var kept = choose_runs(pool)
+  ranks = ranks_of(pool, kept)
   kept.sort_by(it => ranks[it.id])
   kept
 }
 
 // For each checkpoint seen, one of these runs counts for it.
-spec fn is_complete(state: State, build: BuildId, kept: [KeptRun]) -> Bool {
+spec fn is_complete(pool: Pool, kept: [KeptRun]) -> Bool {
   every id: RunId, checkpoint: Checkpoint {
-    if state.run_counts_for(build, id, checkpoint) {
-      any it in kept { state.run_counts_for(build, it.id, checkpoint) }
+    if pool.counts_for(id, checkpoint) {
+      any it in kept { pool.counts_for(it.id, checkpoint) }
     }
   }
 }
 
-spec fn has_none_redundant(state: State, build: BuildId, kept: [KeptRun]) -> Bool {
+spec fn has_none_redundant(pool: Pool, kept: [KeptRun]) -> Bool {
   every i in 0..kept.size {
-    every j in 0..kept.size {
-      state.run_counts_for(build, kept[j].id, kept[i].only) == (i == j)
-    }
+    every j in 0..kept.size { pool.counts_for(kept[j].id, kept[i].only) == (i == j) }
   }
 }
 
 // Each run's place in SEEDS. The order that they were chosen in won't do, since that went by what
 // each added to some that have now been dropped, and by just the checkpoints in its scope.
-fn ranks_of(state: State, build: BuildId, pool: Pool, kept: [KeptRun]) -> Map<RunId, Int> {
+fn ranks_of(pool: Pool, kept: [KeptRun]) -> Map<RunId, Int> {
   ids = Set.of(kept.map(it => it.id))
   indexes = pool.indexes_where(entry => ids.has(entry.id))
-  order = pool.greedy_order(state, build, indexes, BitSet.new())
+  order = pool.greedy_order(indexes, BitSet.new())
   var ranks = Map<RunId, Int>()
   for rank, index in order { ranks[pool.entries[index].id] = rank }
 
@@ -81,92 +78,61 @@ fn ranks_of(state: State, build: BuildId, pool: Pool, kept: [KeptRun]) -> Map<Ru
 
 // ## Choosing
 
-fn choose_runs(state: State, build: BuildId, pool: Pool) -> List<KeptRun> {
-  proved require pool.is_of(state, build)
-  claim is_complete(state, build, result)
-  claim has_none_redundant(state, build, result)
-  claim if state.ceilings.row(build) is some(limit) {
+fn choose_runs(pool: Pool) -> List<KeptRun> {
+  claim is_complete(pool, result)
+  claim has_none_redundant(pool, result)
+  claim if pool.state.ceilings.row(pool.build) is some(limit) {
     every kept in result {
-      state.run_is_within(build, kept.id, limit) or is_needed(state, build, kept, limit)
+      pool.is_within(kept.id, limit) or is_needed(pool.state, pool.build, kept, limit)
     }
   }
 
-  ceiling = state.ceilings.get(build) else return usual_runs(state, build, pool)
-  plain_quick = plain_choice(state, build, pool, Scope { ..Scope.whole(), max_cost: ceiling })
+  ceiling = pool.state.ceilings.get(pool.build) else return usual_runs(pool)
+  plain_quick = pool.plain_choice(Scope { ..Scope.whole(), max_cost: ceiling })
 
   // The usual list is only worth making if some list is within the ceiling.
-  if pool.is_covered_by(state, build, plain_quick) {
-    usual = usual_runs(state, build, pool)
+  if pool.is_covered_by(plain_quick) {
+    usual = usual_runs(pool)
 
     // Slow runs can mislead the usual choice, even where none of them ends up in it.
     is_short = usual.size <= 3 * plain_quick.size
-    if is_short and are_within(state, build, usual, ceiling) { return usual }
+    if is_short and are_within(pool, usual, ceiling) { return usual }
   }
 
-  kept_under(state, build, pool, ceiling, plain_quick)
+  kept_under(pool, ceiling, plain_quick)
 }
 
 // The runs that are kept if there's no ceiling.
-fn usual_runs(state: State, build: BuildId, pool: Pool) -> List<KeptRun> {
-  proved require pool.is_of(state, build)
-  claim is_complete(state, build, result)
-  claim has_none_redundant(state, build, result)
+fn usual_runs(pool: Pool) -> List<KeptRun> {
+  claim is_complete(pool, result)
+  claim has_none_redundant(pool, result)
 
   whole = Scope.whole()
-  choose_in(state, build, pool, whole, plain_choice(state, build, pool, whole))
+  choose_in(pool, whole, pool.plain_choice(whole))
 }
 
-fn are_within(state: State, build: BuildId, kept: [KeptRun], ceiling: Cost) -> Bool {
-  claim result == every it in kept { state.run_is_within(build, it.id, ceiling) }
+fn are_within(pool: Pool, kept: [KeptRun], ceiling: Cost) -> Bool {
+  claim result == every it in kept { pool.is_within(it.id, ceiling) }
 
   for it in kept {
-    if state.saved_run(build, it.id).cost > ceiling { return false }
+    if pool.saved_run(it.id).cost > ceiling { return false }
   }
 
   true
 }
 
-// A choice is among the runs that cost up to `max_cost`, for the checkpoints that aren't ignored.
-data Scope { max_cost: Int, ignored: BitSet }
-
-fn Scope.whole() -> Scope { Scope { max_cost: Int.max_value(), ignored: BitSet.new() } }
-
-spec fn Scope.has(self, state: State, build: BuildId, id: RunId, checkpoint: Int) -> Bool {
-  state.run_is_within(build, id, @max_cost)
-    and state.run_counts_for(build, id, checkpoint)
-    and not @ignored.has(checkpoint)
-}
-
 // `proposed` is the indexes of some runs that are enough for the scope.
-fn choose_in(
-  state: State,
-  build: BuildId,
-  pool: Pool,
-  scope: Scope,
-  proposed: [Size],
-) -> List<KeptRun> {
-  proved require pool.is_of(state, build)
+fn choose_in(pool: Pool, scope: Scope, proposed: [Size]) -> List<KeptRun> {
   claim every id: RunId, checkpoint: Checkpoint {
-    if scope.has(state, build, id, checkpoint) {
-      any kept in result { state.run_counts_for(build, kept.id, checkpoint) }
+    if scope.has(pool, id, checkpoint) {
+      any kept in result { pool.counts_for(kept.id, checkpoint) }
     }
   }
 
-  claim every kept in result { scope.has(state, build, kept.id, kept.only) }
-  claim has_none_redundant(state, build, result)
+  claim every kept in result { scope.has(pool, kept.id, kept.only) }
+  claim has_none_redundant(pool, result)
 
-  indexes = pool.indexes_where(entry => entry.cost <= scope.max_cost)
-  cheaper = thrift.cheapen(proposed, indexes, pool.costs(), scope.ignored, index => {
-    pool.counted(state, build, index)
-  })
-
-  candidates_in(state, build, pool, scope, cheaper).choose()
-}
-
-// Returns indexes in the pool.
-fn plain_choice(state: State, build: BuildId, pool: Pool, scope: Scope) -> List<Size> {
-  indexes = pool.indexes_where(entry => entry.cost <= scope.max_cost)
-  pool.greedy_order(state, build, indexes, scope.ignored)
+  candidates_in(pool, scope, pool.cheapen(scope, proposed)).choose()
 }
 
 // The runs to choose from, and the checkpoints that each counts for.
@@ -177,53 +143,46 @@ fn Candidates.choose(self) -> List<KeptRun> {
 }
 
 // Each has just what it counts for, of the scope's checkpoints.
-spec fn Candidates.are_true(self, state: State, build: BuildId, scope: Scope) -> Bool {
+spec fn Candidates.are_true(self, pool: Pool, scope: Scope) -> Bool {
   @counted.size == @ids.size and every i in 0..@ids.size {
     every checkpoint: Int {
-      @counted[i].has(checkpoint) == scope.has(state, build, @ids[i], checkpoint)
+      @counted[i].has(checkpoint) == scope.has(pool, @ids[i], checkpoint)
     }
   }
 }
 
 // One of them counts for each checkpoint that any of the scope's runs does.
-spec fn Candidates.are_enough(self, state: State, build: BuildId, scope: Scope) -> Bool {
+spec fn Candidates.are_enough(self, pool: Pool, scope: Scope) -> Bool {
   every id: RunId, checkpoint: Checkpoint {
-    if scope.has(state, build, id, checkpoint) {
-      any candidate in @ids { scope.has(state, build, candidate, checkpoint) }
+    if scope.has(pool, id, checkpoint) {
+      any candidate in @ids { scope.has(pool, candidate, checkpoint) }
     }
   }
 }
 
 // The search only proposes some runs. All of the runs are tried after those, so the claims don't
 // rest on it.
-fn candidates_in(
-  state: State,
-  build: BuildId,
-  pool: Pool,
-  scope: Scope,
-  proposed: [Size],
-) -> Candidates {
-  proved require pool.is_of(state, build)
-  claim result.are_true(state, build, scope) and result.are_enough(state, build, scope)
+fn candidates_in(pool: Pool, scope: Scope, proposed: [Size]) -> Candidates {
+  claim result.are_true(pool, scope) and result.are_enough(pool, scope)
 
   order = proposed + List.filled_by(pool.entries.size, index => Size(index))
   var ids = List<RunId>(), counted = List<Reach>(), covered = copy scope.ignored
   for done, index in order {
     invariant every checkpoint: Int {
       if covered.has(checkpoint) {
-        scope.ignored.has(checkpoint) or any id in ids { scope.has(state, build, id, checkpoint) }
+        scope.ignored.has(checkpoint) or any id in ids { scope.has(pool, id, checkpoint) }
       }
     }
 
     invariant every earlier in order[..done] {
       earlier < pool.entries.size and every checkpoint: Int {
-        if scope.has(state, build, pool.entries[earlier].id, checkpoint) { covered.has(checkpoint) }
+        if scope.has(pool, pool.entries[earlier].id, checkpoint) { covered.has(checkpoint) }
       }
     }
 
     entry = pool.entries[index]
     if entry.cost > scope.max_cost { continue }
-    own = pool.counted(state, build, index)
+    own = pool.counted(index)
     if own.is_within(covered) { continue }
     var in_scope = own.unpack()
     in_scope.remove_all(scope.ignored)
