@@ -1,14 +1,14 @@
 import ./budget { Budget }
-import ./greedy
-import ./terms { Cost }
+import ./suite { empty_night, report }
 
-// As in SEEDS, the plain choice comes first.
-fn kept_of(runs: [List<Size>]) -> List<(Size, Size)> {
-  packed = runs.map(run => reach.pack(BitSet.of(run)))
-  indexes = List.filled_by(runs.size, index => Size(index))
-  order =
-    greedy.order(indexes, runs.map(_ => Cost(1)), BitSet.new(), Budget(0), index => packed[index])
-  choose(order.map(index => packed[index])).map(kept => (order[kept.index], kept.only))
+// Returns each kept run's index and its `only`. As in SEEDS, the plain choice is what's proposed.
+fn kept_of(runs: [List<Size>]) -> List<(Int, Size)> {
+  var (state, list) = empty_night()
+  for seed, positions in runs { report(edit state, list, seed, positions) }
+
+  pool = Pool(state, state.build("nightly"), Budget(0))
+  whole = Scope.whole()
+  keep_needed(pool, whole, pool.plain_choice(whole)).map(kept => (Int(kept.id.seed), kept.only))
 }
 
 expect kept_of([]) == []

@@ -3,15 +3,11 @@ part ceiling
 
 import bitset { BitSet }
 import ./budget { Budget }
-import ./cover
+import ./cover { KeptRun, has_none_redundant }
 import ./pool { Pool, Scope }
-import ./reach { Reach }
 import ./run { RunId }
 import ./state { State }
 import ./terms { BuildId, Checkpoint, Cost }
-
-// `only` is a checkpoint that this run counts for, and no other run in the suite does.
-pub data KeptRun { id: RunId, only: Size }
 
 pub fn kept_runs(state: State, build: BuildId, budget: Budget) -> List<KeptRun> {
   // **Reliable.** If any run has reached a checkpoint on every report, then so has a kept run.
@@ -55,12 +51,6 @@ spec fn is_complete(pool: Pool, kept: [KeptRun]) -> Bool {
     if pool.counts_for(id, checkpoint) {
       any it in kept { pool.counts_for(it.id, checkpoint) }
     }
-  }
-}
-
-spec fn has_none_redundant(pool: Pool, kept: [KeptRun]) -> Bool {
-  every i in 0..kept.size {
-    every j in 0..kept.size { pool.counts_for(kept[j].id, kept[i].only) == (i == j) }
   }
 }
 
@@ -132,64 +122,5 @@ fn choose_in(pool: Pool, scope: Scope, proposed: [Size]) -> List<KeptRun> {
   claim every kept in result { scope.has(pool, kept.id, kept.only) }
   claim has_none_redundant(pool, result)
 
-  candidates_in(pool, scope, pool.cheapen(scope, proposed)).choose()
-}
-
-// The runs to choose from, and the checkpoints that each counts for.
-data Candidates { ids: List<RunId>, counted: List<Reach> }
-
-fn Candidates.choose(self) -> List<KeptRun> {
-  cover.choose(@counted).map(kept => KeptRun { id: @ids[kept.index], only: kept.only })
-}
-
-// Each has just what it counts for, of the scope's checkpoints.
-spec fn Candidates.are_true(self, pool: Pool, scope: Scope) -> Bool {
-  @counted.size == @ids.size and every i in 0..@ids.size {
-    every checkpoint: Int {
-      @counted[i].has(checkpoint) == scope.has(pool, @ids[i], checkpoint)
-    }
-  }
-}
-
-// One of them counts for each checkpoint that any of the scope's runs does.
-spec fn Candidates.are_enough(self, pool: Pool, scope: Scope) -> Bool {
-  every id: RunId, checkpoint: Checkpoint {
-    if scope.has(pool, id, checkpoint) {
-      any candidate in @ids { scope.has(pool, candidate, checkpoint) }
-    }
-  }
-}
-
-// The search only proposes some runs. All of the runs are tried after those, so the claims don't
-// rest on it.
-fn candidates_in(pool: Pool, scope: Scope, proposed: [Size]) -> Candidates {
-  claim result.are_true(pool, scope) and result.are_enough(pool, scope)
-
-  order = proposed + List.filled_by(pool.entries.size, index => Size(index))
-  var ids = List<RunId>(), counted = List<Reach>(), covered = copy scope.ignored
-  for done, index in order {
-    invariant every checkpoint: Int {
-      if covered.has(checkpoint) {
-        scope.ignored.has(checkpoint) or any id in ids { scope.has(pool, id, checkpoint) }
-      }
-    }
-
-    invariant every earlier in order[..done] {
-      earlier < pool.entries.size and every checkpoint: Int {
-        if scope.has(pool, pool.entries[earlier].id, checkpoint) { covered.has(checkpoint) }
-      }
-    }
-
-    entry = pool.entries[index]
-    if entry.cost > scope.max_cost { continue }
-    own = pool.counted(index)
-    if own.is_within(covered) { continue }
-    var in_scope = own.unpack()
-    in_scope.remove_all(scope.ignored)
-    covered.add_all(in_scope)
-    ids.push(entry.id)
-    counted.push(reach.pack(in_scope))
-  }
-
-  Candidates { ids, counted }
+  cover.keep_needed(pool, scope, pool.cheapen(scope, proposed))
 }

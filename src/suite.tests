@@ -38,13 +38,13 @@ fn size_of_plain_choice(runs: [List<Size>]) -> Int {
 }
 
 // Returns a state with the build "nightly", and the id of its list.
-fn empty_night(size: Size = 440) -> (State, Digest) {
+pub fn empty_night(size: Size = 440) -> (State, Digest) {
   var state = State.new()
   list = state.add_list("nightly", List.filled_by(size, i => CheckpointName("c{i}")))
   (state, list)
 }
 
-fn report(edit state: State, list: Digest, seed: Int, positions: [Size], cost: Cost = 1) {
+pub fn report(edit state: State, list: Digest, seed: Int, positions: [Size], cost: Cost = 1) {
   settings = Settings.parse("-") else panic("these settings are valid")
   _ = state.add_report("nightly", Report { list, seed: u64(seed), cost, settings, positions })
 }
