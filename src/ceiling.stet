@@ -2,6 +2,9 @@
 // that counts for it, so a run that costs more is kept where none within the ceiling will do.
 part of suite
 
+// SEEDS may be this many times as long as the plain choice, by rule 9 of NOTES.md.
+const max_length_ratio = 3
+
 // Why a run may be kept though it's over the ceiling. No run within the ceiling counts for its
 // `only`, and there's a checkpoint seen that no quicker run counts for.
 spec fn is_needed(state: State, build: BuildId, kept: KeptRun, ceiling: Int) -> Bool {
@@ -20,9 +23,48 @@ spec fn is_counted_within(state: State, build: BuildId, checkpoint: Int, cost: I
   }
 }
 
+fn list_under_ceiling(pool: Pool, ceiling: Cost) -> List<KeptRun> {
+  claim is_complete(pool, result)
+  claim has_none_redundant(pool, result)
+  claim every kept in result {
+    pool.is_within(kept.id, ceiling) or is_needed(pool.state, pool.build, kept, ceiling)
+  }
+
+  plain_quick = pool.plain_choice(Scope { ..Scope.whole(), max_cost: ceiling })
+  unchanged_list(pool, ceiling, plain_quick) else slow_runs_then_quick(pool, ceiling, plain_quick)
+}
+
+// Returns the list that the build has without a ceiling, if it will do under this one too. Here and
+// below, `plain_quick` is the plain choice from just the runs within the ceiling.
+fn unchanged_list(pool: Pool, ceiling: Cost, plain_quick: [Size]) -> List<KeptRun>? {
+  claim if result is some(list) {
+    is_complete(pool, list)
+      and has_none_redundant(pool, list)
+      and every kept in list { pool.is_within(kept.id, ceiling) }
+  }
+
+  // It's only worth making if some list is within the ceiling.
+  if not pool.is_covered_by(plain_quick) { return none }
+  list = list_without_ceiling(pool)
+
+  // Slow runs can mislead that choice, even where none of them ends up in it.
+  is_short = list.size <= max_length_ratio * plain_quick.size
+  if is_short and are_within(pool, list, ceiling) { list } else { none }
+}
+
+fn are_within(pool: Pool, kept: [KeptRun], ceiling: Cost) -> Bool {
+  claim result == every it in kept { pool.is_within(it.id, ceiling) }
+
+  for it in kept {
+    if pool.saved_run(it.id).cost > ceiling { return false }
+  }
+
+  true
+}
+
 // The slow runs are chosen first, since they're kept whatever else they reach, and may leave the
-// quick ones less to do. `plain_quick` is the plain choice from the quick runs alone.
-fn kept_under(pool: Pool, ceiling: Cost, plain_quick: [Size]) -> List<KeptRun> {
+// quick ones less to do.
+fn slow_runs_then_quick(pool: Pool, ceiling: Cost, plain_quick: [Size]) -> List<KeptRun> {
   claim is_complete(pool, result)
   claim has_none_redundant(pool, result)
   claim every kept in result {
@@ -31,15 +73,18 @@ fn kept_under(pool: Pool, ceiling: Cost, plain_quick: [Size]) -> List<KeptRun> {
 
   prices = prices_of(pool)
   for_slow = Scope { max_cost: prices.highest(), ignored: prices.within(ceiling) }
-  slow = choose_in(pool, for_slow, pool.plain_choice(for_slow))
+  slow = refine(pool, for_slow, pool.plain_choice(for_slow))
   for_quick = Scope { max_cost: ceiling, ignored: counted_by(pool, slow) }
-  var proposed = copy plain_quick
-  if not slow.is_empty() {
-    for_the_rest = pool.plain_choice(for_quick)
-    if for_the_rest.size <= proposed.size { proposed = for_the_rest }
-  }
+  if slow.is_empty() { return refine(pool, for_quick, plain_quick) }
+  slow + refine(pool, for_quick, shorter_proposal(pool, for_quick, plain_quick))
+}
 
-  slow + choose_in(pool, for_quick, proposed)
+// A plain choice for just what the slow runs leave is usually the shorter. But without those
+// checkpoints it can be led astray, and end up far longer than `plain_quick`, which is what rule 9
+// measures the list against.
+fn shorter_proposal(pool: Pool, for_quick: Scope, plain_quick: [Size]) -> List<Size> {
+  for_the_rest = pool.plain_choice(for_quick)
+  if for_the_rest.size <= plain_quick.size { for_the_rest } else { copy plain_quick }
 }
 
 // The checkpoints that any of these runs counts for.

@@ -37,7 +37,7 @@ fn carry_from(state: State, name: BuildName, build: BuildId, budget: Budget) -> 
     }
   }
 
-  ids = suite.kept_runs(state, build, budget).map(kept => kept.id)
+  ids = suite.choose_seeds(state, build, budget).map(kept => kept.id)
   runs = ids.map(id => CarriedRun {
     id,
     settings: state.settings_of(build, id),

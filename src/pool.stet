@@ -19,10 +19,11 @@ pub type Pool {
   pub readonly assured: BitSet,  // The checkpoints that some run is sure of.
   budget: Budget,
 }
-  // It has each of the build's runs, as it's saved.
   claim every checkpoint: Int {
     @assured.has(checkpoint) == @state.is_assured(@build, checkpoint)
   }
+
+  // It has each of the build's runs, as it's saved.
   claim every entry in @entries { entry.is_true(@state, @build) }
   claim every id: RunId {
     @state.runs.row((@build, id)) is none or any entry in @entries { entry.id == id }
@@ -133,9 +134,7 @@ pub fn Pool.is_covered_by(self, indexes: [Size]) -> Bool {
   true
 }
 
-// ## Proposing runs
-//
-// These work with indexes in the pool. They aren't proved, and no claim rests on them.
+// ## Scopes
 
 // A choice is among the runs that cost up to `max_cost`, for the checkpoints that aren't ignored.
 pub data Scope { max_cost: Int, ignored: BitSet }
@@ -145,6 +144,10 @@ pub fn Scope.whole() -> Scope { Scope { max_cost: Int.max_value(), ignored: BitS
 pub spec fn Scope.has(self, pool: Pool, id: RunId, checkpoint: Int) -> Bool {
   pool.is_within(id, @max_cost) and pool.counts_for(id, checkpoint) and not @ignored.has(checkpoint)
 }
+
+// ## Proposing runs
+//
+// These work with indexes in the pool. They aren't proved, and no claim rests on them.
 
 pub fn Pool.plain_choice(self, scope: Scope) -> List<Size> {
   @greedy_order(@indexes_in(scope), scope.ignored)

@@ -21,7 +21,7 @@ pub type Query =
 
 pub fn answer(state: State, query: Query) -> Text {
   // Queries wait for each other, so none of them may choose seeds.
-  claim suite.kept_runs never called
+  claim suite.choose_seeds never called
 
   // An estimate is of the build that was asked for, whose counts agree with its runs.
   claim before outlook.of(source, build) {
@@ -50,7 +50,7 @@ pub fn answer(state: State, query: Query) -> Text {
 
 pub fn seeds(state: State, name: BuildName, budget: Budget) -> Text {
   // The seeds are chosen from the build that was asked for.
-  claim before suite.kept_runs(source, build, _) { source.builds.row(name) == build }
+  claim before suite.choose_seeds(source, build, _) { source.builds.row(name) == build }
 
   listing(seeds_to_rerun(state, state.build(name), budget))
 }
@@ -123,7 +123,7 @@ fn figure(estimated: F64?) -> Text {
 // Here and in the other listings, a checkpoint's name ends its line, since it may have spaces.
 fn seeds_to_rerun(state: State, build: BuildId, budget: Budget) -> List<Text> {
   names = state.checkpoint_names(build)
-  suite.kept_runs(state, build, budget).map(kept => {
+  suite.choose_seeds(state, build, budget).map(kept => {
     run = state.saved_run(build, kept.id)
     details = "cost={run.cost} varies={run.varies} only={names[kept.only]}"
     "{how_to_rerun(state, build, kept.id)} {details}"

@@ -1,4 +1,8 @@
 // The runs to repeat daily. For each checkpoint seen on a build, one of them counts for it.
+//
+// A list is made in three steps. `greedy` proposes the plain choice, `thrift` swaps in cheaper
+// runs, and `cover` keeps those that are needed. With no ceiling, that's done once, for all of the
+// runs. src/ceiling.stet does it once for the slow runs, and again for the quick ones.
 part ceiling
 
 import bitset { BitSet }
@@ -9,7 +13,7 @@ import ./run { RunId }
 import ./state { State }
 import ./terms { BuildId, Checkpoint, Cost }
 
-pub fn kept_runs(state: State, build: BuildId, budget: Budget) -> List<KeptRun> {
+pub fn choose_seeds(state: State, build: BuildId, budget: Budget) -> List<KeptRun> {
   // **Reliable.** If any run has reached a checkpoint on every report, then so has a kept run.
   claim every id: RunId, checkpoint: Checkpoint {
     if state.run_is_sure_of(build, id, checkpoint) {
@@ -39,7 +43,11 @@ pub fn kept_runs(state: State, build: BuildId, budget: Budget) -> List<KeptRun> 
   }
 
   pool = Pool(state, build, budget)
-  var kept = choose_runs(pool)
+  var kept = match state.ceilings.get(build) {
+    none => list_without_ceiling(pool)
+    some(ceiling) => list_under_ceiling(pool, ceiling)
+  }
+
   ranks = ranks_of(pool, kept)
   kept.sort_by(it => ranks[it.id])
   kept
@@ -66,53 +74,16 @@ fn ranks_of(pool: Pool, kept: [KeptRun]) -> Map<RunId, Int> {
   ranks
 }
 
-// ## Choosing
-
-fn choose_runs(pool: Pool) -> List<KeptRun> {
-  claim is_complete(pool, result)
-  claim has_none_redundant(pool, result)
-  claim if pool.state.ceilings.row(pool.build) is some(limit) {
-    every kept in result {
-      pool.is_within(kept.id, limit) or is_needed(pool.state, pool.build, kept, limit)
-    }
-  }
-
-  ceiling = pool.state.ceilings.get(pool.build) else return usual_runs(pool)
-  plain_quick = pool.plain_choice(Scope { ..Scope.whole(), max_cost: ceiling })
-
-  // The usual list is only worth making if some list is within the ceiling.
-  if pool.is_covered_by(plain_quick) {
-    usual = usual_runs(pool)
-
-    // Slow runs can mislead the usual choice, even where none of them ends up in it.
-    is_short = usual.size <= 3 * plain_quick.size
-    if is_short and are_within(pool, usual, ceiling) { return usual }
-  }
-
-  kept_under(pool, ceiling, plain_quick)
-}
-
-// The runs that are kept if there's no ceiling.
-fn usual_runs(pool: Pool) -> List<KeptRun> {
+fn list_without_ceiling(pool: Pool) -> List<KeptRun> {
   claim is_complete(pool, result)
   claim has_none_redundant(pool, result)
 
   whole = Scope.whole()
-  choose_in(pool, whole, pool.plain_choice(whole))
+  refine(pool, whole, pool.plain_choice(whole))
 }
 
-fn are_within(pool: Pool, kept: [KeptRun], ceiling: Cost) -> Bool {
-  claim result == every it in kept { pool.is_within(it.id, ceiling) }
-
-  for it in kept {
-    if pool.saved_run(it.id).cost > ceiling { return false }
-  }
-
-  true
-}
-
-// `proposed` is the indexes of some runs that are enough for the scope.
-fn choose_in(pool: Pool, scope: Scope, proposed: [Size]) -> List<KeptRun> {
+// Turns a plain choice into the runs that are kept for the scope.
+fn refine(pool: Pool, scope: Scope, proposed: [Size]) -> List<KeptRun> {
   claim every id: RunId, checkpoint: Checkpoint {
     if scope.has(pool, id, checkpoint) {
       any kept in result { pool.counts_for(kept.id, checkpoint) }

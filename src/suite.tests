@@ -50,7 +50,7 @@ pub fn report(edit state: State, list: Digest, seed: Int, positions: [Size], cos
 }
 
 fn kept_seeds(state: State) -> List<Int> {
-  kept_runs(state, state.build("nightly"), Budget(1 << 30)).map(kept => Int(kept.id.seed))
+  choose_seeds(state, state.build("nightly"), Budget(1 << 30)).map(kept => Int(kept.id.seed))
 }
 
 test "the list is at most three times as long as a plain choice from all the runs" (
@@ -244,6 +244,6 @@ test "the list is the same however little memory there is to choose it in" (seed
 
   if rng.chance(0.5) { state.set_ceiling("nightly", Cost(rng.below(10))) }
   build = state.build("nightly")
-  expected = kept_runs(state, build, Budget(1 << 30))
-  for bytes in [0, 2_000, 20_000] { expect kept_runs(state, build, Budget(bytes)) == expected }
+  expected = choose_seeds(state, build, Budget(1 << 30))
+  for bytes in [0, 2_000, 20_000] { expect choose_seeds(state, build, Budget(bytes)) == expected }
 }

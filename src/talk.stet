@@ -50,7 +50,7 @@ pub fn handle_connection(edit connection: listener.Connection, tokens: config.To
   }
 
   // The connections share a core, so none of them may choose seeds on it.
-  claim suite.kept_runs never called
+  claim suite.choose_seeds never called
 
   if tokens is some(known) {
     if not is_admitted(edit connection, known) { return connection.send(Refusal.denied.reply()) }
