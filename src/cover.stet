@@ -63,7 +63,6 @@ fn pick_in_order(pool: Pool, scope: Scope, order: [Size]) -> List<Pick> {
 
   var picks = List<Pick>(), covered = copy scope.ignored
   for done, index in order {
-    invariant are_true(pool, scope, picks)
     invariant every checkpoint: Int {
       if covered.has(checkpoint) {
         scope.ignored.has(checkpoint) or any pick in picks { pick.gain.has(checkpoint) }

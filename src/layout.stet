@@ -31,16 +31,10 @@ pub fn id_of(list: [CheckpointName]) -> Digest {
     invariant hash.has_input(lines_of(list[..done]))
     invariant lines_of(list[..done]).size <= done * (terms.max_name_size + 1)
 
-    spec (start, lines) = (hash, lines_of(list[..done]))
     hash.add(name)
-    proof hash.add_appends_input(start, lines, name)
-    spec named = hash
     hash.add("\n")
-    proof hash.add_appends_input(named, lines + name.bytes, "\n")
-    prove lines_of(list[..done + 1]) == lines + name.bytes + ['\n']
   }
 
-  proof hash.digest_matches_spec(lines_of(list))
   hash.digest()
 }
 

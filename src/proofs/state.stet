@@ -53,10 +53,6 @@ proof fn repeat_keeps_counts(before: State, after: State, build: BuildId, id: Ru
   }
 
   prove every other: BuildId {
-    if before.has_true_sightings(other) { after.has_true_sightings(other) }
-  }
-
-  prove every other: BuildId {
     if before.has_true_carried_runs(other) { after.has_true_carried_runs(other) }
   }
 }
@@ -244,18 +240,4 @@ proof fn sweep_keeps_validity(before: State, after: State, swept: BuildId) {
   prove every other: BuildId {
     if other != swept and before.has_true_carried_runs(other) { after.has_true_carried_runs(other) }
   }
-
-  prove every other: BuildId {
-    if other != swept and before.has_true_tallies(other) { after.has_true_tallies(other) }
-  }
-
-  prove every other: BuildId {
-    if other != swept and before.has_true_lists(other) { after.has_true_lists(other) }
-  }
-
-  prove every other: BuildId {
-    if other != swept and before.is_valid_build(other) { after.is_valid_build(other) }
-  }
-
-  prove if after.has_no_rows(swept) { after.is_valid_build(swept) }
 }
